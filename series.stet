@@ -1,0 +1,57 @@
+// A sum of Chebyshev polynomials in t, which runs from -1 to 1.
+
+import ./transform { Degree }
+
+// Coefficient k multiplies T_k(t), which is cos(k * acos(t)).
+internal data Series { coefficients: List<F64> } where coefficients.size >= 1
+
+// Returns the polynomial that has these values at the Chebyshev points.
+internal fn Series.through(values: [F64]) -> Series {
+  Series { coefficients: transform.to_coefficients(values) }
+}
+
+internal fn Series.size(self) -> Size { @coefficients.size }
+
+// Evaluates the series by Clenshaw's recurrence.
+internal fn Series.at(self, t: F64) -> F64 {
+  var next = 0.0, after_next = 0.0
+  for k in reverse 1..@size() {
+    (next, after_next) = (@coefficients[k] - after_next + 2.0 * t * next, next)
+  }
+
+  @coefficients[0] - after_next + t * next
+}
+
+internal fn Series.on_grid(self, degree: Degree) -> List<F64> {
+  transform.to_values(@coefficients, degree)
+}
+
+// Returns a size that no value exceeds, since no T_k exceeds 1.
+internal fn Series.bound(self) -> F64 { sum_of_sizes(@coefficients) }
+
+// Splits the series into its first `size` terms, and the rest.
+internal fn Series.cut(self, size: Size) -> (Series, Series) {
+  require 1 <= size <= @size()
+
+  rest = List.filled(size, 0.0) + @coefficients[size..]
+  (Series { coefficients: @coefficients[..size] }, Series { coefficients: rest })
+}
+
+// Returns how many terms are left without the last ones that are no larger than `level`.
+internal fn Series.size_above(self, level: F64) -> Size {
+  claim 1 <= result <= @size()
+
+  (@coefficients.find_last_where(c => not c.abs() <= level) else 0) + 1
+}
+
+internal fn sum_of_sizes(xs: [F64]) -> F64 {
+  var total = 0.0
+  for x in xs { total += x.abs() }
+  total
+}
+
+internal fn largest_size(xs: [F64]) -> F64 {
+  var largest = 0.0
+  for x in xs { largest = max(largest, x.abs()) }
+  largest
+}
