@@ -1,0 +1,38 @@
+// Every call of the function that's being captured is made here, and is paid for first.
+
+import ./interval { Interval }
+import ./problem { Problem }
+
+// A value of the function. `noise` is how far off it may be, apart from its own rounding.
+internal data Sample { value: F64, noise: F64 = 0.0 }
+
+// Allows `left` more calls, inside `interval`.
+internal type Budget { interval: Interval, internal readonly left: Size }
+
+internal fn Budget.new(interval: Interval, calls: Size) -> Budget {
+  Budget { interval, left: calls }
+}
+
+// Samples `f` at every one of `xs`. If that's too many, it makes no call and returns none.
+internal fn Budget.sample<E>(edit self, xs: [F64], f: fn(F64) -> Sample fails E) -> List<Sample>?
+    fails Problem | E {
+  require xs.all(x => @interval.has(x))
+  claim call.calls.size <= old @left - @left
+  claim if succeeds { (result is none) == (xs.size > old @left) }
+
+  if xs.size > @left { return none }
+  @left -= xs.size
+  var samples = List<Sample>()
+  for done, x in xs {
+    invariant call.calls.size == done
+
+    sample = call(x, f)
+    if not sample.value.is_finite() { fail Problem.not_finite(x) }
+    samples.push(sample)
+  }
+
+  samples
+}
+
+// This gives the calls a name, so that claims can count them.
+internal fn call<E>(x: F64, f: fn(F64) -> Sample fails E) -> Sample fails E { f(x) }

@@ -1,0 +1,133 @@
+// The samples of a piece that's still being captured, and the test of whether they're enough.
+
+import ./budget { Budget, Sample, call }
+import ./interval { Interval }
+import ./piece { Piece }
+import ./problem { Problem }
+import ./series { Series, largest_size, sum_of_sizes }
+import ./transform { Degree }
+
+// How small the last coefficients have to be, relative to the function's size.
+pub type Tolerance = F64 where 0.0 <= it < 1.0
+
+// A coarser grid has too few coefficients to show that they die away.
+internal const least_degree = 16
+
+// Two places that are on no grid. They expose a wave that looks like a slower one on the grid.
+const probes = [-0.357998918959666, 0.736785641195074]
+
+// Rounding excuses coefficients up to this relative size. Without a limit it would excuse a jump
+// or a pole too, once the piece around it was narrow enough.
+const rounding_ceiling = 1e-6
+
+// A function that's computed with less than full precision has coefficients that level off. That
+// counts as dying away if it's below this relative size, on a grid that's fine enough to tell.
+const plateau_ceiling = 1e-10
+const plateau_degree = 128
+
+// The coefficients beyond the grid are unseen, so the error is put at a multiple of what's seen.
+const safety = 4.0
+
+internal type Draft {
+  internal readonly interval: Interval,
+  on_grid: List<Sample>,
+  at_probes: List<Sample>,
+}
+
+// Returns how many calls it takes to start a draft.
+internal fn starting_cost(degree: Degree) -> Int { degree + 1 + probes.size }
+
+// Takes a piece's first samples, or returns none if the budget doesn't allow it.
+internal fn Draft.start<E>(
+  interval: Interval,
+  degree: Degree,
+  edit budget: Budget,
+  f: fn(F64) -> Sample fails E,
+) -> Draft? fails Problem | E {
+  claim call.calls.size <= old budget.left - budget.left
+  claim if succeeds and result is some(draft) { identical(draft.interval, interval) }
+
+  var on_grid = try budget.sample(places(interval, transform.points(degree) + probes), f)
+  at_probes = on_grid.split_off(degree + 1)
+  Draft { interval, on_grid, at_probes }
+}
+
+// Doubles the degree, by sampling between the points that it has. Returns false if the budget
+// doesn't allow it.
+internal fn Draft.double<E>(edit self, edit budget: Budget, f: fn(F64) -> Sample fails E) -> Bool
+    fails Problem | E {
+  claim call.calls.size <= old budget.left - budget.left
+  claim identical(@interval, old @interval)
+
+  finer = transform.points(2 * @degree())
+  new_places = places(@interval, List.filled_by(@degree(), j => finer[2 * j + 1]))
+  between = budget.sample(new_places, f) else return false
+  @on_grid =
+    List.filled_by(finer.size, j => if j % 2 == 0 { @on_grid[j / 2] } else { between[j / 2] })
+  true
+}
+
+fn places(interval: Interval, ts: [F64]) -> List<F64> {
+  ts.map(t => interval.off_the_ends(interval.from_unit(t)))
+}
+
+internal fn Draft.degree(self) -> Degree { @on_grid.size - 1 }
+
+fn Draft.values(self) -> List<F64> { @on_grid.map(sample => sample.value) }
+
+// Returns the piece that the samples give. It's resolved if the last quarter of its coefficients
+// is negligible, and it also agrees with the probes.
+internal fn Draft.fit(self, tolerance: Tolerance) -> Piece fails Problem {
+  claim if succeeds { identical(result.interval, @interval) }
+
+  degree = @degree()
+  size = largest_size(@values())
+  noise = @rounding() + largest_size(@on_grid.map(sample => sample.noise))
+  negligible =
+    max(max(tolerance * size, min(noise, rounding_ceiling * size)), F64.smallest_normal())
+
+  whole = Series.through(@values())
+  tail = last_quarter(whole)
+  level = max(2.0 * largest_size(tail.coefficients), F64.epsilon() * size)
+  (kept, dropped) = whole.cut(whole.size_above(level))
+  lost = largest_size(dropped.on_grid(degree))
+  miss = @miss_at_probes(kept)
+
+  has_died_away = largest_size(tail.on_grid(degree)) <= negligible or has_leveled_off(whole, size)
+  is_resolved = degree >= least_degree and has_died_away and miss <= safety * max(lost, negligible)
+  series = if is_resolved { kept } else { whole }
+  Piece.checked(@interval, series, safety * max(lost, miss) + noise, is_resolved)
+}
+
+// Returns how far a sample may be off because it was rounded, and because its x was.
+fn Draft.rounding(self) -> F64 {
+  ts = transform.points(@degree())
+
+  // Multiplying by epsilon first keeps the slopes from overflowing.
+  values = @values().map(value => F64.epsilon() * value)
+  slopes = List.filled_by(@degree(), j => (values[j + 1] - values[j]) / (ts[j + 1] - ts[j]))
+  stretch = 2.0 * @interval.grain() / @interval.width() / F64.epsilon()
+  2.0 * (largest_size(values) + largest_size(slopes) * stretch)
+}
+
+fn Draft.miss_at_probes(self, series: Series) -> F64 {
+  largest_size(List.filled_by(probes.size, i => series.at(probes[i]) - @at_probes[i].value))
+}
+
+fn last_quarter(series: Series) -> Series {
+  series.cut(series.size() - max(series.size() / 4, 1)).1
+}
+
+// Says whether the last coefficients are a low, flat floor of noise. A faint corner has nearly
+// flat ones too, but what they add up to is a spike, where noise is spread across the piece.
+fn has_leveled_off(series: Series, size: F64) -> Bool {
+  degree: Degree = series.size() - 1
+  if degree < plateau_degree { return false }
+
+  tail = last_quarter(series)
+  residual = tail.on_grid(degree)
+  peak = largest_size(residual)
+  is_flat = sum_of_sizes(series.coefficients[degree / 2..]) <= 3.0 * tail.bound()
+  is_spread = sum_of_sizes(residual) / F64(degree) >= peak / 8.0
+  peak <= plateau_ceiling * size and is_flat and is_spread
+}

@@ -1,0 +1,37 @@
+import ./problem { Problem }
+
+// The numbers from `low` to `high`.
+pub data Interval { low: F64, high: F64 } where low < high
+
+// Checks the ends that a user gave.
+internal fn Interval.checked(low: F64, high: F64) -> Interval fails Problem {
+  claim if succeeds { result.low == low and result.high == high }
+
+  if not (low < high and (high - low).is_finite()) { fail :bad_interval(low, high) }
+  Interval { low, high }
+}
+
+pub fn Interval.width(self) -> F64 { @high - @low }
+
+pub fn Interval.has(self, x: F64) -> Bool { @low <= x <= @high }
+
+// Returns about the largest gap between neighboring floats in the interval.
+internal fn Interval.grain(self) -> F64 {
+  F64.epsilon() * max(max(@low.abs(), @high.abs()), F64.smallest_normal())
+}
+
+// Maps the interval onto -1 to 1. The ends map exactly.
+internal fn Interval.to_unit(self, x: F64) -> F64 { ((x - @low) - (@high - x)) / @width() }
+
+// Maps -1 to 1 onto the interval. The ends map exactly.
+internal fn Interval.from_unit(self, t: F64) -> F64 {
+  if t < 0.0 { @low + (1.0 + t) / 2.0 * @width() } else { @high - (1.0 - t) / 2.0 * @width() }
+}
+
+// Moves x a few floats inside if it's at an end. A function may jump there, or be undefined, as
+// sin(x) / x is at 0, and a piece should follow what it does on the inside.
+internal fn Interval.off_the_ends(self, x: F64) -> F64 {
+  margin = min(4.0 * @grain(), @width() / 8.0)
+  last = min(@high - margin, @high.nextafter(@low))
+  min(max(x, @low + margin), last)
+}

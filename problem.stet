@@ -1,0 +1,21 @@
+// Why a call was refused.
+pub type Problem =
+  | bad_interval(F64, F64)
+  | outside_interval(F64)
+  | budget_too_small(Int)
+  | not_finite(F64)
+  | overflow
+  | unresolved
+
+Problem is Shown {
+  fn text(self) -> Text {
+    match self {
+      :bad_interval(low, high) => "[{low}, {high}] isn't an interval with a finite, positive width"
+      :outside_interval(x) => "{x} is outside the function's interval"
+      :budget_too_small(least) => "the budget has to be at least {least} calls"
+      :not_finite(x) => "the function isn't finite at {x}"
+      :overflow => "the result is too large for an F64"
+      :unresolved => "the answer was computed from an unresolved piece"
+    }
+  }
+}

@@ -1,0 +1,24 @@
+import smooth { Function }
+
+// Expects a resolved function that's as near to `truth` as it says, and an estimate that's at most
+// `limit`. It looks at both ends of the interval, and at places inside every piece.
+pub fn expect_close(f: Function, truth: fn(F64) -> F64, limit: F64) {
+  error = f.error().value()
+  expect error <= limit
+  for x in [f.interval.low, f.interval.high] {
+    if truth(x).is_finite() { expect f.at(x).value().is_near(truth(x), error) }
+  }
+
+  for piece in f.pieces {
+    for i in 0..40 {
+      x = piece.interval.low + (F64(i) + 0.37) / 40.0 * piece.interval.width()
+      if x < piece.interval.high { expect f.at(x).value().is_near(truth(x), piece.error) }
+    }
+  }
+}
+
+// Returns a number from -0.5 to 0.5 that has nothing to do with its neighbors'.
+pub fn static(x: F64) -> F64 {
+  mixed = (x.bits() ^ (x.bits() >> 31)) *% 0x9e37_79b9_7f4a_7c15
+  F64(((mixed ^ (mixed >> 29)) *% 0xbf58_476d_1ce4_e5b9) >> 40) / 16777216.0 - 0.5
+}
