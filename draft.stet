@@ -75,20 +75,27 @@ internal fn Draft.degree(self) -> Degree { @on_grid.size - 1 }
 
 fn Draft.values(self) -> List<F64> { @on_grid.map(sample => sample.value) }
 
+// Returns the median size of the samples, which a pole doesn't inflate.
+internal fn Draft.typical_size(self) -> F64 {
+  @on_grid.map(sample => sample.value.abs()).sorted()[@on_grid.size / 2]
+}
+
 // Returns the piece that the samples give. It's resolved if the last quarter of its coefficients
-// is negligible, and it also agrees with the probes.
-internal fn Draft.fit(self, tolerance: Tolerance) -> Piece fails Problem {
+// is negligible, and it also agrees with the probes. What's negligible depends on the piece's own
+// size, or on `overall_size` if that's larger.
+internal fn Draft.fit(self, tolerance: Tolerance, overall_size: F64) -> Piece fails Problem {
   claim if succeeds { identical(result.interval, @interval) }
 
   degree = @degree()
-  size = largest_size(@values())
+  own_size = largest_size(@values())
+  size = max(own_size, overall_size)
   noise = @rounding() + largest_size(@on_grid.map(sample => sample.noise))
   negligible =
     max(max(tolerance * size, min(noise, rounding_ceiling * size)), F64.smallest_normal())
 
   whole = Series.through(@values())
   tail = last_quarter(whole)
-  level = max(2.0 * largest_size(tail.coefficients), F64.epsilon() * size)
+  level = max(2.0 * largest_size(tail.coefficients), F64.epsilon() * own_size)
   (kept, dropped) = whole.cut(whole.size_above(level))
   lost = largest_size(dropped.on_grid(degree))
   miss = @miss_at_probes(kept)

@@ -35,3 +35,34 @@ internal fn Interval.off_the_ends(self, x: F64) -> F64 {
   last = min(@high - margin, @high.nextafter(@low))
   min(max(x, @low + margin), last)
 }
+
+// Cuts the interval at each of `breaks` that's strictly inside it. They may come in any order.
+internal fn Interval.cut_at(self, breaks: [F64]) -> List<Interval> {
+  claim covers(result, @low, @high)
+
+  var parts = List<Interval>(), low = @low
+  for x in breaks.sorted() {
+    invariant reaches(parts, @low, low) and low < @high
+
+    if low < x < @high {
+      parts.push(Interval { low, high: x })
+      low = x
+    }
+  }
+
+  parts.push(Interval { low, high: @high })
+  parts
+}
+
+// Says that the parts run from `low` to `high`, and that each starts where the last one ended.
+internal spec fn covers(parts: [Interval], low: F64, high: F64) -> Bool {
+  parts.size > 0
+    and parts[0].low == low
+    and parts[parts.size - 1].high == high
+    and every i in 1..parts.size { parts[i - 1].high == parts[i].low }
+}
+
+// The same, for a list that's being built and may still be empty.
+internal spec fn reaches(parts: [Interval], low: F64, high: F64) -> Bool {
+  if parts.size == 0 { low == high } else { covers(parts, low, high) }
+}

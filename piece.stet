@@ -31,10 +31,6 @@ pub fn Piece.coefficients(self) -> [F64] { @series.coefficients }
 
 internal fn Piece.at(self, x: F64) -> F64 { @series.at(@interval.to_unit(x)) }
 
-// Says that the pieces run from `low` to `high`, and that each starts where the last one ended.
-internal spec fn covers(pieces: [Piece], low: F64, high: F64) -> Bool {
-  pieces.size > 0
-    and pieces[0].interval.low == low
-    and pieces[pieces.size - 1].interval.high == high
-    and every i in 1..pieces.size { pieces[i - 1].interval.high == pieces[i].interval.low }
+internal spec fn intervals_of(pieces: [Piece]) -> [Interval] {
+  pieces.map(each_piece => each_piece.interval)
 }

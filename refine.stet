@@ -1,30 +1,185 @@
-// Samples a function until it's resolved, or the budget runs out.
+// Samples a function until every piece is resolved, or the budget runs out.
+//
+// It works in rounds, in which each unresolved piece is lengthened or split once. So one hopeless
+// piece can't spend the whole budget before the others have had a turn.
 
 import ./budget { Budget, Sample, call }
 import ./draft { Draft, Tolerance, least_degree, starting_cost }
-import ./interval { Interval }
-import ./piece { Piece, covers }
+import ./interval { Interval, covers, reaches }
+import ./piece { Piece, intervals_of }
 import ./problem { Problem }
 
+// A piece that needs a longer series is halved, which keeps evaluation and root finding quick.
+const greatest_degree = 256
+
+// Splitting stops at a piece that's this many floats wide.
+const fewest_floats = 1024.0
+
+// Floats get ever closer near zero, so splitting also stops at this share of the whole interval.
+// That's narrow enough to resolve a cube root, and it keeps a pole from using up the budget.
+const least_share = 1e-60
+
+type Entry = open(Draft) | settled(Piece)
+
+fn Entry.interval(self) -> Interval {
+  match self {
+    :open(draft) => draft.interval
+    :settled(piece) => piece.interval
+  }
+}
+
+spec fn spans(entries: [Entry]) -> [Interval] { entries.map(entry => entry.interval()) }
+
+// Captures `f` on `whole` with at most `calls` calls, starting with one piece for each of `parts`.
 internal fn refine<E>(
-  interval: Interval,
+  whole: Interval,
+  parts: [Interval],
   calls: Size,
   tolerance: Tolerance,
   f: fn(F64) -> Sample fails E,
 ) -> List<Piece> fails Problem | E {
+  proved require covers(parts, whole.low, whole.high)
   claim call.calls.size <= calls
-  claim if succeeds { covers(result, interval.low, interval.high) }
+  claim if succeeds { covers(intervals_of(result), whole.low, whole.high) }
 
-  var budget = Budget(interval, calls), degree = least_degree
-  while degree > 1 and starting_cost(degree) > calls { degree /= 2 }
-  var current = Draft.start(interval, degree, edit budget, f)
-    else fail Problem.budget_too_small(starting_cost(1))
-
+  var budget = Budget(whole, calls)
+  var entries = start(parts, edit budget, f)
   loop {
     invariant call.calls.size <= calls - budget.left
-    invariant identical(current.interval, interval)
+    invariant covers(spans(entries), whole.low, whole.high)
 
-    fit = current.fit(tolerance)
-    if fit.is_resolved or not current.double(edit budget, f) { return [fit] }
+    if settled_pieces(entries) is some(pieces) { return pieces }
+    entries = run_round(entries, whole, tolerance, edit budget, f)
   }
+}
+
+// Takes the first samples of each part. A small budget gets a coarser grid.
+fn start<E>(parts: [Interval], edit budget: Budget, f: fn(F64) -> Sample fails E) -> List<Entry> {
+  claim call.calls.size <= old budget.left - budget.left
+  claim if succeeds { identical(spans(result), parts) }
+
+  var degree = least_degree
+  while degree > 1 and starting_cost(degree) * parts.size > budget.left { degree /= 2 }
+  least = starting_cost(degree) * parts.size
+  if least > budget.left { fail Problem.budget_too_small(least) }
+
+  var entries = List<Entry>()
+  for done, part in parts {
+    invariant call.calls.size <= old budget.left - budget.left
+    invariant identical(spans(entries), parts[..done])
+
+    entries.push(:open(Draft.start(part, degree, edit budget, f) else panic("it was affordable")))
+  }
+
+  entries
+}
+
+// Returns the pieces, or none if some entry is still open.
+fn settled_pieces(entries: [Entry]) -> List<Piece>? {
+  claim if result is some(pieces) { identical(intervals_of(pieces), spans(entries)) }
+
+  var pieces = List<Piece>()
+  for done, entry in entries {
+    invariant identical(intervals_of(pieces), spans(entries[..done]))
+
+    :settled(piece) = entry else return none
+    pieces.push(piece)
+  }
+
+  pieces
+}
+
+fn run_round<E>(
+  take entries: List<Entry>,
+  whole: Interval,
+  tolerance: Tolerance,
+  edit budget: Budget,
+  f: fn(F64) -> Sample fails E,
+) -> List<Entry> {
+  proved require covers(spans(entries), whole.low, whole.high)
+  claim call.calls.size <= old budget.left - budget.left
+  claim if succeeds { covers(spans(result), whole.low, whole.high) }
+
+  size = overall_size(entries, whole)
+  var next = List<Entry>()
+  for done, entry in take entries {
+    invariant call.calls.size <= old budget.left - budget.left
+    invariant next.size >= done
+    invariant reaches(
+      spans(next),
+      whole.low,
+      if done == 0 { whole.low } else { (old entries)[done - 1].interval().high },
+    )
+
+    match take entry {
+      :settled(piece) => next.push(:settled(piece))
+      :open(draft) => {
+        fit = draft.fit(tolerance, size)
+        better = if fit.is_resolved { none } else { improve(draft, whole, edit budget, f) }
+        next.append(better else [:settled(fit)])
+      }
+    }
+  }
+
+  next
+}
+
+// Returns a size that the function reaches on a hundredth of the interval or more. Small pieces
+// are judged against it, or the foot of a square root would never be resolved. The largest sample
+// wouldn't do, since next to a pole everything else would be negligible.
+fn overall_size(entries: [Entry], whole: Interval) -> F64 {
+  var sizes = entries.map(entry => match entry {
+    :open(draft) => (draft.typical_size(), draft.interval.width())
+    :settled(piece) => (piece.series.bound(), piece.interval.width())
+  })
+
+  sizes.sort_by(((size, _)) => -size)
+  var covered = 0.0
+  for (size, width) in sizes {
+    covered += width
+    if covered >= whole.width() / 100.0 { return size }
+  }
+
+  panic("the entries cover the interval")
+}
+
+// Lengthens or splits an unresolved draft. Returns none if it's too narrow, or the budget is spent.
+fn improve<E>(
+  take draft: Draft,
+  whole: Interval,
+  edit budget: Budget,
+  f: fn(F64) -> Sample fails E,
+) -> List<Entry>? {
+  claim call.calls.size <= old budget.left - budget.left
+  claim if succeeds and result is some(entries) {
+    covers(spans(entries), (old draft).interval.low, (old draft).interval.high)
+  }
+
+  span = draft.interval
+  if draft.degree() < greatest_degree {
+    return if draft.double(edit budget, f) { [:open(draft)] } else { none }
+  }
+
+  if span.width() <= max(fewest_floats * span.grain(), least_share * whole.width()) { return none }
+
+  // The halves start with as many samples as the whole had, in case the budget ends there.
+  split(span, span.from_unit(0.0), greatest_degree / 2, edit budget, f)
+}
+
+// Starts a draft on each side of x, or returns none if the budget doesn't allow both.
+fn split<E>(
+  span: Interval,
+  x: F64,
+  degree: Int,
+  edit budget: Budget,
+  f: fn(F64) -> Sample fails E,
+) -> List<Entry>? {
+  require span.low < x < span.high
+  claim call.calls.size <= old budget.left - budget.left
+  claim if succeeds and result is some(entries) { covers(spans(entries), span.low, span.high) }
+
+  if 2 * starting_cost(degree) > budget.left { return none }
+  left = try Draft.start(Interval { low: span.low, high: x }, degree, edit budget, f)
+  right = try Draft.start(Interval { low: x, high: span.high }, degree, edit budget, f)
+  [:open(left), :open(right)]
 }

@@ -6,8 +6,8 @@ pub module
 import ./answer
 import ./budget { Sample, call }
 import ./draft
-import ./interval
-import ./piece { covers }
+import ./interval { covers }
+import ./piece { intervals_of }
 import ./problem
 import ./refine { refine }
 
@@ -22,22 +22,26 @@ pub const default_tolerance = 1e-14
 
 // A function on an interval. It holds only numbers, so it has no way to call the original.
 pub type Function { pub readonly interval: Interval, pub readonly pieces: List<Piece> }
-  claim covers(@pieces, @interval.low, @interval.high)
+  claim covers(intervals_of(@pieces), @interval.low, @interval.high)
 
 // Captures `f` from `low` to `high`, with at most `budget` calls. If those aren't enough, the
 // pieces that needed more are marked unresolved. A failure of `f` is passed on.
+//
+// The interval is always cut at `breaks`, which are places where `f` is known not to be smooth.
 pub fn capture<E>(
   low: F64,
   high: F64,
   f: fn(F64) -> F64 fails E,
   budget: Size = default_budget,
   tolerance: Tolerance = default_tolerance,
+  breaks: [F64] = [],
 ) -> Function fails Problem | E {
   claim call.calls.size <= budget
   claim if succeeds { result.interval.low == low and result.interval.high == high }
 
   whole = Interval.checked(low, high)
-  pieces = refine(whole, budget, tolerance, x => Sample { value: f(x) })
+  if breaks.first_where(x => not whole.has(x)) is some(x) { fail Problem.outside_interval(x) }
+  pieces = refine(whole, whole.cut_at(breaks), budget, tolerance, x => Sample { value: f(x) })
   Function { interval: whole, pieces }
 }
 

@@ -22,3 +22,6 @@ pub fn static(x: F64) -> F64 {
   mixed = (x.bits() ^ (x.bits() >> 31)) *% 0x9e37_79b9_7f4a_7c15
   F64(((mixed ^ (mixed >> 29)) *% 0xbf58_476d_1ce4_e5b9) >> 40) / 16777216.0 - 0.5
 }
+
+// Returns the places where the pieces meet.
+pub fn breaks_of(f: Function) -> List<F64> { f.pieces[1..].map(piece => piece.interval.low) }
