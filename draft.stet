@@ -62,8 +62,7 @@ internal fn Draft.double<E>(edit self, edit budget: Budget, f: fn(F64) -> Sample
   finer = transform.points(2 * @degree())
   new_places = places(@interval, List.filled_by(@degree(), j => finer[2 * j + 1]))
   between = budget.sample(new_places, f) else return false
-  @on_grid =
-    List.filled_by(finer.size, j => if j % 2 == 0 { @on_grid[j / 2] } else { between[j / 2] })
+  @on_grid = transform.interleave(@on_grid, between)
   true
 }
 
@@ -104,6 +103,17 @@ internal fn Draft.fit(self, tolerance: Tolerance, overall_size: F64) -> Piece fa
   is_resolved = degree >= least_degree and has_died_away and miss <= safety * max(lost, negligible)
   series = if is_resolved { kept } else { whole }
   Piece.checked(@interval, series, safety * max(lost, miss) + noise, is_resolved)
+}
+
+// Returns the few cells of the grid where the last coefficients add up to the most. If there's a
+// corner, it's there.
+internal fn Draft.roughest_part(self) -> Interval {
+  residual = last_quarter(Series.through(@values())).on_grid(@degree())
+  peak = residual.find_max_by(value => value.abs()) else panic("a grid has points")
+  ts = transform.points(@degree())
+  low = @interval.from_unit(ts[max(peak - 4, 0)])
+  high = @interval.from_unit(ts[min(peak + 4, @degree())])
+  if low < high { Interval { low, high } } else { @interval }
 }
 
 // Returns how far a sample may be off because it was rounded, and because its x was.

@@ -4,6 +4,7 @@
 // piece can't spend the whole budget before the others have had a turn.
 
 import ./budget { Budget, Sample, call }
+import ./corner
 import ./draft { Draft, Tolerance, least_degree, starting_cost }
 import ./interval { Interval, covers, reaches }
 import ./piece { Piece, intervals_of }
@@ -11,6 +12,12 @@ import ./problem { Problem }
 
 // A piece that needs a longer series is halved, which keeps evaluation and root finding quick.
 const greatest_degree = 256
+
+// A piece that's still unresolved at this degree is searched for a corner.
+const search_degree = 128
+
+// Trouble at an end of a piece, as a square root has, is fenced off in this share of its width.
+const end_share = 1.0 / 64.0
 
 // Splitting stops at a piece that's this many floats wide.
 const fewest_floats = 1024.0
@@ -156,11 +163,25 @@ fn improve<E>(
   }
 
   span = draft.interval
+  if draft.degree() >= search_degree {
+    if span.width() <= max(fewest_floats * span.grain(), least_share * whole.width()) {
+      return none
+    }
+
+    if corner.find(span, draft.roughest_part(), edit budget, f) is some(found) {
+      x = match found {
+        :inside(place) => place
+        :at_low_end => span.low + end_share * span.width()
+        :at_high_end => span.high - end_share * span.width()
+      }
+
+      if span.low < x < span.high { return split(span, x, least_degree, edit budget, f) }
+    }
+  }
+
   if draft.degree() < greatest_degree {
     return if draft.double(edit budget, f) { [:open(draft)] } else { none }
   }
-
-  if span.width() <= max(fewest_floats * span.grain(), least_share * whole.width()) { return none }
 
   // The halves start with as many samples as the whole had, in case the budget ends there.
   split(span, span.from_unit(0.0), greatest_degree / 2, edit budget, f)

@@ -20,6 +20,17 @@ internal fn points(degree: Degree) -> List<F64> {
   List.filled_by(degree + 1, j => (pi * F64(2 * j - degree) / F64(2 * degree)).sin())
 }
 
+// Merges what's known on a grid with what's known between its points.
+internal fn interleave<T: Copy>(on_grid: [T], between: [T]) -> List<T> {
+  require on_grid.size == between.size + 1
+
+  List.filled_by(2 * between.size + 1, j => if j % 2 == 0 {
+    on_grid[j / 2]
+  } else {
+    between[j / 2]
+  })
+}
+
 // Returns the coefficients of the polynomial that has these values at `points(values.size - 1)`.
 internal fn to_coefficients(values: [F64]) -> List<F64> {
   degree: Degree = values.size - 1

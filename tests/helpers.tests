@@ -3,12 +3,14 @@ import smooth { Function }
 // Expects a resolved function that's as near to `truth` as it says, and an estimate that's at most
 // `limit`. It looks at both ends of the interval, and at places inside every piece.
 pub fn expect_close(f: Function, truth: fn(F64) -> F64, limit: F64) {
-  error = f.error().value()
-  expect error <= limit
+  expect_close_inside(f, truth, limit)
   for x in [f.interval.low, f.interval.high] {
-    if truth(x).is_finite() { expect f.at(x).value().is_near(truth(x), error) }
+    if truth(x).is_finite() { expect f.at(x).value().is_near(truth(x), f.error().value()) }
   }
+}
 
+pub fn expect_close_inside(f: Function, truth: fn(F64) -> F64, limit: F64) {
+  expect f.error().value() <= limit
   for piece in f.pieces {
     for i in 0..40 {
       x = piece.interval.low + (F64(i) + 0.37) / 40.0 * piece.interval.width()
