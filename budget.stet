@@ -3,8 +3,8 @@
 import ./interval { Interval }
 import ./problem { Problem }
 
-// A value of the function. `noise` is how far off it may be, apart from its own rounding.
-internal data Sample { value: F64, noise: F64 = 0.0 }
+// The function's value at x. `noise` is how far off it may be, apart from its own rounding.
+internal data Sample { x: F64, value: F64, noise: F64 = 0.0 }
 
 // Allows `left` more calls, inside `interval`.
 internal type Budget { interval: Interval, internal readonly left: Size }

@@ -26,12 +26,14 @@ const plateau_ceiling = 1e-10
 const plateau_degree = 128
 
 // The coefficients beyond the grid are unseen, so the error is put at a multiple of what's seen.
-const safety = 4.0
+const safety = 8.0
 
 internal type Draft {
   internal readonly interval: Interval,
   on_grid: List<Sample>,
-  at_probes: List<Sample>,
+  // The probes, and what was sampled here before a split. A resolved piece has to agree with them,
+  // so a narrow spike that has been seen once isn't lost.
+  witnesses: List<Sample>,
 }
 
 // Returns how many calls it takes to start a draft.
@@ -48,8 +50,8 @@ internal fn Draft.start<E>(
   claim if succeeds and result is some(draft) { identical(draft.interval, interval) }
 
   var on_grid = try budget.sample(places(interval, transform.points(degree) + probes), f)
-  at_probes = on_grid.split_off(degree + 1)
-  Draft { interval, on_grid, at_probes }
+  witnesses = on_grid.split_off(degree + 1)
+  Draft { interval, on_grid, witnesses }
 }
 
 // Doubles the degree, by sampling between the points that it has. Returns false if the budget
@@ -66,6 +68,15 @@ internal fn Draft.double<E>(edit self, edit budget: Budget, f: fn(F64) -> Sample
   true
 }
 
+// Keeps the samples that were taken inside this draft while it was part of `parent`.
+internal fn Draft.inherit(edit self, parent: Draft) {
+  claim identical(@interval, old @interval)
+
+  for sample in parent.on_grid + parent.witnesses {
+    if @interval.off_the_ends(sample.x) == sample.x { @witnesses.push(sample) }
+  }
+}
+
 fn places(interval: Interval, ts: [F64]) -> List<F64> {
   ts.map(t => interval.off_the_ends(interval.from_unit(t)))
 }
@@ -80,41 +91,54 @@ internal fn Draft.typical_size(self) -> F64 {
 }
 
 // Returns the piece that the samples give. It's resolved if the last quarter of its coefficients
-// is negligible, and it also agrees with the probes. What's negligible depends on the piece's own
-// size, or on `overall_size` if that's larger.
+// is negligible, and it also agrees with its witnesses. What's negligible depends on the piece's
+// own size, or on `overall_size` if that's larger.
 internal fn Draft.fit(self, tolerance: Tolerance, overall_size: F64) -> Piece fails Problem {
   claim if succeeds { identical(result.interval, @interval) }
 
   degree = @degree()
   own_size = largest_size(@values())
   size = max(own_size, overall_size)
-  noise = @rounding() + largest_size(@on_grid.map(sample => sample.noise))
-  negligible =
-    max(max(tolerance * size, min(noise, rounding_ceiling * size)), F64.smallest_normal())
+  rounding = @rounding()
+  noise = largest_size(@on_grid.map(sample => sample.noise))
+  negligible = max(
+    max(tolerance * size, min(rounding + noise, rounding_ceiling * size)),
+    F64.smallest_normal(),
+  )
 
   whole = Series.through(@values())
   tail = last_quarter(whole)
   level = max(2.0 * largest_size(tail.coefficients), F64.epsilon() * own_size)
   (kept, dropped) = whole.cut(whole.size_above(level))
   lost = largest_size(dropped.on_grid(degree))
-  miss = @miss_at_probes(kept)
+  miss = @miss_at_witnesses(kept)
 
   has_died_away = largest_size(tail.on_grid(degree)) <= negligible or has_leveled_off(whole, size)
   is_resolved = degree >= least_degree and has_died_away and miss <= safety * max(lost, negligible)
   series = if is_resolved { kept } else { whole }
-  Piece.checked(@interval, series, safety * max(lost, miss) + noise, is_resolved)
+  Piece.checked(
+    @interval,
+    series,
+    max(max(safety * lost, 2.0 * miss), rounding) + noise,
+    is_resolved,
+  )
 }
 
 // Returns the few cells of the grid where the last coefficients add up to the most. If there's a
 // corner, it's there.
 internal fn Draft.roughest_part(self) -> Interval {
-  residual = last_quarter(Series.through(@values())).on_grid(@degree())
-  peak = residual.find_max_by(value => value.abs()) else panic("a grid has points")
+  peak = @residual().find_max_by(value => value.abs()) else panic("a grid has points")
   ts = transform.points(@degree())
   low = @interval.from_unit(ts[max(peak - 4, 0)])
   high = @interval.from_unit(ts[min(peak + 4, @degree())])
   if low < high { Interval { low, high } } else { @interval }
 }
+
+// Says whether the last coefficients are no more than rounding, which more samples won't cure.
+internal fn Draft.is_lost_in_rounding(self) -> Bool { largest_size(@residual()) <= @rounding() }
+
+// Returns what the last coefficients add up to at each point of the grid.
+fn Draft.residual(self) -> List<F64> { last_quarter(Series.through(@values())).on_grid(@degree()) }
 
 // Returns how far a sample may be off because it was rounded, and because its x was.
 fn Draft.rounding(self) -> F64 {
@@ -127,8 +151,9 @@ fn Draft.rounding(self) -> F64 {
   2.0 * (largest_size(values) + largest_size(slopes) * stretch)
 }
 
-fn Draft.miss_at_probes(self, series: Series) -> F64 {
-  largest_size(List.filled_by(probes.size, i => series.at(probes[i]) - @at_probes[i].value))
+fn Draft.miss_at_witnesses(self, series: Series) -> F64 {
+  values = series.at_each(@witnesses.map(sample => @interval.to_unit(sample.x)))
+  largest_size(List.filled_by(values.size, i => values[i] - @witnesses[i].value))
 }
 
 fn last_quarter(series: Series) -> Series {

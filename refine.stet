@@ -150,7 +150,7 @@ fn overall_size(entries: [Entry], whole: Interval) -> F64 {
   panic("the entries cover the interval")
 }
 
-// Lengthens or splits an unresolved draft. Returns none if it's too narrow, or the budget is spent.
+// Lengthens or splits an unresolved draft. Returns none if that can't help, or can't be paid for.
 fn improve<E>(
   take draft: Draft,
   whole: Interval,
@@ -164,10 +164,7 @@ fn improve<E>(
 
   span = draft.interval
   if draft.degree() >= search_degree {
-    if span.width() <= max(fewest_floats * span.grain(), least_share * whole.width()) {
-      return none
-    }
-
+    if is_too_narrow(span, whole) or draft.is_lost_in_rounding() { return none }
     if corner.find(span, draft.roughest_part(), edit budget, f) is some(found) {
       x = match found {
         :inside(place) => place
@@ -175,7 +172,7 @@ fn improve<E>(
         :at_high_end => span.high - end_share * span.width()
       }
 
-      if span.low < x < span.high { return split(span, x, least_degree, edit budget, f) }
+      if span.low < x < span.high { return split(draft, x, least_degree, edit budget, f) }
     }
   }
 
@@ -184,23 +181,31 @@ fn improve<E>(
   }
 
   // The halves start with as many samples as the whole had, in case the budget ends there.
-  split(span, span.from_unit(0.0), greatest_degree / 2, edit budget, f)
+  split(draft, span.from_unit(0.0), greatest_degree / 2, edit budget, f)
+}
+
+fn is_too_narrow(span: Interval, whole: Interval) -> Bool {
+  span.width() <= max(fewest_floats * span.grain(), least_share * whole.width())
 }
 
 // Starts a draft on each side of x, or returns none if the budget doesn't allow both.
 fn split<E>(
-  span: Interval,
+  parent: Draft,
   x: F64,
   degree: Int,
   edit budget: Budget,
   f: fn(F64) -> Sample fails E,
 ) -> List<Entry>? {
-  require span.low < x < span.high
+  require parent.interval.low < x < parent.interval.high
   claim call.calls.size <= old budget.left - budget.left
-  claim if succeeds and result is some(entries) { covers(spans(entries), span.low, span.high) }
+  claim if succeeds and result is some(entries) {
+    covers(spans(entries), parent.interval.low, parent.interval.high)
+  }
 
   if 2 * starting_cost(degree) > budget.left { return none }
-  left = try Draft.start(Interval { low: span.low, high: x }, degree, edit budget, f)
-  right = try Draft.start(Interval { low: x, high: span.high }, degree, edit budget, f)
+  var left = try Draft.start(Interval { ..parent.interval, high: x }, degree, edit budget, f)
+  var right = try Draft.start(Interval { ..parent.interval, low: x }, degree, edit budget, f)
+  left.inherit(parent)
+  right.inherit(parent)
   [:open(left), :open(right)]
 }

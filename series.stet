@@ -22,6 +22,21 @@ internal fn Series.at(self, t: F64) -> F64 {
   @coefficients[0] - after_next + t * next
 }
 
+// Does the same as `at` for many places, side by side.
+internal simd fn Series.at_each(self, ts: [F64]) -> List<F64> {
+  var next = List.filled(ts.size, 0.0), after_next = List.filled(ts.size, 0.0)
+  for k in reverse 1..@size() {
+    coefficient = @coefficients[k]
+    for j, t in ts {
+      after_next[j] = coefficient - after_next[j] + 2.0 * t * next[j]
+    }
+
+    swap(edit next, edit after_next)
+  }
+
+  List.filled_by(ts.size, j => @coefficients[0] - after_next[j] + ts[j] * next[j])
+}
+
 internal fn Series.on_grid(self, degree: Degree) -> List<F64> {
   transform.to_values(@coefficients, degree)
 }

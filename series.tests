@@ -14,6 +14,11 @@ test "a series is its sum of cosines, and stays within its bound" (terms: Terms)
   }
 }
 
+test "many places give what each gives alone" (terms: Terms) {
+  series = series_of(terms)
+  expect series.at_each(places) == places.map(t => series.at(t))
+}
+
 test "a cut loses nothing" (terms: Terms) {
   series = series_of(terms)
   (head, tail) = series.cut((terms.size + 1) / 2)

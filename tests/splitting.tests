@@ -55,3 +55,24 @@ test "a pole is unresolved, and doesn't spoil the rest or use up the budget" {
   for i, piece in f.pieces { expect piece.is_resolved == (i > 0) }
   for x in [1e-30, 0.001, 0.5] { expect (f.at(x).value() * x * x).is_near(1.0, 1e-12) }
 }
+
+test "a narrow feature that was seen before a split isn't lost after it" {
+  // The cosine is on top for less than 0.01 near 7.927.
+  f = capture(0.0, 10.0, x => max(x.sin(), (x * x).cos()))
+  expect f.at(7.927).value().is_near((7.927 * 7.927).cos(), 1e-12)
+}
+
+test "splitting stops near a pole, where the floats are too far apart to follow it" {
+  var calls = 0
+  f = capture(0.0, 2.0, x => {
+    calls += 1
+    x.tan()
+  })
+
+  expect calls < 20_000 and not f.is_resolved()
+  for piece in f.pieces {
+    expect piece.is_resolved or piece.interval.low.is_near(1.570796, 1e-5)
+  }
+
+  expect f.at(1.5).value().is_near((1.5).tan(), 1e-11)
+}
