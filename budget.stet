@@ -1,10 +1,14 @@
 // Every call of the function that's being captured is made here, and is paid for first.
 
 import ./interval { Interval }
-import ./problem { Problem }
 
 // The function's value at x. `noise` is how far off it may be, apart from its own rounding.
 internal data Sample { x: F64, value: F64, noise: F64 = 0.0 }
+
+// Returns the first place where a sample is infinite or NaN.
+internal fn first_hole(samples: [Sample]) -> F64? {
+  samples.first_where(sample => not sample.value.is_finite())?.x
+}
 
 // Allows `left` more calls, inside `interval`.
 internal type Budget { interval: Interval, internal readonly left: Size }
@@ -15,7 +19,7 @@ internal fn Budget.new(interval: Interval, calls: Size) -> Budget {
 
 // Samples `f` at every one of `xs`. If that's too many, it makes no call and returns none.
 internal fn Budget.sample<E>(edit self, xs: [F64], f: fn(F64) -> Sample fails E) -> List<Sample>?
-    fails Problem | E {
+    fails E {
   require xs.all(x => @interval.has(x))
   claim call.calls.size <= old @left - @left
   claim if succeeds { (result is none) == (xs.size > old @left) }
@@ -26,9 +30,7 @@ internal fn Budget.sample<E>(edit self, xs: [F64], f: fn(F64) -> Sample fails E)
   for done, x in xs {
     invariant call.calls.size == done
 
-    sample = call(x, f)
-    if not sample.value.is_finite() { fail Problem.not_finite(x) }
-    samples.push(sample)
+    samples.push(call(x, f))
   }
 
   samples

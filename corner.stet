@@ -5,9 +5,8 @@
 // times. At a jump in the function or in one of its first three derivatives, it shrinks 1, 2, 4 or
 // 8 times.
 
-import ./budget { Budget, Sample, call }
+import ./budget { Budget, Sample, call, first_hole }
 import ./interval { Interval }
-import ./problem { Problem }
 import ./series { largest_size }
 import ./transform { interleave }
 
@@ -27,17 +26,19 @@ internal fn find<E>(
   suspect: Interval,
   edit budget: Budget,
   f: fn(F64) -> Sample fails E,
-) -> Corner? fails Problem | E {
+) -> Corner? fails E {
   claim call.calls.size <= old budget.left - budget.left
 
-  var xs = List.filled_by(9, j => piece.off_the_ends(suspect.from_unit(F64(j - 4) / 4.0)))
-  var values = (try budget.sample(xs, f)).map(sample => sample.value)
-  rounding = F64.epsilon() * largest_size(values)
+  places = List.filled_by(9, j => piece.off_the_ends(suspect.from_unit(F64(j - 4) / 4.0)))
+  var samples = try budget.sample(places, f)
+  rounding = F64.epsilon() * largest_size(samples.map(sample => sample.value))
   var previous = 0.0, zooms = 0, smooth_run = 0
   loop {
     invariant call.calls.size <= old budget.left - budget.left
 
-    (first, difference) = roughest(values)
+    if first_hole(samples) is some(x) { return :inside(x) }
+    xs = samples.map(sample => sample.x)
+    (first, difference) = roughest(samples.map(sample => sample.value))
     smooth_run = if previous > smooth_shrink * difference { smooth_run + 1 } else { 0 }
     if smooth_run == smooth_zooms { return none }
 
@@ -52,9 +53,7 @@ internal fn find<E>(
     }
 
     middles = List.filled_by(4, j => xs[first + j] + (xs[first + j + 1] - xs[first + j]) / 2.0)
-    samples = try budget.sample(middles, f)
-    xs = interleave(xs[first..first + 5], middles)
-    values = interleave(values[first..first + 5], samples.map(sample => sample.value))
+    samples = interleave(samples[first..first + 5], try budget.sample(middles, f))
     previous = difference
     zooms += 1
   }

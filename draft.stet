@@ -1,6 +1,6 @@
 // The samples of a piece that's still being captured, and the test of whether they're enough.
 
-import ./budget { Budget, Sample, call }
+import ./budget { Budget, Sample, call, first_hole }
 import ./interval { Interval }
 import ./piece { Piece }
 import ./problem { Problem }
@@ -45,7 +45,7 @@ internal fn Draft.start<E>(
   degree: Degree,
   edit budget: Budget,
   f: fn(F64) -> Sample fails E,
-) -> Draft? fails Problem | E {
+) -> Draft? fails E {
   claim call.calls.size <= old budget.left - budget.left
   claim if succeeds and result is some(draft) { identical(draft.interval, interval) }
 
@@ -57,7 +57,7 @@ internal fn Draft.start<E>(
 // Doubles the degree, by sampling between the points that it has. Returns false if the budget
 // doesn't allow it.
 internal fn Draft.double<E>(edit self, edit budget: Budget, f: fn(F64) -> Sample fails E) -> Bool
-    fails Problem | E {
+    fails E {
   claim call.calls.size <= old budget.left - budget.left
   claim identical(@interval, old @interval)
 
@@ -85,9 +85,17 @@ internal fn Draft.degree(self) -> Degree { @on_grid.size - 1 }
 
 fn Draft.values(self) -> List<F64> { @on_grid.map(sample => sample.value) }
 
-// Returns the median size of the samples, which a pole doesn't inflate.
+// Returns a place where the function isn't finite, if it has sampled one. The interval can be split
+// there, unless that's true of an end, which means that the trouble is more than a single point.
+internal fn Draft.hole(self) -> F64? fails Problem {
+  if first_hole([@on_grid[0], @on_grid[@degree()]]) is some(x) { fail :not_finite(x) }
+  first_hole(@on_grid + @witnesses)
+}
+
+// Returns the median size of the finite samples, which a pole doesn't inflate.
 internal fn Draft.typical_size(self) -> F64 {
-  @on_grid.map(sample => sample.value.abs()).sorted()[@on_grid.size / 2]
+  sizes = @values().filter(value => value.is_finite()).map(value => value.abs()).sorted()
+  if sizes.is_empty() { 0.0 } else { sizes[sizes.size / 2] }
 }
 
 // Returns the piece that the samples give. It's resolved if the last quarter of its coefficients

@@ -120,15 +120,34 @@ fn run_round<E>(
 
     match take entry {
       :settled(piece) => next.push(:settled(piece))
-      :open(draft) => {
-        fit = draft.fit(tolerance, size)
-        better = if fit.is_resolved { none } else { improve(draft, whole, edit budget, f) }
-        next.append(better else [:settled(fit)])
-      }
+      :open(draft) => next.append(advance(draft, whole, tolerance, size, edit budget, f))
     }
   }
 
   next
+}
+
+// Gives a draft its turn, and returns what takes its place.
+fn advance<E>(
+  take draft: Draft,
+  whole: Interval,
+  tolerance: Tolerance,
+  size: F64,
+  edit budget: Budget,
+  f: fn(F64) -> Sample fails E,
+) -> List<Entry> {
+  claim call.calls.size <= old budget.left - budget.left
+  claim if succeeds {
+    covers(spans(result), (old draft).interval.low, (old draft).interval.high)
+  }
+
+  if draft.hole() is some(x) {
+    return split(draft, x, least_degree, edit budget, f) else fail Problem.not_finite(x)
+  }
+
+  fit = draft.fit(tolerance, size)
+  if fit.is_resolved { return [:settled(fit)] }
+  improve(draft, whole, edit budget, f) else [:settled(fit)]
 }
 
 // Returns a size that the function reaches on a hundredth of the interval or more. Small pieces
@@ -188,7 +207,7 @@ fn is_too_narrow(span: Interval, whole: Interval) -> Bool {
   span.width() <= max(fewest_floats * span.grain(), least_share * whole.width())
 }
 
-// Starts a draft on each side of x, or returns none if the budget doesn't allow both.
+// Starts a draft on each side of x, or returns none if there's no room or budget for both.
 fn split<E>(
   parent: Draft,
   x: F64,
@@ -196,12 +215,12 @@ fn split<E>(
   edit budget: Budget,
   f: fn(F64) -> Sample fails E,
 ) -> List<Entry>? {
-  require parent.interval.low < x < parent.interval.high
   claim call.calls.size <= old budget.left - budget.left
   claim if succeeds and result is some(entries) {
     covers(spans(entries), parent.interval.low, parent.interval.high)
   }
 
+  if not (parent.interval.low < x < parent.interval.high) { return none }
   if 2 * starting_cost(degree) > budget.left { return none }
   var left = try Draft.start(Interval { ..parent.interval, high: x }, degree, edit budget, f)
   var right = try Draft.start(Interval { ..parent.interval, low: x }, degree, edit budget, f)

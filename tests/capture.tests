@@ -96,7 +96,7 @@ test "bad intervals, places and values are refused" {
     each((1.0, 1.0), (2.0, 1.0), (0.0, F64.infinity()), (F64.nan(), 1.0), (-1e308, 1e308))
   expect capture(low, high, x => x) fails :bad_interval(_, _)
   expect capture(0.0, 1.0, x => x).at(each(-0.1, 1.1, F64.nan())) fails :outside_interval(_)
-  expect capture(-1.0, 1.0, x => 1.0 / x) fails :not_finite(_)
+  expect capture(-1.0, 1.0, x => 1.0 / x, budget: 20) fails :not_finite(_)
   expect capture(-1.0, 1.0, x => x.sqrt()) fails :not_finite(_)
 }
 

@@ -57,3 +57,22 @@ test "a semicircle is followed as closely as the floats near its ends allow" {
 test "a corner that the budget can't reach is unresolved" {
   expect not capture(-1.0, 1.0, x => (x - 0.3).abs(), budget: each(100, 135, 200)).is_resolved()
 }
+
+test "a single place where the function isn't defined becomes a break" {
+  sinc = capture(-5.0, 5.0, x => x.sin() / x)
+  expect breaks_of(sinc) == [0.0]
+  expect_close(sinc, x => x.sin() / x, 1e-13)
+  expect breaks_of(capture(0.0, 1.0, x => (x - 0.25) / (x - 0.25).abs())) == [0.25]
+}
+
+test "a pole is unresolved, whether or not a sample lands on it" {
+  pole = each(0.0, 0.3)
+  f = capture(-1.0, 1.0, x => 1.0 / (x - pole))
+  expect not f.at(pole).is_resolved()
+  expect f.at(0.9).value().is_near(1.0 / (0.9 - pole), 1e-12)
+}
+
+test "a stretch where the function isn't defined is refused" {
+  expect capture(-1.0, 1.0, x => (x * x - 0.01).sqrt()) fails :not_finite(_)
+  expect capture(-1.0, 1.0, _ => F64.nan()) fails :not_finite(_)
+}
