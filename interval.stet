@@ -15,6 +15,15 @@ pub fn Interval.width(self) -> F64 { @high - @low }
 
 pub fn Interval.has(self, x: F64) -> Bool { @low <= x <= @high }
 
+internal fn Interval.holds(self, other: Interval) -> Bool {
+  @low <= other.low and other.high <= @high
+}
+
+// Says whether the two share more than an end.
+internal fn Interval.overlaps(self, other: Interval) -> Bool {
+  @low < other.high and other.low < @high
+}
+
 // Returns about the largest gap between neighboring floats in the interval.
 internal fn Interval.grain(self) -> F64 {
   F64.epsilon() * max(max(@low.abs(), @high.abs()), F64.smallest_normal())
@@ -54,6 +63,46 @@ internal fn Interval.cut_at(self, breaks: [F64]) -> List<Interval> {
   parts
 }
 
+// What part number `first` of one list has in common with part number `second` of another.
+internal data Overlap { span: Interval, first: Size, second: Size }
+
+// Cuts `whole` wherever either list does.
+internal fn overlay(whole: Interval, firsts: [Interval], seconds: [Interval]) -> List<Overlap> {
+  proved require covers(firsts, whole.low, whole.high), covers(seconds, whole.low, whole.high)
+  claim covers(result.map(overlap => overlap.span), whole.low, whole.high)
+  claim every overlap in result { is_within(overlap, firsts, seconds) }
+
+  var overlaps = List<Overlap>(), first = 0, second = 0, low = whole.low
+  while low < whole.high {
+    invariant reaches(overlaps.map(overlap => overlap.span), whole.low, low)
+    invariant every overlap in overlaps { is_within(overlap, firsts, seconds) }
+    invariant low <= whole.high
+    invariant if low < whole.high {
+      first < firsts.size and firsts[first].low <= low < firsts[first].high
+    }
+
+    invariant if low < whole.high {
+      second < seconds.size and seconds[second].low <= low < seconds[second].high
+    }
+
+    proof in_order(firsts, whole.low, whole.high)
+    high = min(firsts[first].high, seconds[second].high)
+    overlaps.push(Overlap { span: Interval { low, high }, first, second })
+    if firsts[first].high == high { first += 1 }
+    if seconds[second].high == high { second += 1 }
+    low = high
+  }
+
+  overlaps
+}
+
+internal spec fn is_within(overlap: Overlap, firsts: [Interval], seconds: [Interval]) -> Bool {
+  overlap.first < firsts.size
+    and firsts[overlap.first].holds(overlap.span)
+    and overlap.second < seconds.size
+    and seconds[overlap.second].holds(overlap.span)
+}
+
 // Says that the parts run from `low` to `high`, and that each starts where the last one ended.
 internal spec fn covers(parts: [Interval], low: F64, high: F64) -> Bool {
   parts.size > 0
@@ -65,4 +114,26 @@ internal spec fn covers(parts: [Interval], low: F64, high: F64) -> Bool {
 // The same, for a list that's being built and may still be empty.
 internal spec fn reaches(parts: [Interval], low: F64, high: F64) -> Bool {
   if parts.size == 0 { low == high } else { covers(parts, low, high) }
+}
+
+// Parts that cover an interval stay inside it, and no two of them overlap.
+internal proof fn in_order(parts: [Interval], low: F64, high: F64) {
+  require covers(parts, low, high)
+  claim every span in parts { low <= span.low and span.high <= high }
+  claim every j in 0..parts.size {
+    every i in 0..j { parts[i].high <= parts[j].low }
+  }
+
+  if parts.size > 1 {
+    in_order(parts[..parts.size - 1], low, parts[parts.size - 1].low)
+  }
+}
+
+// Every number in the interval belongs to one of the parts.
+internal proof fn no_gap(parts: [Interval], low: F64, high: F64, x: F64) {
+  require covers(parts, low, high), low <= x < high
+  claim any i in 0..parts.size { parts[i].low <= x < parts[i].high }
+
+  last = parts[parts.size - 1]
+  if x < last.low { no_gap(parts[..parts.size - 1], low, last.low, x) }
 }

@@ -1,4 +1,4 @@
-import ./interval { Interval }
+import ./interval { Interval, covers, in_order, no_gap }
 import ./problem { Problem }
 import ./series { Series }
 
@@ -26,11 +26,109 @@ internal fn Piece.checked(
   Piece { interval, series, error, is_resolved }
 }
 
+// Makes a piece from the result of arithmetic on values as large as `size`. It drops the terms that
+// are only rounding, so that series don't grow with every step, and adds both to the error.
+internal fn Piece.computed(
+  interval: Interval,
+  series: Series,
+  size: F64,
+  error: F64,
+  is_resolved: Bool,
+) -> Piece fails Problem {
+  claim if succeeds {
+    identical(result.interval, interval) and result.is_resolved == is_resolved
+  }
+
+  rounding = F64.epsilon() * size
+  (kept, dropped) = series.cut(series.size_above(rounding / 2.0))
+  Piece.checked(interval, kept, error + dropped.bound() + 4.0 * rounding, is_resolved)
+}
+
 // Coefficient k multiplies T_k(t), where t runs from -1 to 1 across the piece's interval.
 pub fn Piece.coefficients(self) -> [F64] { @series.coefficients }
 
 internal fn Piece.at(self, x: F64) -> F64 { @series.at(@interval.to_unit(x)) }
 
+// Returns the piece on a part of its interval.
+internal fn Piece.restricted(self, span: Interval) -> Piece fails Problem {
+  claim if succeeds {
+    result.interval == span and result.is_resolved == @is_resolved
+  }
+
+  if span == @interval { return self }
+  series = @series.restricted(@interval.to_unit(span.low), @interval.to_unit(span.high))
+  Piece.computed(span, series, @series.bound(), @error, @is_resolved)
+}
+
+internal fn Piece.negated(self) -> Piece { Piece { ..self, series: @series.scaled(-1.0) } }
+
+internal fn Piece.plus(self, other: Piece) -> Piece fails Problem {
+  require @interval == other.interval
+  claim if succeeds {
+    result.interval == @interval and result.is_resolved == (@is_resolved and other.is_resolved)
+  }
+
+  size = max(@series.bound(), other.series.bound())
+  sum = @series.plus(other.series)
+  Piece.computed(@interval, sum, size, @error + other.error, @is_resolved and other.is_resolved)
+}
+
+internal fn Piece.times(self, other: Piece) -> Piece fails Problem {
+  require @interval == other.interval
+  claim if succeeds {
+    result.interval == @interval and result.is_resolved == (@is_resolved and other.is_resolved)
+  }
+
+  (size, other_size) = (@series.peak(), other.series.peak())
+  error = size * other.error + other_size * @error + @error * other.error
+  product = @series.times(other.series)
+  Piece.computed(@interval, product, size * other_size, error, @is_resolved and other.is_resolved)
+}
+
+// Says that whatever part of `results` lies over an unresolved one of `sources` is unresolved.
+internal spec fn keeps_marks(sources: [Piece], results: [Piece]) -> Bool {
+  every made in results { respects(sources, made) }
+}
+
+internal spec fn respects(sources: [Piece], made: Piece) -> Bool {
+  every source in sources {
+    if made.is_resolved and made.interval.overlaps(source.interval) { source.is_resolved }
+  }
+}
+
 internal spec fn intervals_of(pieces: [Piece]) -> [Interval] {
   pieces.map(each_piece => each_piece.interval)
+}
+
+// If the marks are kept, an unresolved source leaves at least one result unresolved.
+internal proof fn marks_survive(sources: [Piece], results: [Piece], whole: Interval) {
+  require covers(intervals_of(sources), whole.low, whole.high)
+  require covers(intervals_of(results), whole.low, whole.high)
+  require keeps_marks(sources, results)
+  claim if every made in results { made.is_resolved } {
+    every source in sources { source.is_resolved }
+  }
+
+  in_order(intervals_of(sources), whole.low, whole.high)
+  prove every i in 0..sources.size {
+    any j in 0..results.size { results[j].interval.overlaps(sources[i].interval) }
+  } by {
+    prove intervals_of(sources)[i] == sources[i].interval
+    no_gap(intervals_of(results), whole.low, whole.high, sources[i].interval.low)
+  }
+}
+
+// A piece that lies inside one source only has to keep that one's mark.
+internal proof fn marks_are_local(sources: [Piece], whole: Interval, at: Int, made: Piece) {
+  require covers(intervals_of(sources), whole.low, whole.high), 0 <= at < sources.size
+  require sources[at].interval.holds(made.interval), sources[at].is_resolved or not made.is_resolved
+  claim respects(sources, made)
+
+  in_order(intervals_of(sources), whole.low, whole.high)
+  prove every i in 0..sources.size {
+    i == at or not made.interval.overlaps(sources[i].interval)
+  } by {
+    prove intervals_of(sources)[i] == sources[i].interval
+    prove intervals_of(sources)[at] == sources[at].interval
+  }
 }

@@ -2,6 +2,8 @@
 pub type Problem =
   | bad_interval(F64, F64)
   | outside_interval(F64)
+  | different_intervals
+  | bad_constant(F64)
   | budget_too_small(Int)
   | not_finite(F64)
   | overflow
@@ -12,6 +14,8 @@ Problem is Shown {
     match self {
       :bad_interval(low, high) => "[{low}, {high}] isn't an interval with a finite, positive width"
       :outside_interval(x) => "{x} is outside the function's interval"
+      :different_intervals => "the two functions aren't on the same interval"
+      :bad_constant(number) => "{number} isn't a finite number"
       :budget_too_small(least) => "the budget has to be at least {least} calls"
       :not_finite(x) => "the function isn't finite at {x}"
       :overflow => "the result is too large for an F64"

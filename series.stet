@@ -59,6 +59,35 @@ internal fn Series.size_above(self, level: F64) -> Size {
   (@coefficients.find_last_where(c => not c.abs() <= level) else 0) + 1
 }
 
+// Returns about the largest size of its values. For a wave, that's well below `bound`.
+internal fn Series.peak(self) -> F64 { largest_size(@on_grid(transform.degree_for(2 * @size()))) }
+
+internal fn Series.plus(self, other: Series) -> Series {
+  var sum = @coefficients
+  sum.grow_to(other.size(), 0.0)
+  for k, coefficient in other.coefficients { sum[k] += coefficient }
+  Series { coefficients: sum }
+}
+
+internal fn Series.scaled(self, factor: F64) -> Series {
+  Series { coefficients: @coefficients.map(coefficient => coefficient * factor) }
+}
+
+internal fn Series.times(self, other: Series) -> Series {
+  size = @size() + other.size() - 1
+  degree = transform.degree_for(size)
+  var values = @on_grid(degree)
+  for j, value in other.on_grid(degree) { values[j] *= value }
+  Series.through(values).cut(size).0
+}
+
+// Returns the same polynomial from `low` to `high`, stretched to run from -1 to 1.
+internal fn Series.restricted(self, low: F64, high: F64) -> Series {
+  ts = transform.points(transform.degree_for(@size()))
+  values = @at_each(ts.map(t => low + (1.0 + t) / 2.0 * (high - low)))
+  Series.through(values).cut(@size()).0
+}
+
 internal fn sum_of_sizes(xs: [F64]) -> F64 {
   var total = 0.0
   for x in xs { total += x.abs() }

@@ -33,3 +33,12 @@ test "only small terms at the end are left out" {
   expect series.size_above(0.1) == 3
   expect series.size_above(9.0) == 1
 }
+
+test "arithmetic on series is arithmetic on their values" (first: Terms, second: Terms) {
+  (a, b) = (series_of(first), series_of(second))
+  for t in places {
+    expect a.plus(b).at(t).is_near(a.at(t) + b.at(t), 1e-11)
+    expect a.times(b).at(t).is_near(a.at(t) * b.at(t), 1e-10)
+    expect a.restricted(-0.25, 0.75).at(t).is_near(a.at(0.25 + t / 2.0), 1e-11)
+  }
+}

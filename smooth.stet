@@ -3,13 +3,16 @@
 
 pub module
 
+part arithmetic
+
 import ./answer
 import ./budget { Sample, call }
 import ./draft
-import ./interval { covers }
-import ./piece { intervals_of }
+import ./interval { covers, overlay }
+import ./piece { intervals_of, keeps_marks, marks_are_local, marks_survive }
 import ./problem
 import ./refine { refine }
+import ./series { Series }
 
 pub type Answer<T: Owned> = answer.Answer<T>
 pub type Interval = interval.Interval

@@ -1,4 +1,4 @@
-import smooth { Function }
+import smooth { Function, capture }
 
 // Expects a resolved function that's as near to `truth` as it says, and an estimate that's at most
 // `limit`. It looks at both ends of the interval, and at places inside every piece.
@@ -27,3 +27,22 @@ pub fn static(x: F64) -> F64 {
 
 // Returns the places where the pieces meet.
 pub fn breaks_of(f: Function) -> List<F64> { f.pieces[1..].map(piece => piece.interval.low) }
+
+// Returns 2 + x from 0 to 3, with enough noise from 1 to 2 to leave that part unresolved.
+pub fn spoiled_in_the_middle() -> Function {
+  capture(
+    0.0,
+    3.0,
+    x => 2.0 + x + if 1.0 < x < 2.0 { 1e-3 * static(x) } else { 0.0 },
+    budget: 60,
+    breaks: [1.0, 2.0],
+  )
+}
+
+// Expects just the pieces from `low` to `high` to be unresolved.
+pub fn expect_unresolved_between(f: Function, low: F64, high: F64) {
+  expect not f.is_resolved()
+  for piece in f.pieces {
+    expect piece.is_resolved == (piece.interval.high <= low or piece.interval.low >= high)
+  }
+}
