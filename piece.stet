@@ -85,6 +85,41 @@ internal fn Piece.times(self, other: Piece) -> Piece fails Problem {
   Piece.computed(@interval, product, size * other_size, error, @is_resolved and other.is_resolved)
 }
 
+internal fn Piece.derivative(self) -> Piece fails Problem {
+  claim if succeeds {
+    result.interval == @interval and result.is_resolved == @is_resolved
+  }
+
+  half_width = @interval.width() / 2.0
+  slopes = Series {
+    coefficients: @series.derivative().coefficients.map(slope => slope / half_width),
+  }
+
+  // The error is mostly in the terms just past the last, and T_n has slopes of up to n^2.
+  n = F64(@series.size() + 3)
+  Piece.checked(@interval, slopes, @error * n * n / half_width, @is_resolved)
+}
+
+internal fn Piece.integral(self) -> F64 { @series.mean() * @interval.width() }
+
+// Returns the antiderivative that carries on from where `previous` ends, or else from 0.
+internal fn Piece.antiderivative(self, previous: Piece?) -> Piece fails Problem {
+  claim if succeeds {
+    result.interval == @interval
+      and result.is_resolved == (@is_resolved and (previous?.is_resolved else true))
+  }
+
+  var areas = @series.antiderivative().scaled(@interval.width() / 2.0)
+  var error = @error * @interval.width(), is_resolved = @is_resolved
+  if previous is some(earlier) {
+    areas.coefficients[0] += earlier.series.at(1.0)
+    error += earlier.error
+    is_resolved = is_resolved and earlier.is_resolved
+  }
+
+  Piece.computed(@interval, areas, areas.bound(), error, is_resolved)
+}
+
 // Says that whatever part of `results` lies over an unresolved one of `sources` is unresolved.
 internal spec fn keeps_marks(sources: [Piece], results: [Piece]) -> Bool {
   every made in results { respects(sources, made) }

@@ -88,6 +88,41 @@ internal fn Series.restricted(self, low: F64, high: F64) -> Series {
   Series.through(values).cut(@size()).0
 }
 
+internal fn Series.derivative(self) -> Series {
+  var slopes = List.filled(@size() + 1, 0.0)
+  for k in reverse 1..@size() {
+    slopes[k - 1] = slopes[k + 1] + 2.0 * F64(k) * @coefficients[k]
+  }
+
+  slopes[0] /= 2.0
+  Series { coefficients: slopes[..max(@size() - 1, 1)] }
+}
+
+// Returns the antiderivative that's 0 at -1.
+internal fn Series.antiderivative(self) -> Series {
+  padded = @coefficients + [0.0, 0.0]
+  var areas = List.filled(@size() + 1, 0.0)
+  for k in reverse 1..areas.size {
+    below = if k == 1 { padded[0] } else { padded[k - 1] / 2.0 }
+    areas[k] = (below - padded[k + 1] / 2.0) / F64(k)
+
+    // T_k(-1) is 1 or -1, and the constant term has to cancel it.
+    areas[0] += if k % 2 == 1 { areas[k] } else { -areas[k] }
+  }
+
+  Series { coefficients: areas }
+}
+
+// Returns the average value. That of T_k is 1 / (1 - k^2), or 0 if k is odd.
+internal fn Series.mean(self) -> F64 {
+  var total = 0.0
+  for k in reverse 0..@size() {
+    if k % 2 == 0 { total += @coefficients[k] / (1.0 - F64(k) * F64(k)) }
+  }
+
+  total
+}
+
 internal fn sum_of_sizes(xs: [F64]) -> F64 {
   var total = 0.0
   for x in xs { total += x.abs() }

@@ -42,3 +42,14 @@ test "arithmetic on series is arithmetic on their values" (first: Terms, second:
     expect a.restricted(-0.25, 0.75).at(t).is_near(a.at(0.25 + t / 2.0), 1e-11)
   }
 }
+
+expect Series { coefficients: [0.0, 0.0, 0.0, 1.0] }.derivative().coefficients == [3.0, 0.0, 6.0]
+
+test "the antiderivative starts at 0, ends at twice the mean, and is undone by the derivative" (
+  terms: Terms,
+) {
+  series = series_of(terms)
+  areas = series.antiderivative()
+  expect areas.at(-1.0).is_near(0.0, 1e-13) and areas.at(1.0).is_near(2.0 * series.mean(), 1e-13)
+  for t in places { expect areas.derivative().at(t).is_near(series.at(t), 1e-11) }
+}

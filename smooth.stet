@@ -3,12 +3,13 @@
 
 pub module
 
-part arithmetic
+part arithmetic, calculus
 
+import math
 import ./answer
 import ./budget { Sample, call }
 import ./draft
-import ./interval { covers, overlay }
+import ./interval { covers, in_order, overlay, reaches }
 import ./piece { intervals_of, keeps_marks, marks_are_local, marks_survive }
 import ./problem
 import ./refine { refine }
@@ -56,7 +57,20 @@ pub fn Function.is_resolved(self) -> Bool {
 
 // Returns the value at x. Where two pieces meet, it's the value on the right.
 pub fn Function.at(self, x: F64) -> Answer<F64> fails Problem {
+  claim if succeeds and result.is_resolved() {
+    every source in @pieces {
+      if source.interval.low <= x < source.interval.high { source.is_resolved }
+    }
+  }
+
+  claim if succeeds and x == @interval.high {
+    result.is_resolved() == @pieces[@pieces.size - 1].is_resolved
+  }
+
+  claim if succeeds and @is_resolved() { result.is_resolved() }
+
   if not @interval.has(x) { fail :outside_interval(x) }
+  proof in_order(intervals_of(@pieces), @interval.low, @interval.high)
   found = @pieces[@index_at(x)]
   Answer.of(finite(found.at(x)), found.is_resolved)
 }
@@ -70,8 +84,42 @@ pub fn Function.error(self) -> Answer<F64> {
   Answer.of(largest, @is_resolved())
 }
 
+// Returns the same function on a part of its interval.
+pub fn Function.restricted(self, low: F64, high: F64) -> Function fails Problem {
+  claim if succeeds { result.interval.low == low and result.interval.high == high }
+  claim if succeeds { keeps_marks(@pieces, result.pieces) }
+  claim if succeeds and @is_resolved() { result.is_resolved() }
+
+  span = Interval.checked(low, high)
+  if not @interval.has(low) { fail :outside_interval(low) }
+  if not @interval.has(high) { fail :outside_interval(high) }
+  var pieces = List<Piece>(), at = @index_at(low), reached = low
+  while reached < high {
+    invariant reached <= high and reaches(intervals_of(pieces), low, reached)
+    invariant if reached < high {
+      0 <= at < @pieces.size and @pieces[at].interval.low <= reached < @pieces[at].interval.high
+    }
+
+    invariant keeps_marks(@pieces, pieces)
+    invariant if @is_resolved() { pieces.all(made => made.is_resolved) }
+
+    next =
+      @pieces[at].restricted(Interval { low: reached, high: min(@pieces[at].interval.high, high) })
+    proof marks_are_local(@pieces, @interval, at, next)
+    pieces.push(next)
+    reached = next.interval.high
+    at += 1
+  }
+
+  Function { interval: span, pieces }
+}
+
 // Returns the position of the piece that x belongs to.
 fn Function.index_at(self, x: F64) -> Int {
+  require @interval.has(x)
+  claim 0 <= result < @pieces.size and @pieces[result].interval.low <= x
+  claim x < @pieces[result].interval.high or result == @pieces.size - 1
+
   @pieces[..@pieces.size - 1].partition_point(earlier => earlier.interval.high <= x)
 }
 
