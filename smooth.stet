@@ -3,7 +3,7 @@
 
 pub module
 
-part arithmetic, calculus
+part arithmetic, calculus, search
 
 import math
 import ./answer
@@ -12,12 +12,14 @@ import ./draft
 import ./interval { covers, in_order, overlay, reaches }
 import ./piece { intervals_of, keeps_marks, marks_are_local, marks_survive }
 import ./problem
+import ./profile { Profile }
 import ./refine { refine }
 import ./series { Series }
 
 pub type Answer<T: Owned> = answer.Answer<T>
 pub type Interval = interval.Interval
 pub type Piece = piece.Piece
+pub type Point = profile.Point
 pub type Problem = problem.Problem
 pub type Tolerance = draft.Tolerance
 
