@@ -2,6 +2,15 @@
 
 part of smooth
 
+// Returns every place where the function is zero, to within its error, from left to right. A jump
+// across zero isn't one.
+pub fn Function.roots(self) -> Answer<List<Root>> {
+  claim result.is_resolved() == @is_resolved()
+
+  stretches = @pieces.flat_map(source => Profile(source).stretches_at(0.0))
+  Answer.of(roots_of(stretches), @is_resolved())
+}
+
 // Returns the highest point. At a jump, that may be the limit from the left.
 pub fn Function.maximum(self) -> Answer<Point> {
   claim result.is_resolved() == @is_resolved()

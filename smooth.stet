@@ -14,6 +14,7 @@ import ./piece { intervals_of, keeps_marks, marks_are_local, marks_survive }
 import ./problem
 import ./profile { Profile }
 import ./refine { refine }
+import ./roots { roots_of }
 import ./series { Series }
 
 pub type Answer<T: Owned> = answer.Answer<T>
@@ -21,6 +22,7 @@ pub type Interval = interval.Interval
 pub type Piece = piece.Piece
 pub type Point = profile.Point
 pub type Problem = problem.Problem
+pub type Root = roots.Root
 pub type Tolerance = draft.Tolerance
 
 pub const default_budget = 100_000
