@@ -60,6 +60,10 @@ internal fn Piece.restricted(self, span: Interval) -> Piece fails Problem {
   Piece.computed(span, series, @series.bound(), @error, @is_resolved)
 }
 
+internal fn Piece.unresolved_unless(self, is_sound: Bool) -> Piece {
+  Piece { ..self, is_resolved: @is_resolved and is_sound }
+}
+
 internal fn Piece.negated(self) -> Piece { Piece { ..self, series: @series.scaled(-1.0) } }
 
 internal fn Piece.plus(self, other: Piece) -> Piece fails Problem {
@@ -165,5 +169,35 @@ internal proof fn marks_are_local(sources: [Piece], whole: Interval, at: Int, ma
   } by {
     prove intervals_of(sources)[i] == sources[i].interval
     prove intervals_of(sources)[at] == sources[at].interval
+  }
+}
+
+// Marks that are kept by each of two steps are kept by both.
+internal proof fn marks_pass_through(
+  sources: [Piece],
+  between: [Piece],
+  results: [Piece],
+  whole: Interval,
+) {
+  require covers(intervals_of(sources), whole.low, whole.high)
+  require covers(intervals_of(between), whole.low, whole.high)
+  require keeps_marks(sources, between), keeps_marks(between, results)
+  claim keeps_marks(sources, results)
+
+  in_order(intervals_of(sources), whole.low, whole.high)
+  prove every made in results { respects(sources, made) } by {
+    prove every i in 0..sources.size {
+      if made.is_resolved and made.interval.overlaps(sources[i].interval) { sources[i].is_resolved }
+    } by {
+      prove intervals_of(sources)[i] == sources[i].interval
+      if made.interval.overlaps(sources[i].interval) {
+        no_gap(
+          intervals_of(between),
+          whole.low,
+          whole.high,
+          max(made.interval.low, sources[i].interval.low),
+        )
+      }
+    }
   }
 }

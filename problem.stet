@@ -6,6 +6,7 @@ pub type Problem =
   | bad_constant(F64)
   | budget_too_small(Int)
   | not_finite(F64)
+  | division_by_zero(F64)
   | overflow
   | unresolved
 
@@ -18,6 +19,7 @@ Problem is Shown {
       :bad_constant(number) => "{number} isn't a finite number"
       :budget_too_small(least) => "the budget has to be at least {least} calls"
       :not_finite(x) => "the function isn't finite at {x}"
+      :division_by_zero(x) => "the divisor can't be told from zero at {x}"
       :overflow => "the result is too large for an F64"
       :unresolved => "the answer was computed from an unresolved piece"
     }

@@ -3,14 +3,14 @@
 
 pub module
 
-part arithmetic, calculus, search
+part arithmetic, calculus, composition, search
 
 import math
 import ./answer
 import ./budget { Sample, call }
-import ./draft
+import ./draft { starting_cost }
 import ./interval { covers, in_order, overlay, reaches }
-import ./piece { intervals_of, keeps_marks, marks_are_local, marks_survive }
+import ./piece { intervals_of, keeps_marks, marks_are_local, marks_pass_through, marks_survive }
 import ./problem
 import ./profile { Profile }
 import ./refine { refine }
