@@ -29,6 +29,81 @@ pub fn Function.map<E>(
   @lend_marks(pieces)
 }
 
+// Returns the function x => self(inner(x)), from at most `budget` samples of the two series. It
+// fails if `inner` goes outside this function's interval by more than its error.
+pub fn Function.after(
+  self,
+  inner: Function,
+  budget: Size = default_composing_budget,
+  tolerance: Tolerance = default_tolerance,
+) -> Function fails Problem {
+  claim if succeeds { result.comes_from(inner) }
+
+  // Between these cuts, one piece of `inner` feeds one piece of this function. The mean says which,
+  // since any one value could be right at a break.
+  parts = inner.interval.cut_at(inner.pieces.flat_map(source => @cuts_for(source)))
+  feeds = parts.map(span => inner.pieces[inner.index_at(span.low)].restricted(span))
+  means = feeds.map(feed => feed.series.mean())
+  sampled = refine(inner.interval, parts, budget, tolerance, x => {
+    source = inner.pieces[inner.index_at(x)]
+    fed = @pieces[@index_nearest(means[part_at(parts, x)])]
+    @sample_after(fed, x, source.at(x), source.error)
+  })
+
+  inner.lend_marks(sampled.map(made => {
+    at = part_at(parts, made.interval.low)
+    reached = @pieces_between(means[at] - feeds[at].error, means[at] + feeds[at].error)
+    made.unresolved_unless(reached.all(fed => fed.is_resolved))
+  }))
+}
+
+// Returns where `source` starts, and where its values pass from one of these pieces to another.
+fn Function.cuts_for(self, source: Piece) -> List<F64> fails Problem {
+  shape = Profile(source)
+  var lowest = F64.infinity(), highest = -F64.infinity()
+  for point in shape.points() {
+    if point.y < @interval.low - source.error or point.y > @interval.high + source.error {
+      fail :outside_interval(point.y)
+    }
+
+    (lowest, highest) = (min(lowest, point.y), max(highest, point.y))
+  }
+
+  var cuts: List<F64> = [source.interval.low]
+  for fed in @pieces_between(lowest - source.error, highest + source.error) {
+    entries = roots_of(shape.stretches_at(fed.interval.low))
+    if fed.is_resolved {
+      cuts.append(entries.map(root => root.x))
+    } else {
+      // Wherever the values are within their error of this piece, they may be in it.
+      exits = roots_of(shape.stretches_at(fed.interval.high))
+      for root in entries + exits { cuts.extend([root.low, root.high]) }
+    }
+  }
+
+  cuts
+}
+
+fn Function.pieces_between(self, low: F64, high: F64) -> [Piece] {
+  @pieces[@index_nearest(low)..@index_nearest(high) + 1]
+}
+
+fn Function.index_nearest(self, y: F64) -> Int { @index_at(y.clamp(@interval.low, @interval.high)) }
+
+fn part_at(parts: [Interval], x: F64) -> Int {
+  parts[..parts.size - 1].partition_point(earlier => earlier.high <= x)
+}
+
+// Samples the piece `fed` at y. The error may have put y just outside it, and beyond a jump.
+fn Function.sample_after(self, fed: Piece, x: F64, y: F64, error: F64) -> Sample {
+  inside = y.clamp(fed.interval.low, fed.interval.high)
+  nearby = carry_error(x, inside, error, near => {
+    if @interval.has(near) { @pieces[@index_at(near)].at(near) } else { F64.nan() }
+  })
+
+  Sample { x, value: fed.at(inside), noise: nearby.noise + fed.error }
+}
+
 // Fails if the divisor can't be told from zero somewhere.
 pub fn Function.divided_by(
   self,

@@ -1,5 +1,7 @@
-import smooth { capture, identity }
-import ./helpers { expect_close, expect_unresolved_between, spoiled_in_the_middle, static }
+import smooth { capture, constant, identity }
+import ./helpers {
+  breaks_of, expect_close, expect_unresolved_between, spoiled_in_the_middle, static,
+}
 
 type Calls = Int where 0 <= it <= 2000
 
@@ -58,4 +60,49 @@ test "an unresolved piece stays so, however smooth the formula makes it" {
   (bad, good) = (spoiled_in_the_middle(), identity(0.0, 3.0).shifted(1.0))
   made = each(bad.map(y => y.ln()), bad.map(_ => 1.0), bad.divided_by(good), good.divided_by(bad))
   expect_unresolved_between(made, 1.0, 2.0)
+}
+
+test "two captured functions compose" {
+  (outer, inner) = (capture(-1.0, 1.0, x => x.exp()), capture(0.0, 9.0, x => x.sin()))
+  expect_close(outer.after(inner), x => x.sin().exp(), 1e-12)
+}
+
+test "a composition breaks where the inner function crosses a break of the outer one" {
+  f = capture(0.0, 4.0, x => x.floor()).after(capture(-1.9, 1.9, x => x * x))
+  (root_of_2, root_of_3) = ((2.0).sqrt(), (3.0).sqrt())
+  places = [-root_of_3, -root_of_2, -1.0, 0.0, 1.0, root_of_2, root_of_3]
+  expect breaks_of(f).map(x => x.round_to(12)) == places.map(x => x.round_to(12))
+  expect_close(f, x => (x * x).floor(), 1e-13)
+}
+
+test "the inner function may rest on a break, or fade into one" {
+  outer = capture(-1.0, 1.0, x => x.abs())
+  expect_close(outer.after(constant(0.0, 1.0, 0.0)), _ => 0.0, 1e-13)
+  expect_close(outer.after(capture(-30.0, 9.0, x => -(-x * x).exp())), x => (-x * x).exp(), 1e-12)
+}
+
+test "an outer function with very narrow pieces composes" {
+  f = capture(0.0, 1.0, x => x.sqrt()).after(capture(-1.0, 0.9, x => x * x))
+  expect_close(f, x => x.abs(), 5e-6)
+}
+
+test "the inner function has to stay in the outer one's interval" {
+  expect identity(0.0, 1.0).after(capture(0.0, 3.0, x => 1.001 * x.sin())) fails :outside_interval(
+    _
+  )
+}
+
+test "a composition is unresolved where it uses an unresolved piece of either function" {
+  bad = spoiled_in_the_middle()
+  expect_unresolved_between(identity(0.0, 9.0).after(bad), 1.0, 2.0)
+  halved = bad.after(identity(0.0, 1.5).scaled(2.0))
+  for x in [0.0, 0.499, 1.001, 1.5] { expect halved.at(x).is_resolved() }
+  for x in [0.5, 0.75, 1.0] { expect not halved.at(x).is_resolved() }
+  expect bad.after(identity(2.1, 3.0)).is_resolved()
+}
+
+test "an unresolved piece isn't skipped for being narrower than the inner function's error" {
+  logarithm = capture(0.0, 1.0, x => x.ln()).after(identity(0.0, 1.0))
+  expect not logarithm.at(0.0).is_resolved()
+  expect logarithm.at(0.5).value().is_near((0.5).ln(), 1e-12)
 }
