@@ -2,8 +2,17 @@
 
 import ./interval { Interval }
 
-// The function's value at x. `noise` is how far off it may be, apart from its own rounding.
-internal data Sample { x: F64, value: F64, noise: F64 = 0.0 }
+// The function's value at x. The other fields are for a value that's computed from a series.
+internal data Sample {
+  x: F64,
+  value: F64,
+  // How far off the value may be, because the series is.
+  error: F64 = 0.0,
+  // The part of that which is rounding, and so differs from each sample to the next.
+  jitter: F64 = 0.0,
+  // The size of the series that gave the value. Next to that, a small value's digits mean little.
+  scale: F64 = 0.0,
+}
 
 // Returns the first place where a sample is infinite or NaN.
 internal fn first_hole(samples: [Sample]) -> F64? {

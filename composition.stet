@@ -5,8 +5,8 @@ part of smooth
 // Series are cheap to sample, so composing has a larger default budget than capturing.
 pub const default_composing_budget = 1_000_000
 
-// A sample of `map` calls its function at a value, and at one error's distance to each side.
-const calls_per_sample = 3
+// The most calls that `carry_error` makes.
+const calls_per_sample = 4
 
 // Returns the function x => outer(self(x)), with at most `budget` calls of `outer`. To see how the
 // error carries over, it also calls `outer` slightly beyond this function's values, where it may
@@ -23,7 +23,7 @@ pub fn Function.map<E>(
   if budget < least { fail Problem.budget_too_small(least) }
   pieces = refine(@interval, @intervals(), budget / calls_per_sample, tolerance, x => {
     source = @pieces[@index_at(x)]
-    carry_error(x, source.at(x), source.error, outer)
+    carry_error(x, source.at(x), source, outer)
   })
 
   @lend_marks(pieces)
@@ -45,9 +45,8 @@ pub fn Function.after(
   feeds = parts.map(span => inner.pieces[inner.index_at(span.low)].restricted(span))
   means = feeds.map(feed => feed.series.mean())
   sampled = refine(inner.interval, parts, budget, tolerance, x => {
-    source = inner.pieces[inner.index_at(x)]
     fed = @pieces[@index_nearest(means[part_at(parts, x)])]
-    @sample_after(fed, x, source.at(x), source.error)
+    @sample_after(fed, inner.pieces[inner.index_at(x)], x)
   })
 
   inner.lend_marks(sampled.map(made => {
@@ -94,14 +93,20 @@ fn part_at(parts: [Interval], x: F64) -> Int {
   parts[..parts.size - 1].partition_point(earlier => earlier.high <= x)
 }
 
-// Samples the piece `fed` at y. The error may have put y just outside it, and beyond a jump.
-fn Function.sample_after(self, fed: Piece, x: F64, y: F64, error: F64) -> Sample {
-  inside = y.clamp(fed.interval.low, fed.interval.high)
-  nearby = carry_error(x, inside, error, near => {
+// Samples fed(source(x)). The error may have put source(x) just outside `fed`, and beyond a jump.
+fn Function.sample_after(self, fed: Piece, source: Piece, x: F64) -> Sample {
+  y = source.at(x).clamp(fed.interval.low, fed.interval.high)
+  carried = carry_error(x, y, source, near => {
     if @interval.has(near) { @pieces[@index_at(near)].at(near) } else { F64.nan() }
   })
 
-  Sample { x, value: fed.at(inside), noise: nearby.noise + fed.error }
+  Sample {
+    x,
+    value: fed.at(y),
+    error: carried.error + fed.error,
+    jitter: carried.jitter + fed.rounding(),
+    scale: fed.series.bound(),
+  }
 }
 
 // Fails if the divisor can't be told from zero somewhere.
@@ -121,18 +126,23 @@ pub fn Function.divided_by(
   quotient
 }
 
-// Returns the sample outer(y), with how far it may be off if y is off by `error`.
-fn carry_error<E>(x: F64, y: F64, error: F64, outer: fn(F64) -> F64 fails E) -> Sample fails E {
-  (below, middle, above) = (outer(y - error), outer(y), outer(y + error))
-
-  // The error may have put y just outside the domain, as with the square root of a square.
-  if middle.is_nan() {
-    return Sample { x, value: if above.is_nan() { below } else { above } }
+// Returns the sample outer(y), with how far off it may be, given that y is a value of `source`.
+fn carry_error<E>(x: F64, y: F64, source: Piece, outer: fn(F64) -> F64 fails E) -> Sample fails E {
+  step = source.error
+  (below, middle, above) = (outer(y - step), outer(y), outer(y + step))
+  (value, error) = if middle.is_finite() {
+    // One side may be beyond a jump or outside the domain, so the gentler one is used.
+    (middle, 2.0 * (middle - below).abs().min_ignoring_nan((above - middle).abs()))
+  } else if above.is_finite() {
+    // The error may have put y just outside the domain, as with the square root of a square.
+    (above, 4.0 * (outer(y + 2.0 * step) - above).abs())
+  } else {
+    (below, 4.0 * (outer(y - 2.0 * step) - below).abs())
   }
 
-  // The other side may be beyond a jump or outside the domain, so the gentler one is used, doubled.
-  change = (middle - below).abs().min_ignoring_nan((above - middle).abs())
-  Sample { x, value: middle, noise: if change.is_nan() { 0.0 } else { 2.0 * change } }
+  // If `outer` is defined at just one place nearby, then there's no other value to be had.
+  if not error.is_finite() or step == 0.0 { return Sample { x, value } }
+  Sample { x, value, error, jitter: error * min(source.rounding() / step, 1.0) }
 }
 
 // Makes a function of `pieces`, which were computed from this one and so take on its marks.

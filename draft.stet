@@ -72,9 +72,9 @@ internal fn Draft.double<E>(edit self, edit budget: Budget, f: fn(F64) -> Sample
 internal fn Draft.inherit(edit self, parent: Draft) {
   claim identical(@interval, old @interval)
 
-  for sample in parent.on_grid + parent.witnesses {
-    if @interval.off_the_ends(sample.x) == sample.x { @witnesses.push(sample) }
-  }
+  (first, last) = (@on_grid[0].x, @on_grid[@degree()].x)
+  @witnesses.append(parent.on_grid.filter(sample => first <= sample.x <= last))
+  @witnesses.append(parent.witnesses.filter(sample => first <= sample.x <= last))
 }
 
 fn places(interval: Interval, ts: [F64]) -> List<F64> {
@@ -89,14 +89,17 @@ fn Draft.values(self) -> List<F64> { @on_grid.map(sample => sample.value) }
 // there, unless that's true of an end, which means that the trouble is more than a single point.
 internal fn Draft.hole(self) -> F64? fails Problem {
   if first_hole([@on_grid[0], @on_grid[@degree()]]) is some(x) { fail :not_finite(x) }
-  first_hole(@on_grid + @witnesses)
+  first_hole(@on_grid) else first_hole(@witnesses)
 }
 
-// Returns the median size of the finite samples, which a pole doesn't inflate.
+// Returns the size of the finite samples, in a way that a pole doesn't inflate.
 internal fn Draft.typical_size(self) -> F64 {
-  sizes = @values().filter(value => value.is_finite()).map(value => value.abs()).sorted()
-  if sizes.is_empty() { 0.0 } else { sizes[sizes.size / 2] }
+  sizes = @values().filter(value => value.is_finite()).map(value => value.abs())
+  if sizes.is_empty() { 0.0 } else { nearly_largest(sizes) }
 }
+
+// Returns the largest of `xs` once the top eighth is left out, so that a spike doesn't count.
+fn nearly_largest(xs: [F64]) -> F64 { xs.sorted()[xs.size * 7 / 8] }
 
 // Returns the piece that the samples give. It's resolved if the last quarter of its coefficients
 // is negligible, and it also agrees with its witnesses. What's negligible depends on the piece's
@@ -106,11 +109,11 @@ internal fn Draft.fit(self, tolerance: Tolerance, overall_size: F64) -> Piece fa
 
   degree = @degree()
   own_size = largest_size(@values())
-  size = max(own_size, overall_size)
+  size = max(max(own_size, overall_size), largest_size(@on_grid.map(sample => sample.scale)))
   rounding = @rounding()
-  noise = largest_size(@on_grid.map(sample => sample.noise))
+  inherited = largest_size(@on_grid.map(sample => sample.error))
   negligible = max(
-    max(tolerance * size, min(rounding + noise, rounding_ceiling * size)),
+    max(tolerance * size, min(rounding + inherited, rounding_ceiling * size)),
     F64.smallest_normal(),
   )
 
@@ -122,14 +125,13 @@ internal fn Draft.fit(self, tolerance: Tolerance, overall_size: F64) -> Piece fa
   miss = @miss_at_witnesses(kept)
 
   has_died_away = largest_size(tail.on_grid(degree)) <= negligible or has_leveled_off(whole, size)
-  is_resolved = degree >= least_degree and has_died_away and miss <= safety * max(lost, negligible)
-  series = if is_resolved { kept } else { whole }
-  Piece.checked(
-    @interval,
-    series,
-    max(max(safety * lost, 2.0 * miss), rounding) + noise,
-    is_resolved,
-  )
+  agrees = miss <= safety * max(lost, negligible)
+
+  // Samples that are mostly rounding can be equal by accident, which shows nothing.
+  is_legible = @on_grid.all(sample => sample.jitter <= max(tolerance, rounding_ceiling) * size)
+  is_resolved = degree >= least_degree and has_died_away and agrees and is_legible
+  error = max(max(safety * lost, 2.0 * miss), rounding) + inherited
+  Piece.checked(@interval, if is_resolved { kept } else { whole }, error, is_resolved)
 }
 
 // Returns the few cells of the grid where the last coefficients add up to the most. If there's a
@@ -143,7 +145,9 @@ internal fn Draft.roughest_part(self) -> Interval {
 }
 
 // Says whether the last coefficients are no more than rounding, which more samples won't cure.
-internal fn Draft.is_lost_in_rounding(self) -> Bool { largest_size(@residual()) <= @rounding() }
+internal fn Draft.is_lost_in_rounding(self) -> Bool {
+  largest_size(@residual()) <= @rounding() + nearly_largest(@on_grid.map(sample => sample.jitter))
+}
 
 // Returns what the last coefficients add up to at each point of the grid.
 fn Draft.residual(self) -> List<F64> { last_quarter(Series.through(@values())).on_grid(@degree()) }

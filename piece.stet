@@ -49,6 +49,9 @@ pub fn Piece.coefficients(self) -> [F64] { @series.coefficients }
 
 internal fn Piece.at(self, x: F64) -> F64 { @series.at(@interval.to_unit(x)) }
 
+// Returns about how much rounding there is in a value.
+internal fn Piece.rounding(self) -> F64 { 2.0 * F64.epsilon() * @series.bound() }
+
 // Returns the piece on a part of its interval.
 internal fn Piece.restricted(self, span: Interval) -> Piece fails Problem {
   claim if succeeds {

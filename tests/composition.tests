@@ -36,7 +36,7 @@ test "a formula is called no more often than its budget allows" (budget: Calls) 
     calls += 1
     (40.0 * y).sin().abs()
   }, budget) catch e {
-    expect e == :budget_too_small(24) and budget < 24 and calls == 0
+    expect e == :budget_too_small(32) and budget < 32 and calls == 0
     return
   }
 
@@ -105,4 +105,16 @@ test "an unresolved piece isn't skipped for being narrower than the inner functi
   logarithm = capture(0.0, 1.0, x => x.ln()).after(identity(0.0, 1.0))
   expect not logarithm.at(0.0).is_resolved()
   expect logarithm.at(0.5).value().is_near((0.5).ln(), 1e-12)
+}
+
+test "a formula that blows up leaves a few unresolved pieces there" {
+  x = identity(0.0, 1.0)
+  f = each(x.map(y => y.ln()), x.map(y => 1.0 / y), x.shifted(-1.0).map(y => (y + 1.0).ln()))
+  expect f.pieces.size < 30
+  expect not f.at(0.0).is_resolved() and f.at(1e-6).is_resolved()
+}
+
+test "a coarse inner function doesn't keep a corner from being resolved" {
+  coarse = capture(-1.0, 2.0, x => x + 1e-3 * static(x), tolerance: 1e-2)
+  expect coarse.map(y => y.abs()).is_resolved()
 }
