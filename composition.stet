@@ -21,7 +21,10 @@ pub fn Function.map<E>(
 
   least = calls_per_sample * starting_cost(1) * @pieces.size
   if budget < least { fail Problem.budget_too_small(least) }
-  pieces = refine(@interval, @intervals(), budget / calls_per_sample, tolerance, x => {
+
+  // Where this function turns, it may dip past a corner of `outer` too briefly for a grid to see.
+  turns = @ends_and_turns().map(point => point.x).sorted()
+  pieces = refine(@interval, @intervals(), turns, budget / calls_per_sample, tolerance, x => {
     source = @pieces[@index_at(x)]
     carry_error(x, source.at(x), source, outer)
   })
@@ -44,7 +47,7 @@ pub fn Function.after(
   parts = inner.interval.cut_at(inner.pieces.flat_map(source => @cuts_for(source)))
   feeds = parts.map(span => inner.pieces[inner.index_at(span.low)].restricted(span))
   means = feeds.map(feed => feed.series.mean())
-  sampled = refine(inner.interval, parts, budget, tolerance, x => {
+  sampled = refine(inner.interval, parts, [], budget, tolerance, x => {
     fed = @pieces[@index_nearest(means[part_at(parts, x)])]
     @sample_after(fed, inner.pieces[inner.index_at(x)], x)
   })

@@ -28,11 +28,14 @@ const plateau_degree = 128
 // The coefficients beyond the grid are unseen, so the error is put at a multiple of what's seen.
 const safety = 8.0
 
+// A witness that's missed by this many times the residual has seen something that the grid hasn't.
+const unseen_ratio = 100.0
+
 internal type Draft {
   internal readonly interval: Interval,
   on_grid: List<Sample>,
-  // The probes, and what was sampled here before a split. A resolved piece has to agree with them,
-  // so a narrow spike that has been seen once isn't lost.
+  // The probes, any landmarks, and what was sampled here before a split. A resolved piece has to
+  // agree with them, so a narrow spike that has been seen once isn't lost.
   witnesses: List<Sample>,
 }
 
@@ -75,6 +78,21 @@ internal fn Draft.inherit(edit self, parent: Draft) {
   (first, last) = (@on_grid[0].x, @on_grid[@degree()].x)
   @witnesses.append(parent.on_grid.filter(sample => first <= sample.x <= last))
   @witnesses.append(parent.witnesses.filter(sample => first <= sample.x <= last))
+}
+
+// Samples more witnesses, unless the budget doesn't allow it.
+internal fn Draft.look_at<E>(
+  edit self,
+  xs: [F64],
+  edit budget: Budget,
+  f: fn(F64) -> Sample fails E,
+) fails E {
+  claim call.calls.size <= old budget.left - budget.left
+  claim identical(@interval, old @interval)
+
+  if budget.sample(xs.map(x => @interval.off_the_ends(x)), f) is some(samples) {
+    @witnesses.append(samples)
+  }
 }
 
 fn places(interval: Interval, ts: [F64]) -> List<F64> {
@@ -122,7 +140,7 @@ internal fn Draft.fit(self, tolerance: Tolerance, overall_size: F64) -> Piece fa
   level = max(2.0 * largest_size(tail.coefficients), F64.epsilon() * own_size)
   (kept, dropped) = whole.cut(whole.size_above(level))
   lost = largest_size(dropped.on_grid(degree))
-  miss = @miss_at_witnesses(kept)
+  miss = largest_size(@misses(kept))
 
   has_died_away = largest_size(tail.on_grid(degree)) <= negligible or has_leveled_off(whole, size)
   agrees = miss <= safety * max(lost, negligible)
@@ -134,19 +152,30 @@ internal fn Draft.fit(self, tolerance: Tolerance, overall_size: F64) -> Piece fa
   Piece.checked(@interval, if is_resolved { kept } else { whole }, error, is_resolved)
 }
 
-// Returns the few cells of the grid where the last coefficients add up to the most. If there's a
-// corner, it's there.
+// Returns where a corner is most likely to be. That's the few cells of the grid where the last
+// coefficients add up to the most, unless a witness shows something that the grid has missed.
 internal fn Draft.roughest_part(self) -> Interval {
-  peak = @residual().find_max_by(value => value.abs()) else panic("a grid has points")
+  residual = @residual()
+  peak = residual.find_max_by(value => value.abs()) else panic("a grid has points")
+  misses = @misses(Series.through(@values()))
+  if misses.find_max_by(miss => miss.abs()) is some(worst)
+      and misses[worst].abs() > unseen_ratio * residual[peak].abs() {
+    x = @witnesses[worst].x
+    reach = min(@interval.width() / F64(@degree()), min(x - @interval.low, @interval.high - x))
+    if x - reach < x + reach { return Interval { low: x - reach, high: x + reach } }
+  }
+
   ts = transform.points(@degree())
   low = @interval.from_unit(ts[max(peak - 4, 0)])
   high = @interval.from_unit(ts[min(peak + 4, @degree())])
   if low < high { Interval { low, high } } else { @interval }
 }
 
-// Says whether the last coefficients are no more than rounding, which more samples won't cure.
+// Says whether all that's wrong with the samples is rounding, which more of them won't cure.
 internal fn Draft.is_lost_in_rounding(self) -> Bool {
-  largest_size(@residual()) <= @rounding() + nearly_largest(@on_grid.map(sample => sample.jitter))
+  noise = @rounding() + nearly_largest(@on_grid.map(sample => sample.jitter))
+  largest_size(@residual()) <= noise
+    and largest_size(@misses(Series.through(@values()))) <= safety * noise
 }
 
 // Returns what the last coefficients add up to at each point of the grid.
@@ -163,9 +192,10 @@ fn Draft.rounding(self) -> F64 {
   2.0 * (largest_size(values) + largest_size(slopes) * stretch)
 }
 
-fn Draft.miss_at_witnesses(self, series: Series) -> F64 {
+// Returns how far the series is from each witness.
+fn Draft.misses(self, series: Series) -> List<F64> {
   values = series.at_each(@witnesses.map(sample => @interval.to_unit(sample.x)))
-  largest_size(List.filled_by(values.size, i => values[i] - @witnesses[i].value))
+  List.filled_by(values.size, i => values[i] - @witnesses[i].value)
 }
 
 fn last_quarter(series: Series) -> Series {

@@ -38,9 +38,11 @@ fn Entry.interval(self) -> Interval {
 spec fn spans(entries: [Entry]) -> [Interval] { entries.map(entry => entry.interval()) }
 
 // Captures `f` on `whole` with at most `calls` calls, starting with one piece for each of `parts`.
+// It also samples the `landmarks`, which are sorted, since something narrow may happen at them.
 internal fn refine<E>(
   whole: Interval,
   parts: [Interval],
+  landmarks: [F64],
   calls: Size,
   tolerance: Tolerance,
   f: fn(F64) -> Sample fails E,
@@ -50,7 +52,7 @@ internal fn refine<E>(
   claim if succeeds { covers(intervals_of(result), whole.low, whole.high) }
 
   var budget = Budget(whole, calls)
-  var entries = start(parts, edit budget, f)
+  var entries = start(parts, landmarks, edit budget, f)
   loop {
     invariant call.calls.size <= calls - budget.left
     invariant covers(spans(entries), whole.low, whole.high)
@@ -61,7 +63,12 @@ internal fn refine<E>(
 }
 
 // Takes the first samples of each part. A small budget gets a coarser grid.
-fn start<E>(parts: [Interval], edit budget: Budget, f: fn(F64) -> Sample fails E) -> List<Entry> {
+fn start<E>(
+  parts: [Interval],
+  landmarks: [F64],
+  edit budget: Budget,
+  f: fn(F64) -> Sample fails E,
+) -> List<Entry> {
   claim call.calls.size <= old budget.left - budget.left
   claim if succeeds { identical(spans(result), parts) }
 
@@ -70,12 +77,22 @@ fn start<E>(parts: [Interval], edit budget: Budget, f: fn(F64) -> Sample fails E
   least = starting_cost(degree) * parts.size
   if least > budget.left { fail Problem.budget_too_small(least) }
 
+  can_afford_landmarks = least + landmarks.size <= budget.left
   var entries = List<Entry>()
   for done, part in parts {
     invariant call.calls.size <= old budget.left - budget.left
     invariant identical(spans(entries), parts[..done])
 
-    entries.push(:open(Draft.start(part, degree, edit budget, f) else panic("it was affordable")))
+    var draft = Draft.start(part, degree, edit budget, f) else panic("it was affordable")
+    if can_afford_landmarks {
+      (first, end) = (
+        landmarks.partition_point(x => x < part.low),
+        landmarks.partition_point(x => x < part.high),
+      )
+      draft.look_at(landmarks[first..end], edit budget, f)
+    }
+
+    entries.push(:open(draft))
   }
 
   entries

@@ -76,3 +76,13 @@ test "splitting stops near a pole, where the floats are too far apart to follow 
 
   expect f.at(1.5).value().is_near((1.5).tan(), 1e-11)
 }
+
+test "corners that fall between the points of a fine grid are still found" {
+  // Two of the corners are 0.004 apart, and the function is smooth if both are missed.
+  (first, second) = (
+    capture(-1.5, 2.0, x => (17.0 * x + 1.0).sin()),
+    capture(-1.5, 2.0, x => (10.0 * x + 1.0).sin()),
+  )
+  f = first.times(second).map(y => y.abs())
+  expect_close(f, x => ((17.0 * x + 1.0).sin() * (10.0 * x + 1.0).sin()).abs(), 1e-11)
+}
