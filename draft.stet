@@ -148,7 +148,9 @@ internal fn Draft.fit(self, tolerance: Tolerance, overall_size: F64) -> Piece fa
   // Samples that are mostly rounding can be equal by accident, which shows nothing.
   is_legible = @on_grid.all(sample => sample.jitter <= max(tolerance, rounding_ceiling) * size)
   is_resolved = degree >= least_degree and has_died_away and agrees and is_legible
-  error = max(max(safety * lost, 2.0 * miss), rounding) + inherited
+
+  // The samples are rounded, those at the ends are a few floats in, and evaluating rounds again.
+  error = max(max(safety * lost, 2.0 * miss), 3.0 * rounding) + inherited
   Piece.checked(@interval, if is_resolved { kept } else { whole }, error, is_resolved)
 }
 

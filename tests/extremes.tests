@@ -32,3 +32,8 @@ test "extremes are unresolved if any piece is" {
   expect not bad.maximum().is_resolved() and not bad.minimum().is_resolved()
   expect bad.maximum().guess().x == 3.0
 }
+
+test "the error covers the rounding in an extreme at an end" {
+  f = capture(-1.5, 2.0, x => (0.35 * x).exp())
+  expect f.maximum().value().y.is_near((0.7).exp(), f.error().value())
+}
