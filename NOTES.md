@@ -3,6 +3,7 @@
 ## Open questions about the spec
 - How is a number "marked unresolved"? Here it comes as an `Answer`, whose `value()` fails if it's unresolved, and whose `guess()` gives it anyway.
 - Does "anything computed from it" reach the parts of a result that don't depend on the piece? Here it doesn't. A sum is unresolved only over that piece, and an antiderivative from that piece onward.
+- Should a result become unresolved when its error grows large, as after many derivatives? Here it doesn't, since the spec ties the mark to the coefficients. Only its error estimate shows it.
 
 ## Rules that must always hold
 1. Capturing never calls my function more often than my budget allows, or outside my interval.
@@ -10,5 +11,18 @@
 3. A piece whose coefficients fail to die away is marked unresolved.
 4. Anything computed from an unresolved piece is marked unresolved.
 5. The pieces cover my interval from end to end, with no gap and no overlap.
-6. A resolved function is as close to the truth as its error estimate says.
-7. No root or extreme of a resolved function is missed, and none is made up.
+6. A resolved function is as close to the truth as its error estimate says, apart from what samples can't tell (see README.md).
+7. No root or extreme of a resolved function is missed. At every root that's reported, the function is within its error of zero.
+
+## Other rules
+- A piece needs 19 calls to be resolved. A budget under 4 calls for each starting piece is refused, and for `map` that's 16.
+- A piece is resolved only if it also agrees with two samples off its grid, and with those from the grids that it was split from.
+- Coefficients also count as negligible if they level off as noise below 1e-10 of the function's size, or are no more than rounding and below 1e-6 of it. The error estimate includes that.
+- A piece is sampled a few floats inside its ends, so the function needn't be defined right at an end or a break.
+- A single place where the function is NaN or infinite becomes a break. A stretch of them fails with `not_finite`, and so does a single one if the budget can't pay for the split.
+- A captured piece has at most 257 coefficients. Splitting stops at about 1,000 floats, or 1e-60 of the interval.
+- Where two pieces meet, `at` gives the value on the right, and an extreme may be the limit from the left.
+- A jump across zero isn't a root, and a jump adds nothing to the derivative.
+- Dividing by a function that can't be told from zero somewhere is refused, even if the quotient has a limit there.
+- `map` also calls its formula slightly beyond the function's values, to see how the error carries over.
+- A result that's too large for an F64 fails with `overflow`.
