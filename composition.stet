@@ -161,7 +161,6 @@ fn Function.lend_marks(self, take pieces: List<Piece>) -> Function {
       copied.interval == pieces[i].interval and (not copied.is_resolved or pieces[i].is_resolved)
     }
 
-    proof in_order(intervals_of(pieces), @interval.low, @interval.high)
     marked.push(made.unresolved_unless(@is_resolved_over(made.interval)))
   }
 

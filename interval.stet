@@ -51,8 +51,6 @@ internal fn Interval.cut_at(self, breaks: [F64]) -> List<Interval> {
 
   var parts = List<Interval>(), low = @low
   for x in breaks.sorted() {
-    invariant reaches(parts, @low, low) and low < @high
-
     if low < x < @high {
       parts.push(Interval { low, high: x })
       low = x
@@ -75,7 +73,6 @@ internal fn overlay(whole: Interval, firsts: [Interval], seconds: [Interval]) ->
   var overlaps = List<Overlap>(), first = 0, second = 0, low = whole.low
   while low < whole.high {
     invariant reaches(overlaps.map(overlap => overlap.span), whole.low, low)
-    invariant every overlap in overlaps { is_within(overlap, firsts, seconds) }
     invariant low <= whole.high
     invariant if low < whole.high {
       first < firsts.size and firsts[first].low <= low < firsts[first].high

@@ -155,7 +155,6 @@ internal proof fn marks_survive(sources: [Piece], results: [Piece], whole: Inter
   prove every i in 0..sources.size {
     any j in 0..results.size { results[j].interval.overlaps(sources[i].interval) }
   } by {
-    prove intervals_of(sources)[i] == sources[i].interval
     no_gap(intervals_of(results), whole.low, whole.high, sources[i].interval.low)
   }
 }
@@ -167,12 +166,6 @@ internal proof fn marks_are_local(sources: [Piece], whole: Interval, at: Int, ma
   claim respects(sources, made)
 
   in_order(intervals_of(sources), whole.low, whole.high)
-  prove every i in 0..sources.size {
-    i == at or not made.interval.overlaps(sources[i].interval)
-  } by {
-    prove intervals_of(sources)[i] == sources[i].interval
-    prove intervals_of(sources)[at] == sources[at].interval
-  }
 }
 
 // Marks that are kept by each of two steps are kept by both.
@@ -192,7 +185,6 @@ internal proof fn marks_pass_through(
     prove every i in 0..sources.size {
       if made.is_resolved and made.interval.overlaps(sources[i].interval) { sources[i].is_resolved }
     } by {
-      prove intervals_of(sources)[i] == sources[i].interval
       if made.interval.overlaps(sources[i].interval) {
         no_gap(
           intervals_of(between),

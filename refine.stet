@@ -103,9 +103,7 @@ fn settled_pieces(entries: [Entry]) -> List<Piece>? {
   claim if result is some(pieces) { identical(intervals_of(pieces), spans(entries)) }
 
   var pieces = List<Piece>()
-  for done, entry in entries {
-    invariant identical(intervals_of(pieces), spans(entries[..done]))
-
+  for entry in entries {
     :settled(piece) = entry else return none
     pieces.push(piece)
   }

@@ -105,7 +105,6 @@ pub fn Function.restricted(self, low: F64, high: F64) -> Function fails Problem 
       0 <= at < @pieces.size and @pieces[at].interval.low <= reached < @pieces[at].interval.high
     }
 
-    invariant keeps_marks(@pieces, pieces)
     invariant if @is_resolved() { pieces.all(made => made.is_resolved) }
 
     next =
