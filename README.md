@@ -1,16 +1,16 @@
 # smooth
 A Stet package for calculating with an expensive function as easily as with a number. It samples the function once, within a budget of calls, and keeps it as Chebyshev series, splitting the interval around corners and jumps. Arithmetic, calculus, roots and extremes then come from the series alone.
 
-Add it to a project with `stet add DIR math/smooth`, where DIR is this folder.
+Add it to a project with `stet add DIR local/smooth`, where DIR is this folder.
 
 ```stet
-import math/smooth
+import local/smooth
 
 fn main() {
   f = smooth.capture(0.0, 10.0, x => x.sin() * (-x / 5.0).exp(), budget: 200)
 
   Console.print(f.at(1.0).value().to_fixed(10))                    // 0.6889381731
-  Console.print(f.times(f).integral().value().to_fixed(10))        // 1.1753215234
+  Console.print(f.times(f).integral().value().to_fixed(10))        // 1.1753683555
   Console.print(f.maximum().value().x.to_fixed(10))                // 1.3734007669
   for root in f.roots().value() { Console.print(root.x.to_fixed(6)) }  // 0, pi, 2 pi and 3 pi
 }
