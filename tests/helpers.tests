@@ -25,6 +25,9 @@ pub fn static(x: F64) -> F64 {
   F64(((mixed ^ (mixed >> 29)) *% 0xbf58_476d_1ce4_e5b9) >> 40) / 16777216.0 - 0.5
 }
 
+// Turns a drawn number, which tends to be small or round, into one from 0 to 1 that's neither.
+pub fn scattered(seed: u32) -> F64 { static(F64(seed) + 1.0) + 0.5 }
+
 // Returns the places where the pieces meet.
 pub fn breaks_of(f: Function) -> List<F64> { f.pieces[1..].map(piece => piece.interval.low) }
 
