@@ -11,12 +11,13 @@
 3. A piece whose coefficients fail to die away is marked unresolved.
 4. Anything computed from an unresolved piece is marked unresolved.
 5. The pieces cover my interval from end to end, with no gap and no overlap.
-6. A resolved function is as close to the truth as its error estimate says, apart from what samples can't tell (see README.md).
+6. A resolved function is as close to the truth as its error estimate says, at whatever tolerance I chose, apart from what samples can't tell (see README.md).
 7. No root or extreme of a resolved function is missed. At every root that's reported, the function is within its error of zero.
 
 ## Other rules
 - A piece needs 19 calls to be resolved. A budget under 4 calls for each starting piece is refused, and for `map` that's 16.
 - A piece is resolved only if it also agrees with two samples off its grid, and with those from the grids that it was split from.
+- At a loose tolerance, a piece whose coefficients are negligible still gets more samples if it could be hiding a corner of over 20 times the tolerance, unless they're as flat as noise. If the budget ends first, it's unresolved.
 - Coefficients also count as negligible if they level off as noise below 1e-10 of the function's size, or are no more than rounding and below 1e-6 of it. The error estimate includes that.
 - A piece is sampled a few floats inside its ends, so the function needn't be defined right at an end or a break.
 - A single place where the function is NaN or infinite becomes a break. A stretch of them fails with `not_finite`, and so does a single one if the budget can't pay for the split.

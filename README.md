@@ -36,11 +36,12 @@ demo/main.stet is a longer example. Build it with `stet build demo/main.stet -o 
 ## Unresolved results
 A piece whose coefficients fail to die away is *unresolved*. That happens at a pole, with noise, or when the budget runs out. Anything that's computed from that piece is unresolved too. An `Answer` is `:resolved(v)` or `:unresolved(v)`: its `value()` fails if it's unresolved, and its `guess()` returns the number anyway.
 
-If your function is only good to a few digits, say so with a `tolerance` such as 1e-6. Otherwise the budget is spent on its noise.
+If your function is only good to a few digits, say so with a `tolerance` such as 1e-6. Otherwise the budget is spent on its noise. A loose tolerance also saves calls. The error estimate then allows for a corner between two samples, and can be some 50 times the tolerance.
 
 ## What samples can't tell you
 - A spike that's so narrow that no sample lands on it is missed. If you know where it is, put a break there.
 - The error is an estimate and not a bound. It doesn't cover the few floats next to an end or a break, so a jump may be that far out of place.
+- A corner so faint that even the default tolerance passes it looks like rounding. The value there may be a few times further off than the estimate, which is still under about 1e-12 of the function's size.
 - Each derivative multiplies the error, most of all on a narrow piece. It stays resolved, so look at its `error()`.
 - Where a function fades below its error, as a bell curve's tail does, that whole stretch is one wide root whose `changes_sign` is false.
 

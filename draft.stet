@@ -6,6 +6,7 @@ import ./piece { Piece }
 import ./problem { Problem }
 import ./series { Series, largest_size, sum_of_sizes }
 import ./transform { Degree }
+import ./unseen
 
 // How small the last coefficients have to be, relative to the function's size.
 pub type Tolerance = F64 where 0.0 <= it < 1.0
@@ -27,6 +28,16 @@ const plateau_degree = 128
 
 // The coefficients beyond the grid are unseen, so the error is put at a multiple of what's seen.
 const safety = 8.0
+
+// Last coefficients above this relative size may be all that shows of a corner. It's the default
+// tolerance, at which allowing for one would only spoil the estimates of smooth functions.
+const corner_floor = 1e-14
+
+// More samples are taken if a corner could be hiding that's this many times what's negligible, so
+// that the estimate stays near the tolerance. They won't help in noise, where such a corner is
+// always up to the second multiple of the last coefficients.
+const corner_ceiling = 20.0
+const corner_in_noise = 50.0
 
 // A witness that's missed by this many times the residual has seen something that the grid hasn't.
 const unseen_ratio = 100.0
@@ -120,8 +131,8 @@ internal fn Draft.typical_size(self) -> F64 {
 fn nearly_largest(xs: [F64]) -> F64 { xs.sorted()[xs.size * 7 / 8] }
 
 // Returns the piece that the samples give. It's resolved if the last quarter of its coefficients
-// is negligible, and it also agrees with its witnesses. What's negligible depends on the piece's
-// own size, or on `overall_size` if that's larger.
+// is negligible, it agrees with its witnesses, and it can't be hiding a large corner. What's
+// negligible depends on the piece's own size, or on `overall_size` if that's larger.
 internal fn Draft.fit(self, tolerance: Tolerance, overall_size: F64) -> Piece fails Problem {
   claim if succeeds { identical(result.interval, @interval) }
 
@@ -142,15 +153,24 @@ internal fn Draft.fit(self, tolerance: Tolerance, overall_size: F64) -> Piece fa
   lost = largest_size(dropped.on_grid(degree))
   miss = largest_size(@misses(kept))
 
-  has_died_away = largest_size(tail.on_grid(degree)) <= negligible or has_leveled_off(whole, size)
+  residual = largest_size(tail.on_grid(degree))
+  is_noise = has_leveled_off(whole, size)
+  has_died_away = residual <= negligible or is_noise
   agrees = miss <= safety * max(lost, negligible)
+
+  is_rough = max(rounding, corner_floor * size) < residual <= negligible and not is_noise
+  hidden = if is_rough { unseen.at_a_corner(whole) } else { 0.0 }
+
+  // More samples can't show a corner any better if it's lost in their own errors.
+  hides_little = hidden <= max(corner_ceiling * negligible, corner_in_noise * residual)
+    or residual <= rounding + inherited
 
   // Samples that are mostly rounding can be equal by accident, which shows nothing.
   is_legible = @on_grid.all(sample => sample.jitter <= max(tolerance, rounding_ceiling) * size)
-  is_resolved = degree >= least_degree and has_died_away and agrees and is_legible
+  is_resolved = degree >= least_degree and has_died_away and agrees and hides_little and is_legible
 
   // The samples are rounded, those at the ends are a few floats in, and evaluating rounds again.
-  error = max(max(safety * lost, 2.0 * miss), 3.0 * rounding) + inherited
+  error = largest_size([safety * lost, 2.0 * miss, 3.0 * rounding, hidden]) + inherited
   Piece.checked(@interval, if is_resolved { kept } else { whole }, error, is_resolved)
 }
 
@@ -200,9 +220,7 @@ fn Draft.misses(self, series: Series) -> List<F64> {
   List.filled_by(values.size, i => values[i] - @witnesses[i].value)
 }
 
-fn last_quarter(series: Series) -> Series {
-  series.cut(series.size() - max(series.size() / 4, 1)).1
-}
+fn last_quarter(series: Series) -> Series { series.tail(4) }
 
 // Says whether the last coefficients are a low, flat floor of noise. A faint corner has nearly
 // flat ones too, but what they add up to is a spike, where noise is spread across the piece.

@@ -52,6 +52,9 @@ internal fn Series.cut(self, size: Size) -> (Series, Series) {
   (Series { coefficients: @coefficients[..size] }, Series { coefficients: rest })
 }
 
+// Returns the last of so many equal `parts` of the terms, and at least one term.
+internal fn Series.tail(self, parts: Size) -> Series { @cut(@size() - max(@size() / parts, 1)).1 }
+
 // Returns how many terms are left without the last ones that are no larger than `level`.
 internal fn Series.size_above(self, level: F64) -> Size {
   claim 1 <= result <= @size()
