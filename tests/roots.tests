@@ -72,3 +72,17 @@ test "roots are unresolved if any piece is" {
   expect roots.value() fails :unresolved
   expect roots.guess().size == 1 and roots.guess()[0].x.is_near(1.5, 1e-2)
 }
+
+test "a root beside a break is reported once, and changes sign" {
+  // The wavy piece has the larger error, and its end is within that of zero.
+  cut = 0.5 + each(-1e-8, 1e-8)
+  f = capture(
+    0.0,
+    1.0,
+    x => if x < cut { x - 0.5 } else { cut - 0.5 + (9.0 * (x - cut)).atan() },
+    tolerance: 1e-5,
+    breaks: [cut],
+  )
+  roots = f.roots().value()
+  expect roots.size == 1 and roots[0].changes_sign
+}
