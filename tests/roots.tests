@@ -1,9 +1,20 @@
 import math { pi }
 import smooth { Function, capture, identity }
-import ./helpers { spoiled_in_the_middle }
+import ./helpers { scattered, spoiled_in_the_middle }
 
 type Eighths = Int where 0 <= it <= 8
 type Factors = List<Eighths> where it.size <= 6
+type Digits = Int where 3 <= it <= 14
+type Side = straight | bowed | fast
+
+// Each rises from zero, and they're captured with very different errors.
+fn Side.at(self, distance: F64) -> F64 {
+  match self {
+    :straight => distance
+    :bowed => (9.0 * distance).atan()
+    :fast => 2.0 * distance.expm1()
+  }
+}
 
 // Expects one root for each of `places`, with a range that holds it.
 fn expect_roots(f: Function, places: [F64], tolerance: F64) {
@@ -85,4 +96,34 @@ test "a root beside a break is reported once, and changes sign" {
   )
   roots = f.roots().value()
   expect roots.size == 1 and roots[0].changes_sign
+}
+
+test "a break makes no difference to a root, however near it is" (
+  left: Side,
+  right: Side,
+  crosses: Bool,
+  digits: Digits,
+  seed: u16,
+) {
+  set_time_limit(120s)
+  zero = 0.3 + 0.4 * scattered(seed)
+  sign = if crosses { -1.0 } else { 1.0 }
+  for places in 2..=16 {
+    cut = zero + (-0.1).powi(places)
+    f = capture(
+      0.0,
+      1.0,
+      x => if x < zero { sign * left.at(zero - x) } else { right.at(x - zero) },
+      tolerance: (0.1).powi(digits),
+      breaks: [cut],
+    )
+
+    expect_roots(f, [zero], 0.1)
+    expect f.roots().value()[0].changes_sign == crosses
+  }
+}
+
+test "a function that jumps away from its root changes sign there" {
+  roots = capture(0.0, 1.0, x => if x < 0.5 { x - 0.5 } else { 1.0 }).roots().value()
+  expect roots.size == 1 and roots[0].x == 0.5 and roots[0].changes_sign
 }
