@@ -23,6 +23,7 @@
 - A single place where the function is NaN or infinite becomes a break. A stretch of them fails with `not_finite`, and so does a single one if the budget can't pay for the split.
 - A captured piece has at most 257 coefficients. Splitting stops at about 1,000 floats, or 1e-60 of the interval.
 - Where two pieces meet, `at` gives the value on the right, and an extreme may be the limit from the left.
+- A root changes sign if the function has opposite signs on its two sides, even if it jumps to one of them.
 - A jump across zero isn't a root, and a jump adds nothing to the derivative.
 - Dividing by a function that can't be told from zero somewhere is refused, even if the quotient has a limit there.
 - `map` also calls its formula slightly beyond the function's values, to see how the error carries over.

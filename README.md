@@ -43,6 +43,7 @@ If your function is only good to a few digits, say so with a `tolerance` such as
 - The error is an estimate and not a bound. It doesn't cover the few floats next to an end or a break, so a jump may be that far out of place.
 - A corner so faint that even the default tolerance passes it looks like rounding. The value there may be a few times further off than the estimate, which is still under about 1e-12 of the function's size.
 - Each derivative multiplies the error, most of all on a narrow piece. It stays resolved, so look at its `error()`.
+- Two roots are reported as one if the function between them hardly leaves its error. Across a break, that's the larger of the two pieces' errors.
 - Where a function fades below its error, as a bell curve's tail does, that whole stretch is one wide root whose `changes_sign` is false.
 
 ## What's proved

@@ -73,12 +73,12 @@ fn Function.cuts_for(self, source: Piece) -> List<F64> fails Problem {
 
   var cuts: List<F64> = [source.interval.low]
   for fed in @pieces_between(lowest - source.error, highest + source.error) {
-    entries = roots_of(shape.stretches_at(fed.interval.low))
+    entries = roots_of(shape.stages_at(fed.interval.low))
     if fed.is_resolved {
       cuts.append(entries.map(root => root.x))
     } else {
       // Wherever the values are within their error of this piece, they may be in it.
-      exits = roots_of(shape.stretches_at(fed.interval.high))
+      exits = roots_of(shape.stages_at(fed.interval.high))
       for root in entries + exits { cuts.extend([root.low, root.high]) }
     }
   }

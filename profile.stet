@@ -2,7 +2,7 @@
 
 import ./crossings { solve, turning_points }
 import ./piece { Piece }
-import ./roots { Stretch }
+import ./roots { Stage, Stretch }
 import ./series { Series }
 
 pub data Point { x: F64, y: F64 }
@@ -29,8 +29,9 @@ internal fn Profile.points(self) -> List<Point> {
   List.filled_by(@knots.size, i => Point { x: @x_at(@knots[i]), y: @values[i] * @scale })
 }
 
-// Returns, for each rise or fall, the part of it that's within the piece's error of `level`.
-internal fn Profile.stretches_at(self, level: F64) -> List<Stretch> {
+// Returns, in order, the part of each rise or fall that's within the piece's error of `level`, and
+// how far above it each of the other knots is.
+internal fn Profile.stages_at(self, level: F64) -> List<Stage> {
   // An unresolved piece's error could swamp it, so there the best guess is the series' own roots.
   band = if @piece.is_resolved { @piece.error / @scale } else { 4.0 * F64.epsilon() }
   center = level / @scale
@@ -42,28 +43,32 @@ internal fn Profile.stretches_at(self, level: F64) -> List<Stretch> {
     1
   })
 
-  var stretches = List<Stretch>()
-  for i in 1..@knots.size {
-    if sides[i - 1] * sides[i] == 1 { continue }
-    ends = [i - 1, i].map(
-      k => @x_at(
-        if sides[k] == 0 {
-          @knots[k]
-        } else {
-          solve(@series, center + F64(sides[k]) * band, @knots[i - 1], @knots[i])
-        }
+  var stages = List<Stage>()
+  for i, side in sides {
+    if i > 0 and sides[i - 1] * side != 1 {
+      ends = [i - 1, i].map(
+        k => @x_at(
+          if sides[k] == 0 {
+            @knots[k]
+          } else {
+            solve(@series, center + F64(sides[k]) * band, @knots[i - 1], @knots[i])
+          }
+        )
       )
-    )
 
-    stretches.push(Stretch {
-      low: min(ends[0], ends[1]),
-      high: max(ends[0], ends[1]),
-      before: sides[i - 1],
-      after: sides[i],
-    })
+      stages.push(:near(Stretch {
+        low: min(ends[0], ends[1]),
+        high: max(ends[0], ends[1]),
+        band: band * @scale,
+        starts_at_knot: sides[i - 1] == 0,
+        ends_at_knot: side == 0,
+      }))
+    }
+
+    if side != 0 { stages.push(:clear((@values[i] - center) * @scale)) }
   }
 
-  stretches
+  stages
 }
 
 fn Profile.x_at(self, t: F64) -> F64 { @piece.interval.from_unit(t) }

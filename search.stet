@@ -7,8 +7,8 @@ part of smooth
 pub fn Function.roots(self) -> Answer<List<Root>> {
   claim result.is_resolved() == @is_resolved()
 
-  stretches = @pieces.flat_map(source => Profile(source).stretches_at(0.0))
-  Answer.of(roots_of(stretches), @is_resolved())
+  stages = @pieces.flat_map(source => Profile(source).stages_at(0.0))
+  Answer.of(roots_of(stages), @is_resolved())
 }
 
 // Returns the highest point. At a jump, that may be the limit from the left.
