@@ -2,6 +2,30 @@
 
 import math { pi }
 import smooth { Function, capture, constant }
+import ./helpers { scattered }
+
+type Power = square_root | cube_root
+type Shape = crossing | touching | lopsided | straight_on_the_left
+type Place = inside | at_a_break | at_the_low_end | at_the_high_end
+type Digits = Int where 3 <= it <= 14
+type Magnitude = Int where -3 <= it <= 3
+
+fn Power.of(self, x: F64) -> F64 {
+  match self {
+    :square_root => x.abs().sqrt()
+    :cube_root => x.abs().cbrt()
+  }
+}
+
+fn Shape.at(self, power: Power, distance: F64) -> F64 {
+  if distance >= 0.0 { return power.of(distance) }
+  match self {
+    :crossing => -power.of(distance)
+    :touching => power.of(distance)
+    :lopsided => -2.0 * power.of(distance) * distance.exp()
+    :straight_on_the_left => distance
+  }
+}
 
 fn semicircle(x: F64) -> F64 { (1.0 - x * x).sqrt() }
 
@@ -41,4 +65,66 @@ test "a steep near miss isn't a root, and nor is a steep jump" {
   expect capture(-1.0, 1.0, x => semicircle(x) + 0.0001).roots().value().is_empty()
   jump = capture(0.0, 1.0, x => (x - 0.3).sign() * (0.001 + (x - 0.3).abs().sqrt()))
   expect jump.roots().value().is_empty()
+}
+
+test "any steep zero is reported once, or else is unresolved" (
+  power: Power,
+  shape: Shape,
+  place: Place,
+  digits: Digits,
+  magnitude: Magnitude,
+  seed: u16,
+) {
+  set_time_limit(120s)
+  width = (10.0).powi(magnitude)
+  zero = (0.3 + 0.4 * scattered(seed)) * width
+  f = capture(
+    if place is :at_the_low_end { zero } else { 0.0 },
+    if place is :at_the_high_end { zero } else { width },
+    x => shape.at(power, (x - zero) / width),
+    tolerance: (0.1).powi(digits),
+    breaks: if place is :at_a_break { [zero] } else { List<F64>() },
+  )
+
+  // The floats run out before a few cube roots are resolved.
+  if power is :cube_root and not f.is_resolved() { return }
+
+  roots = f.roots().value()
+  expect roots.size == 1 and roots[0].low <= zero <= roots[0].high
+  expect roots[0].changes_sign == (shape is not :touching and place is :inside | :at_a_break)
+  expect f.at(zero).value().abs() <= f.error().value()
+  expect f.divided_by(f) fails :division_by_zero(_)
+
+  // A function that's computed from it has the root too.
+  expect f.scaled(-3.0).roots().value().any(root => root.low <= zero <= root.high)
+}
+
+test "a square root's zero is found just beside a break" (shape: Shape, seed: u16) {
+  set_time_limit(120s)
+  zero = 0.3 + 0.4 * scattered(seed)
+  cut = zero + (-0.1).powi(11 + Int(seed) % 6)
+  f = capture(0.0, 1.0, x => shape.at(:square_root, x - zero), breaks: [cut])
+  expect_steep_roots(f, [zero], shape is not :touching)
+}
+
+test "any near miss or jump that's above README.md's limit isn't a root" (
+  power: Power,
+  jumps: Bool,
+  seed: u16,
+) {
+  set_time_limit(120s)
+  place = scattered(seed)
+  gap = if power is :square_root { 1e-5 } else { 1e-3 }
+  f = capture(
+    0.0,
+    1.0,
+    x => (gap + power.of(x - place)) * if jumps and x < place { -1.0 } else { 1.0 },
+  )
+  if power is :cube_root and not f.is_resolved() { return }
+  expect f.roots().value().is_empty()
+}
+
+test "square and cube roots are resolved" {
+  (power, zero) = (each(Power.all), F64(each(1..20)) / 20.0)
+  expect capture(0.0, 1.0, x => Shape.crossing.at(power, x - zero)).is_resolved()
 }
