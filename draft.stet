@@ -39,6 +39,10 @@ const corner_floor = 1e-14
 const corner_ceiling = 20.0
 const corner_in_noise = 50.0
 
+// A steep zero is fenced off until it's on a piece that's fewer floats wide than this. Then what
+// the function does within a few floats matters, and it can pass for rounding.
+const narrow_floats = 1e6
+
 // A witness that's missed by this many times the residual has seen something that the grid hasn't.
 const unseen_ratio = 100.0
 
@@ -159,11 +163,20 @@ internal fn Draft.fit(self, tolerance: Tolerance, overall_size: F64) -> Piece fa
   agrees = miss <= safety * max(lost, negligible)
 
   is_rough = max(rounding, corner_floor * size) < residual <= negligible and not is_noise
-  hidden = if is_rough { unseen.at_a_corner(whole) } else { 0.0 }
+  is_narrow = @interval.width() < narrow_floats * @interval.grain()
+  hidden = if is_narrow and has_died_away {
+    unseen.on_a_narrow_piece(whole, @interval)
+  } else if is_rough {
+    unseen.at_a_corner(whole)
+  } else {
+    0.0
+  }
 
-  // More samples can't show a corner any better if it's lost in their own errors.
+  // More samples can't show a corner any better if it's lost in their own errors, or the floats
+  // are running out.
   hides_little = hidden <= max(corner_ceiling * negligible, corner_in_noise * residual)
     or residual <= rounding + inherited
+    or is_narrow
 
   // Samples that are mostly rounding can be equal by accident, which shows nothing.
   is_legible = @on_grid.all(sample => sample.jitter <= max(tolerance, rounding_ceiling) * size)

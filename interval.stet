@@ -40,10 +40,12 @@ internal fn Interval.from_unit(self, t: F64) -> F64 {
 // Moves x a few floats inside if it's at an end. A function may jump there, or be undefined, as
 // sin(x) / x is at 0, and a piece should follow what it does on the inside.
 internal fn Interval.off_the_ends(self, x: F64) -> F64 {
-  margin = min(4.0 * @grain(), @width() / 8.0)
-  last = min(@high - margin, @high.nextafter(@low))
-  min(max(x, @low + margin), last)
+  last = min(@high - @margin(), @high.nextafter(@low))
+  min(max(x, @low + @margin()), last)
 }
+
+// Returns how far the samples stay from each end.
+internal fn Interval.margin(self) -> F64 { min(4.0 * @grain(), @width() / 8.0) }
 
 // Cuts the interval at each of `breaks` that's strictly inside it. They may come in any order.
 internal fn Interval.cut_at(self, breaks: [F64]) -> List<Interval> {

@@ -1,5 +1,6 @@
 // Estimates how far a function may stray from its series where it wasn't sampled.
 
+import ./interval { Interval }
 import ./series { Series, largest_size }
 
 // A corner that's midway between two samples nearly cancels out of the last coefficients. So the
@@ -22,4 +23,33 @@ internal fn at_a_corner(series: Series) -> F64 {
   }
 
   limit
+}
+
+// Returns the most that the series may be off on a piece that's few floats wide. A steep zero may
+// be in the margin at either end, or between two samples.
+internal fn on_a_narrow_piece(series: Series, interval: Interval) -> F64 {
+  margin = 2.0 * interval.margin() / interval.width()
+  rise = max(rise_in_margin(series, -1.0, margin), rise_in_margin(series, 1.0, margin))
+
+  // A steep end fills the tails too, and that much of them isn't a corner.
+  max(2.0 * rise, at_a_corner(series) - 3.0 * rise)
+}
+
+// Returns about how far the function moves in the `margin` next to an `end`, which is -1 or 1. It's
+// taken to go as some power of the distance from the end, as a square root does. Then over steps
+// that shrink by a steady ratio its rises do too, and two of them give the sum of all the rest.
+fn rise_in_margin(series: Series, end: F64, margin: F64) -> F64 {
+  step = min(16.0, (1.0 / margin).sqrt())
+
+  // With too few floats to show a ratio, the rise across the whole piece stands in.
+  if step < 4.0 { return (series.at(1.0) - series.at(-1.0)).abs() }
+
+  // The value at the end is the sample from one margin in.
+  middle = series.at(end * (1.0 - step * margin))
+  near = (middle - series.at(end)).abs()
+  far = (series.at(end * (1.0 - step * step * margin)) - middle).abs()
+
+  // Rises that don't shrink have no finite sum. This ratio is about that of a twelfth root.
+  ratio = if near < 0.8 * far { near / far } else { 0.8 }
+  near * ratio / (1.0 - ratio)
 }
