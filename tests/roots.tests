@@ -127,3 +127,12 @@ test "a function that jumps away from its root changes sign there" {
   roots = capture(0.0, 1.0, x => if x < 0.5 { x - 0.5 } else { 1.0 }).roots().value()
   expect roots.size == 1 and roots[0].x == 0.5 and roots[0].changes_sign
 }
+
+test "a root at a corner is found when the corner is just beside a break" {
+  zero = 0.36051698943404226
+  f = capture(0.0, 1.0, x => if x < zero { zero - x } else { Side.fast.at(x - zero) }, breaks: [
+    zero + 1e-12,
+  ])
+
+  expect_roots(f, [zero], 1e-11)
+}
