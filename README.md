@@ -43,7 +43,7 @@ If your function is only good to a few digits, say so with a `tolerance` such as
 - The error is an estimate and not a bound. The few floats next to an end or a break aren't sampled, so a jump may be that far out of place.
 - A steep zero looks just like a very near miss, or a very small jump. The rule is that the function is taken to carry on through those last floats as a power of the distance, as a square root does. The error includes twice that rise, and whatever is within the error of zero is a root. For √|x − c| with c near 1, a miss or a jump of about 1e-7 counts as a root, and one of 1e-5 doesn't. For a cube root, those are 1e-5 and 1e-3. They grow with the function, with the spacing of the floats at c, and with a loose tolerance.
 - A zero that's steeper than a cube root's may be missed, though at the default tolerance it's usually unresolved. The cusp of a cube root may also be missed if it's a dozen or so floats from an end or a break, and not at it.
-- A corner so faint that even the default tolerance passes it looks like rounding. The value there may be a few times further off than the estimate, which is still under about 1e-12 of the function's size.
+- A corner can be so faint, or so near an end or a break, that it looks like rounding. The value there may then be a few times further off than the estimate, though by less than about 1e-13 of the function's size, or 1e-11 for a cusp.
 - Each derivative multiplies the error, most of all on a narrow piece. It stays resolved, so look at its `error()`.
 - Two roots are reported as one if the function between them hardly leaves its error. Across a break, that's the larger of the two pieces' errors.
 - Where a function fades below its error, as a bell curve's tail does, that whole stretch is one wide root whose `changes_sign` is false.

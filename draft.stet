@@ -29,14 +29,16 @@ const plateau_degree = 128
 // The coefficients beyond the grid are unseen, so the error is put at a multiple of what's seen.
 const safety = 8.0
 
-// Last coefficients above this relative size may be all that shows of a corner. It's the default
-// tolerance, at which allowing for one would only spoil the estimates of smooth functions.
-const corner_floor = 1e-14
+// Last coefficients below this relative size are only taken to hide a plain corner. It's the
+// default tolerance, at which allowing for a cusp would spoil the estimates of smooth functions.
+const cusp_floor = 1e-14
 
 // More samples are taken if a corner could be hiding that's this many times what's negligible, so
-// that the estimate stays near the tolerance. They won't help in noise, where such a corner is
-// always up to the second multiple of the last coefficients.
+// that the estimate stays near the tolerance.
 const corner_ceiling = 20.0
+
+// However often noise is sampled, it leaves room for a corner of up to this many times its last
+// coefficients. This is above a plain corner's ratio, so the default tolerance never samples more.
 const corner_in_noise = 50.0
 
 // A steep zero is fenced off until it's on a piece that's fewer floats wide than this. Then what
@@ -162,12 +164,14 @@ internal fn Draft.fit(self, tolerance: Tolerance, overall_size: F64) -> Piece fa
   has_died_away = residual <= negligible or is_noise
   agrees = miss <= safety * max(lost, negligible)
 
-  is_rough = max(rounding, corner_floor * size) < residual <= negligible and not is_noise
+  is_rough = rounding < residual <= negligible and not is_noise
   is_narrow = @interval.width() < narrow_floats * @interval.grain()
   hidden = if is_narrow and has_died_away {
     unseen.on_a_narrow_piece(whole, @interval)
+  } else if is_rough and residual > cusp_floor * size {
+    unseen.at_a_cusp(whole)
   } else if is_rough {
-    unseen.at_a_corner(whole)
+    unseen.at_a_corner(whole, rounding / 2.0)
   } else {
     0.0
   }

@@ -5,24 +5,30 @@ import ./series { Series, largest_size }
 
 // A corner that's midway between two samples nearly cancels out of the last coefficients. So the
 // error there can be this many times what a tail of them adds up to on the grid. The ratios were
-// found by moving a cube root's cusp across the grid. A plain corner needs far less.
-table Tail | parts: Size | ratio: F64 {
-  half     | 2           | 22.0
-  quarter  | 4           | 350.0
-  eighth   | 8           | 5000.0
+// found by moving |x|, and the cusp of its cube root, across the grid.
+//
+// A corner shows in every tail, so the least of their limits holds. For a smooth function that's
+// the shortest tail's, which is tiny.
+table Tail | parts: Size | corner_ratio: F64 | cusp_ratio: F64 {
+  half     | 2           | 6.0               | 22.0
+  quarter  | 4           | 32.0              | 350.0
+  eighth   | 8           | 500.0             | 5000.0
 }
 
-// Returns the most that a series through a grid's samples may be off at a corner between them. A
-// corner shows in every tail, so the least of their limits holds. For a smooth function that's the
-// shortest tail's, which is tiny.
-internal fn at_a_corner(series: Series) -> F64 {
-  var limit = F64.infinity()
-  for tail in Tail.all {
-    seen = largest_size(series.tail(tail.parts).on_grid(series.size() - 1))
-    limit = min(limit, tail.ratio * seen)
-  }
+fn Tail.peak_in(self, series: Series) -> F64 {
+  largest_size(series.tail(@parts).on_grid(series.size() - 1))
+}
 
-  limit
+// Returns the most that a series through a grid's samples may be off at a plain corner between
+// them. Up to `rounding` of each tail isn't put down to one.
+internal fn at_a_corner(series: Series, rounding: F64) -> F64 {
+  limits = Tail.all.map(tail => tail.corner_ratio * max(tail.peak_in(series) - rounding, 0.0))
+  limits.min() else panic("there are tails")
+}
+
+// Returns the same for a cusp, which has an infinite slope. That covers a plain corner too.
+internal fn at_a_cusp(series: Series) -> F64 {
+  Tail.all.map(tail => tail.cusp_ratio * tail.peak_in(series)).min() else panic("there are tails")
 }
 
 // Returns the most that the series may be off on a piece that's few floats wide. A steep zero may
@@ -32,7 +38,7 @@ internal fn on_a_narrow_piece(series: Series, interval: Interval) -> F64 {
   rise = max(rise_in_margin(series, -1.0, margin), rise_in_margin(series, 1.0, margin))
 
   // A steep end fills the tails too, and that much of them isn't a corner.
-  max(2.0 * rise, at_a_corner(series) - 3.0 * rise)
+  max(2.0 * rise, at_a_cusp(series) - 3.0 * rise)
 }
 
 // Returns about how far the function moves in the `margin` next to an `end`, which is -1 or 1. It's
