@@ -164,23 +164,22 @@ internal fn Draft.fit(self, tolerance: Tolerance, overall_size: F64) -> Piece fa
   has_died_away = residual <= negligible or is_noise
   agrees = miss <= safety * max(lost, negligible)
 
+  // What may be hidden between the samples. An inherited error is rough too, and taking that for a
+  // cusp would multiply it at each step of a composition.
   is_rough = rounding < residual <= negligible and not is_noise
   is_narrow = @interval.width() < narrow_floats * @interval.grain()
   hidden = if is_narrow and has_died_away {
     unseen.on_a_narrow_piece(whole, @interval)
-  } else if is_rough and residual > cusp_floor * size {
+  } else if is_rough and residual > max(cusp_floor * size, rounding + inherited) {
     unseen.at_a_cusp(whole)
   } else if is_rough {
-    unseen.at_a_corner(whole, rounding / 2.0)
+    unseen.at_a_corner(whole, rounding / 2.0 + inherited / safety)
   } else {
     0.0
   }
 
-  // More samples can't show a corner any better if it's lost in their own errors, or the floats
-  // are running out.
-  hides_little = hidden <= max(corner_ceiling * negligible, corner_in_noise * residual)
-    or residual <= rounding + inherited
-    or is_narrow
+  // On a narrow piece, the floats could run out before more samples showed a corner any better.
+  hides_little = hidden <= max(corner_ceiling * negligible, corner_in_noise * residual) or is_narrow
 
   // Samples that are mostly rounding can be equal by accident, which shows nothing.
   is_legible = @on_grid.all(sample => sample.jitter <= max(tolerance, rounding_ceiling) * size)

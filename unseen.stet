@@ -20,9 +20,9 @@ fn Tail.peak_in(self, series: Series) -> F64 {
 }
 
 // Returns the most that a series through a grid's samples may be off at a plain corner between
-// them. Up to `rounding` of each tail isn't put down to one.
-internal fn at_a_corner(series: Series, rounding: F64) -> F64 {
-  limits = Tail.all.map(tail => tail.corner_ratio * max(tail.peak_in(series) - rounding, 0.0))
+// them. Up to `noise` of each tail isn't put down to one.
+internal fn at_a_corner(series: Series, noise: F64) -> F64 {
+  limits = Tail.all.map(tail => tail.corner_ratio * max(tail.peak_in(series) - noise, 0.0))
   limits.min() else panic("there are tails")
 }
 

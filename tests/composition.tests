@@ -118,3 +118,16 @@ test "a coarse inner function doesn't keep a corner from being resolved" {
   coarse = capture(-1.0, 2.0, x => x + 1e-3 * static(x), tolerance: 1e-2)
   expect coarse.map(y => y.abs()).is_resolved()
 }
+
+test "the error doesn't snowball through a chain of compositions" {
+  outer = capture(-2.0, 2.0, y => y.atan())
+  f = outer.after(outer.after(capture(-1.5, 2.0, x => (15.0 * x + 1.0).sin())).map(y => y.sin()))
+  expect_close(f, x => (15.0 * x + 1.0).sin().atan().sin().atan(), 1e-10)
+}
+
+test "a corner that a formula makes of a coarse function is within the estimate" {
+  (corner, strength) = (F64(each(1..40)) / 40.5, each(1.0, 1e-3, 1e-5))
+  coarse = capture(0.0, 1.0, x => x + 1e-7 * static(x), tolerance: 1e-6)
+  f = coarse.map(y => 1.0 + y + strength * (y - corner).abs())
+  expect f.at(corner).value().is_near(1.0 + corner, f.error().value())
+}
