@@ -41,7 +41,7 @@ If your function is only good to a few digits, say so with a `tolerance` such as
 ## What samples can't tell you
 - A spike that's so narrow that no sample lands on it is missed. If you know where it is, put a break there.
 - The error is an estimate and not a bound. The few floats next to an end or a break aren't sampled, so a jump may be that far out of place.
-- A steep zero looks just like a very near miss, or a very small jump. The rule is that the function is taken to carry on through those last floats as a power of the distance, as a square root does. The error includes twice that rise, and whatever is within the error of zero is a root. For √|x − c| with c near 1, a miss or a jump of about 1e-7 counts as a root, and one of 1e-5 doesn't. For a cube root, those are 1e-5 and 1e-3. They grow with the function, with the spacing of the floats at c, and with a loose tolerance.
+- A steep zero looks just like a very near miss, or a very small jump. The rule is that the function is taken to carry on through those last floats as a power of the distance, as a square root does. The error includes twice that rise, and whatever is within the error of zero is a root. For √|x − c| with c near 1, a miss or a jump of 1e-8 counts as a root, one of 1e-5 doesn't, and one in between may go either way. For a cube root, those limits are 1e-6 and 1e-3. They grow with the function, with the spacing of the floats at c, and with a loose tolerance.
 - A zero that's steeper than a cube root's may be missed, though at the default tolerance it's usually unresolved. The cusp of a cube root may also be missed if it's a dozen or so floats from an end or a break, and not at it.
 - A corner can be so faint, or so near an end or a break, that it looks like rounding. The value there may then be a few times further off than the estimate, though by less than about 1e-13 of the function's size, or 1e-11 for a cusp.
 - Each derivative multiplies the error, most of all on a narrow piece. It stays resolved, so look at its `error()`.
@@ -60,5 +60,5 @@ Later operations can't call the original, since a `Function` holds only numbers.
 
 ## What's only tested
 - The decision that a piece's coefficients have died away, and the finding of corners.
-- All accuracy: values, error estimates, derivatives, integrals, roots and extremes. They're compared with closed forms, and with generated formulas that are worked out in plain floats.
+- All accuracy: values, error estimates, derivatives, integrals, roots and extremes. They're compared with closed forms, and with generated formulas that are worked out in plain floats. Corners and steep zeros are also drawn at random places and tolerances.
 - That `map` keeps to its own budget, and that `g.after(f)` is unresolved where it uses an unresolved piece of g.

@@ -126,6 +126,13 @@ test "any near miss or jump that's above README.md's limit isn't a root" (
   expect f.roots().value().is_empty()
 }
 
+test "a near miss or jump that's below README.md's limit is a root" {
+  (power, gap) = each((Power.square_root, 1e-8), (:cube_root, 1e-6))
+  (place, left) = (each(0.7, 0.9, 1.1), each(-1.0, 1.0))
+  f = capture(0.0, 2.0, x => (gap + power.of(x - place)) * if x < place { left } else { 1.0 })
+  expect_steep_roots(f, [place], left < 0.0)
+}
+
 test "square and cube roots are resolved" {
   (power, zero) = (each(Power.all), F64(each(1..20)) / 20.0)
   expect capture(0.0, 1.0, x => Shape.crossing.at(power, x - zero)).is_resolved()
