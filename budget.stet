@@ -45,5 +45,6 @@ internal fn Budget.sample<E>(edit self, xs: [F64], f: fn(F64) -> Sample fails E)
   samples
 }
 
-// This gives the calls a name, so that claims can count them.
+// This gives the calls a name, so that claims can count them. proved.stet shows that none goes
+// round it.
 internal fn call<E>(x: F64, f: fn(F64) -> Sample fails E) -> Sample fails E { f(x) }

@@ -17,6 +17,7 @@ pub fn Function.map<E>(
   budget: Size = default_composing_budget,
   tolerance: Tolerance = default_tolerance,
 ) -> Function fails Problem | E {
+  claim calls_per_sample * call.calls.size <= budget
   claim if succeeds { result.comes_from(self) }
 
   least = calls_per_sample * starting_cost(1) * @pieces.size
@@ -40,6 +41,7 @@ pub fn Function.after(
   budget: Size = default_composing_budget,
   tolerance: Tolerance = default_tolerance,
 ) -> Function fails Problem {
+  claim call.calls.size <= budget
   claim if succeeds { result.comes_from(inner) }
 
   // Between these cuts, one piece of `inner` feeds one piece of this function. The mean says which,
@@ -119,6 +121,7 @@ pub fn Function.divided_by(
   budget: Size = default_composing_budget,
   tolerance: Tolerance = default_tolerance,
 ) -> Function fails Problem {
+  claim calls_per_sample * call.calls.size <= budget
   claim if succeeds { result.comes_from(self) and result.comes_from(divisor) }
 
   if @interval != divisor.interval { fail :different_intervals }
