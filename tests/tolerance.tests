@@ -70,6 +70,19 @@ test "any corner is within the estimate, and a root there is found, at any toler
   }
 }
 
+test "a root at a lopsided cusp is found between an end and the next sample" {
+  (steepness, distance) = each((1.5, 8.86e-4), (2.0, 4.15e-4), (4.0, 7.03e-5), (20.0, 6.7e-7))
+  (end, inward) = each((0.0, 1.0), (1.0, -1.0))
+  zero = end + inward * distance
+  f = capture(0.0, 1.0, x => {
+    past = inward * (x - zero)
+    1.0 + 0.01 * past.abs().cbrt() * if past < 0.0 { steepness } else { 1.0 }
+  }, tolerance: 1e-3)
+
+  expect f.at(zero).value().is_near(1.0, f.error().value())
+  expect f.shifted(-1.0).roots().value().any(root => root.low <= zero <= root.high)
+}
+
 test "a smooth function's estimate stays near the tolerance" {
   (backdrop, tolerance) = (each(Backdrop.growth, :wave, :hump), (0.1).powi(each(2..=13)))
   f = capture(0.0, 1.0, x => backdrop.at(x), tolerance: tolerance)
