@@ -41,9 +41,9 @@ const corner_ceiling = 20.0
 // coefficients. This is above a plain corner's ratio, so the default tolerance never samples more.
 const corner_in_noise = 50.0
 
-// A steep zero is fenced off until it's on a piece that's fewer floats wide than this. Then what
-// the function does within a few floats matters, and it can pass for rounding.
-const narrow_floats = 1e6
+// A steep zero is fenced off until the cells at the ends of its grid are fewer floats wide than
+// this. Then what the function does within a few floats matters, and it can pass for rounding.
+const narrow_floats = 1e4
 
 // A witness that's missed by this many times the residual has seen something that the grid hasn't.
 const unseen_ratio = 100.0
@@ -167,7 +167,7 @@ internal fn Draft.fit(self, tolerance: Tolerance, overall_size: F64) -> Piece fa
   // What may be hidden between the samples. An inherited error is rough too, and taking that for a
   // cusp would multiply it at each step of a composition.
   is_rough = rounding < residual <= negligible and not is_noise
-  is_narrow = @interval.width() < narrow_floats * @interval.grain()
+  is_narrow = @on_grid[1].x - @on_grid[0].x < narrow_floats * @interval.grain()
   hidden = if is_narrow and has_died_away {
     unseen.on_a_narrow_piece(whole, @interval)
   } else if is_rough and residual > max(cusp_floor * size, rounding + inherited) {

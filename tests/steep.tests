@@ -107,6 +107,12 @@ test "a square root's zero is found just beside a break" (shape: Shape, seed: u1
   expect_steep_roots(f, [zero], shape is not :touching)
 }
 
+test "a square root's cusp is found a few dozen floats from an end" {
+  low = 0.7547999999999999
+  zero = F64.from_ordered_bits(low.ordered_bits() + u64(each(50..60)))
+  expect_steep_roots(capture(low, 1.0, x => (x - zero).abs().sqrt()), [zero], false)
+}
+
 test "any near miss or jump that's above README.md's limit isn't a root" (
   power: Power,
   jumps: Bool,
