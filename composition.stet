@@ -137,7 +137,7 @@ fn carry_error<E>(x: F64, y: F64, source: Piece, outer: fn(F64) -> F64 fails E) 
   step = source.error
   (below, middle, above) = (outer(y - step), outer(y), outer(y + step))
   (value, error) = if middle.is_finite() {
-    // One side may be beyond a jump or outside the domain, so the gentler one is used.
+    // One side may be beyond a jump or outside the domain, so this goes by the gentler one.
     (middle, 2.0 * (middle - below).abs().min_ignoring_nan((above - middle).abs()))
   } else if above.is_finite() {
     // The error may have put y just outside the domain, as with the square root of a square.
@@ -148,7 +148,15 @@ fn carry_error<E>(x: F64, y: F64, source: Piece, outer: fn(F64) -> F64 fails E) 
 
   // If `outer` is defined at just one place nearby, then there's no other value to be had.
   if not error.is_finite() or step == 0.0 { return Sample { x, value } }
-  Sample { x, value, error, jitter: error * min(source.rounding() / step, 1.0) }
+  gentle = Sample { x, value, error, jitter: error * min(source.rounding() / step, 1.0) }
+
+  // The steeper side counts too, as far as `outer` carries on beyond it. It does past a corner, as
+  // in max(y, 0), and doesn't past a jump.
+  is_steeper_above = (above - middle).abs() > (below - middle).abs()
+  (near, far) = if is_steeper_above { (above, y + 2.0 * step) } else { (below, y - 2.0 * step) }
+  rise = (near - middle).abs()
+  if not (middle.is_finite() and rise.is_finite() and rise > error) { return gentle }
+  Sample { ..gentle, error: error.max_ignoring_nan(min(rise, 4.0 * (outer(far) - near).abs())) }
 }
 
 // Makes a function of `pieces`, which were computed from this one and so take on its marks.

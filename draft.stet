@@ -186,7 +186,10 @@ internal fn Draft.fit(self, tolerance: Tolerance, overall_size: F64) -> Piece fa
   is_resolved = degree >= least_degree and has_died_away and agrees and hides_little and is_legible
 
   // The samples are rounded, those at the ends are a few floats in, and evaluating rounds again.
-  error = largest_size([safety * lost, 2.0 * miss, 3.0 * rounding, hidden]) + inherited
+  own_error = largest_size([safety * lost, 2.0 * miss, 3.0 * rounding, hidden])
+
+  // A witness may be the only sample that comes within its error of a formula's corner.
+  error = own_error + max(inherited, largest_size(@witnesses.map(sample => sample.error)))
   Piece.checked(@interval, if is_resolved { kept } else { whole }, error, is_resolved)
 }
 

@@ -131,3 +131,29 @@ test "a corner that a formula makes of a coarse function is within the estimate"
   f = coarse.map(y => 1.0 + y + strength * (y - corner).abs())
   expect f.at(corner).value().is_near(1.0 + corner, f.error().value())
 }
+
+// This stays just below zero, apart from a ripple that a coarse capture takes for noise.
+fn grazing(x: F64) -> F64 {
+  -1e-4 - 9.0 * (x - 0.45) * (x - 0.45) + 2e-4 * (703.0 * x).sin()
+}
+
+type Hinge = ramp | ceiling | root_of_ramp
+
+fn Hinge.at(self, y: F64) -> F64 {
+  match self {
+    :ramp => max(y, 0.0)
+    :ceiling => min(-y, 0.0)
+    :root_of_ramp => max(y, 0.0).sqrt()
+  }
+}
+
+test "the flat side of a corner doesn't hide the error on its other side" {
+  (hinge, slope) = (each(Hinge.all), each(0.0, 1.0))
+  coarse = capture(0.0, 1.0, x => grazing(x) + slope * (x - 0.45), tolerance: 1e-2)
+  f = each(coarse.map(y => hinge.at(y)), capture(-4.0, 1.0, y => hinge.at(y)).after(coarse))
+  for i in 0..400 {
+    x = 0.44 + F64(i) * 5e-5
+    piece = f.pieces.first_where(piece => x < piece.interval.high) else panic("a gap")
+    expect f.at(x).value().is_near(hinge.at(grazing(x) + slope * (x - 0.45)), piece.error)
+  }
+}
