@@ -44,21 +44,42 @@ pub fn Function.after(
   claim call.calls.size <= budget
   claim if succeeds { result.comes_from(inner) }
 
-  // Between these cuts, one piece of `inner` feeds one piece of this function. The mean says which,
-  // since any one value could be right at a break.
-  parts = inner.interval.cut_at(inner.pieces.flat_map(source => @cuts_for(source)))
-  feeds = parts.map(span => inner.pieces[inner.index_at(span.low)].restricted(span))
-  means = feeds.map(feed => feed.series.mean())
-  sampled = refine(inner.interval, parts, [], budget, tolerance, x => {
-    fed = @pieces[@index_nearest(means[part_at(parts, x)])]
+  // The mean says which piece each part feeds, since any one value could be right at a break.
+  routed = @route(inner)
+  means = routed.pieces.map(feed => feed.series.mean())
+  sampled = refine(inner.interval, routed.intervals(), [], budget, tolerance, x => {
+    fed = @pieces[@index_nearest(means[routed.index_at(x)])]
     @sample_after(fed, inner.pieces[inner.index_at(x)], x)
   })
 
-  inner.lend_marks(sampled.map(made => {
-    at = part_at(parts, made.interval.low)
-    reached = @pieces_between(means[at] - feeds[at].error, means[at] + feeds[at].error)
-    made.unresolved_unless(reached.all(fed => fed.is_resolved))
-  }))
+  composed = routed.lend_marks(sampled)
+  proof marks_pass_through(inner.pieces, routed.pieces, composed.pieces, inner.interval)
+  composed
+}
+
+// Returns `inner`, cut into parts that each feed one of this function's pieces. A part is marked
+// unresolved if it reaches a piece that is.
+fn Function.route(self, inner: Function) -> Function fails Problem {
+  claim if succeeds { result.comes_from(inner) }
+
+  parts = inner.interval.cut_at(inner.pieces.flat_map(source => @cuts_for(source)))
+  feeds = parts.map(span => @feed(inner.pieces[inner.index_at(span.low)], span))
+  inner.lend_marks(feeds)
+}
+
+// Returns the part of `source` that's on `span`, marked unresolved if it reaches a piece that is.
+fn Function.feed(self, source: Piece, span: Interval) -> Piece fails Problem {
+  claim if succeeds { result.interval == span }
+
+  // A narrow piece may be passed between one float and the next, so the mean isn't enough.
+  part = source.restricted(span)
+  (first, last, mean) = (source.at(span.low), source.at(span.high), part.series.mean())
+  reached = @pieces_between(
+    min(min(first, last), mean - part.error),
+    max(max(first, last), mean + part.error),
+  )
+
+  part.unresolved_unless(reached.all(fed => fed.is_resolved))
 }
 
 // Returns where `source` starts, and where its values pass from one of these pieces to another.
@@ -79,9 +100,11 @@ fn Function.cuts_for(self, source: Piece) -> List<F64> fails Problem {
     if fed.is_resolved {
       cuts.append(entries.map(root => root.x))
     } else {
-      // Wherever the values are within their error of this piece, they may be in it.
+      // Wherever the values are within their error of this piece, they may be in it. The cuts are
+      // rounded, so they're moved a little further out.
       exits = roots_of(shape.stages_at(fed.interval.high))
-      for root in entries + exits { cuts.extend([root.low, root.high]) }
+      slack = 2.0 * source.interval.grain()
+      for root in entries + exits { cuts.extend([root.low - slack, root.high + slack]) }
     }
   }
 
@@ -93,10 +116,6 @@ fn Function.pieces_between(self, low: F64, high: F64) -> [Piece] {
 }
 
 fn Function.index_nearest(self, y: F64) -> Int { @index_at(y.clamp(@interval.low, @interval.high)) }
-
-fn part_at(parts: [Interval], x: F64) -> Int {
-  parts[..parts.size - 1].partition_point(earlier => earlier.high <= x)
-}
 
 // Samples fed(source(x)). The error may have put source(x) just outside `fed`, and beyond a jump.
 fn Function.sample_after(self, fed: Piece, source: Piece, x: F64) -> Sample {
