@@ -26,7 +26,7 @@ pub fn Function.map<E>(
   // Where this function turns, it may dip past a corner of `outer` too briefly for a grid to see.
   turns = @ends_and_turns().map(point => point.x).sorted()
   pieces = refine(@interval, @intervals(), turns, budget / calls_per_sample, tolerance, x => {
-    source = @pieces[@index_at(x)]
+    source = @piece_at(x)
     carry_error(x, source.at(x), source, outer)
   })
 
@@ -44,12 +44,19 @@ pub fn Function.after(
   claim call.calls.size <= budget
   claim if succeeds { result.comes_from(inner) }
 
+  // The result is unresolved wherever the route is, and that's everywhere that an unresolved piece
+  // of this function is sampled or reached.
+  claim if succeeds { result.comes_from(@route(inner)) }
+  claim before Function.sample_after(_, fed, _, x) {
+    if @route(inner) returns routed { fed.is_resolved or not routed.piece_at(x).is_resolved }
+  }
+
   // The mean says which piece each part feeds, since any one value could be right at a break.
   routed = @route(inner)
   means = routed.pieces.map(feed => feed.series.mean())
   sampled = refine(inner.interval, routed.intervals(), [], budget, tolerance, x => {
-    fed = @pieces[@index_nearest(means[routed.index_at(x)])]
-    @sample_after(fed, inner.pieces[inner.index_at(x)], x)
+    fed = @piece_nearest(means[routed.index_at(x)])
+    @sample_after(fed, inner.piece_at(x), x)
   })
 
   composed = routed.lend_marks(sampled)
@@ -61,25 +68,60 @@ pub fn Function.after(
 // unresolved if it reaches a piece that is.
 fn Function.route(self, inner: Function) -> Function fails Problem {
   claim if succeeds { result.comes_from(inner) }
+  claim if succeeds {
+    every part in result.pieces {
+      if part.is_resolved {
+        @is_safe_for(inner.piece_at(part.interval.low), part.interval, part.series)
+      }
+    }
+  }
+
+  claim if succeeds and @is_resolved() and inner.is_resolved() { result.is_resolved() }
 
   parts = inner.interval.cut_at(inner.pieces.flat_map(source => @cuts_for(source)))
-  feeds = parts.map(span => @feed(inner.pieces[inner.index_at(span.low)], span))
+  feeds = parts.map(span => @feed(inner.piece_at(span.low), span))
+  proof in_order(parts, inner.interval.low, inner.interval.high)
+  prove every i, part in feeds {
+    inner.index_at(part.interval.low) == inner.index_at(parts[i].low)
+  }
+
   inner.lend_marks(feeds)
 }
 
 // Returns the part of `source` that's on `span`, marked unresolved if it reaches a piece that is.
 fn Function.feed(self, source: Piece, span: Interval) -> Piece fails Problem {
   claim if succeeds { result.interval == span }
+  claim if succeeds and result.is_resolved { @is_safe_for(source, result.interval, result.series) }
+  claim if succeeds and @is_resolved() { result.is_resolved == source.is_resolved }
 
   // A narrow piece may be passed between one float and the next, so the mean isn't enough.
   part = source.restricted(span)
-  (first, last, mean) = (source.at(span.low), source.at(span.high), part.series.mean())
-  reached = @pieces_between(
-    min(min(first, last), mean - part.error),
-    max(max(first, last), mean + part.error),
-  )
+  (first, last) = (source.at(part.interval.low), source.at(part.interval.high))
+  mean = part.series.mean()
+  low = min(min(first, last), mean - part.error)
+  high = max(max(first, last), mean + part.error)
+  part.unresolved_unless(@piece_nearest(mean).is_resolved and @is_resolved_from(low, high))
+}
 
-  part.unresolved_unless(reached.all(fed => fed.is_resolved))
+// Says that the piece which `part` feeds is resolved, and so is every piece that `source` has to
+// pass through to get from its value at one end of `span` to that at the other.
+spec fn Function.is_safe_for(self, source: Piece, span: Interval, part: Series) -> Bool {
+  (first, last) = (source.at(span.low), source.at(span.high))
+  @piece_nearest(part.mean()).is_resolved and @has_no_mark_from(min(first, last), max(first, last))
+}
+
+spec fn Function.has_no_mark_from(self, low: F64, high: F64) -> Bool {
+  every fed in @pieces {
+    if low < fed.interval.high and fed.interval.low <= high { fed.is_resolved }
+  }
+}
+
+fn Function.is_resolved_from(self, low: F64, high: F64) -> Bool {
+  claim if result { @has_no_mark_from(low, high) and low == low and high == high }
+  claim if @is_resolved() { result }
+
+  proof in_order(intervals_of(@pieces), @interval.low, @interval.high)
+  @pieces_between(low, high).all(fed => fed.is_resolved)
 }
 
 // Returns where `source` starts, and where its values pass from one of these pieces to another.
@@ -115,13 +157,15 @@ fn Function.pieces_between(self, low: F64, high: F64) -> [Piece] {
   @pieces[@index_nearest(low)..@index_nearest(high) + 1]
 }
 
+fn Function.piece_nearest(self, y: F64) -> read Piece { @pieces[@index_nearest(y)] }
+
 fn Function.index_nearest(self, y: F64) -> Int { @index_at(y.clamp(@interval.low, @interval.high)) }
 
 // Samples fed(source(x)). The error may have put source(x) just outside `fed`, and beyond a jump.
 fn Function.sample_after(self, fed: Piece, source: Piece, x: F64) -> Sample {
   y = source.at(x).clamp(fed.interval.low, fed.interval.high)
   carried = carry_error(x, y, source, near => {
-    if @interval.has(near) { @pieces[@index_at(near)].at(near) } else { F64.nan() }
+    if @interval.has(near) { @piece_at(near).at(near) } else { F64.nan() }
   })
 
   Sample {
@@ -182,14 +226,12 @@ fn carry_error<E>(x: F64, y: F64, source: Piece, outer: fn(F64) -> F64 fails E) 
 fn Function.lend_marks(self, take pieces: List<Piece>) -> Function {
   proved require covers(intervals_of(pieces), @interval.low, @interval.high)
   claim result.comes_from(self)
-  claim every i, made in result.pieces { not made.is_resolved or (old pieces)[i].is_resolved }
+  claim result.adopts(old pieces, self)
 
   var marked = List<Piece>()
   for done, made in pieces {
     invariant marked.size == done and keeps_marks(@pieces, marked)
-    invariant every i, copied in marked {
-      copied.interval == pieces[i].interval and (not copied.is_resolved or pieces[i].is_resolved)
-    }
+    invariant every i, copied in marked { @has_lent_to(pieces[i], copied) }
 
     marked.push(made.unresolved_unless(@is_resolved_over(made.interval)))
   }
@@ -198,11 +240,21 @@ fn Function.lend_marks(self, take pieces: List<Piece>) -> Function {
   Function { interval: @interval, pieces: marked }
 }
 
+// Says that this function has just these pieces, and no marks but theirs and those of `source`.
+spec fn Function.adopts(self, pieces: [Piece], source: Function) -> Bool {
+  @pieces.size == pieces.size and every i, made in @pieces { source.has_lent_to(pieces[i], made) }
+}
+
+spec fn Function.has_lent_to(self, before: Piece, after: Piece) -> Bool {
+  identical(after.interval, before.interval)
+    and identical(after.series, before.series)
+    and identical(after.error, before.error)
+    and after.is_resolved == (before.is_resolved and is_clear_of_marks(@pieces, before.interval))
+}
+
 fn Function.is_resolved_over(self, span: Interval) -> Bool {
   require @interval.holds(span)
-  claim if result {
-    every source in @pieces { source.is_resolved or not span.overlaps(source.interval) }
-  }
+  claim result == is_clear_of_marks(@pieces, span)
 
   proof in_order(intervals_of(@pieces), @interval.low, @interval.high)
   under = @pieces[@index_at(span.low)..@index_at(span.high) + 1]

@@ -138,6 +138,10 @@ internal spec fn respects(sources: [Piece], made: Piece) -> Bool {
   }
 }
 
+internal spec fn is_clear_of_marks(sources: [Piece], span: Interval) -> Bool {
+  every source in sources { source.is_resolved or not span.overlaps(source.interval) }
+}
+
 internal spec fn intervals_of(pieces: [Piece]) -> [Interval] {
   pieces.map(each_piece => each_piece.interval)
 }

@@ -10,7 +10,9 @@ import ./answer
 import ./budget { Sample, call }
 import ./draft { starting_cost }
 import ./interval { covers, in_order, overlay, reaches }
-import ./piece { intervals_of, keeps_marks, marks_are_local, marks_pass_through, marks_survive }
+import ./piece {
+  intervals_of, is_clear_of_marks, keeps_marks, marks_are_local, marks_pass_through, marks_survive,
+}
 import ./problem
 import ./profile { Profile }
 import ./refine { refine }
@@ -118,12 +120,18 @@ pub fn Function.restricted(self, low: F64, high: F64) -> Function fails Problem 
   Function { interval: span, pieces }
 }
 
+fn Function.piece_at(self, x: F64) -> read Piece { @pieces[@index_at(x)] }
+
 // Returns the position of the piece that x belongs to.
 fn Function.index_at(self, x: F64) -> Int {
   require @interval.has(x)
   claim 0 <= result < @pieces.size and @pieces[result].interval.low <= x
   claim x < @pieces[result].interval.high or result == @pieces.size - 1
+  claim every i, holder in @pieces {
+    if holder.interval.low <= x < holder.interval.high { result == i }
+  }
 
+  proof in_order(intervals_of(@pieces), @interval.low, @interval.high)
   @pieces[..@pieces.size - 1].partition_point(earlier => earlier.interval.high <= x)
 }
 
