@@ -26,6 +26,7 @@ pub fn identity(low: F64, high: F64) -> Function fails Problem {
 pub fn Function.plus(self, other: Function) -> Function fails Problem {
   claim if succeeds { result.comes_from(self) and result.comes_from(other) }
   claim if succeeds and @is_resolved() and other.is_resolved() { result.is_resolved() }
+  claim if succeeds { result.has_just_the_marks_of(self, other) }
 
   @combine(other, :plus)
 }
@@ -33,6 +34,7 @@ pub fn Function.plus(self, other: Function) -> Function fails Problem {
 pub fn Function.minus(self, other: Function) -> Function fails Problem {
   claim if succeeds { result.comes_from(self) and result.comes_from(other) }
   claim if succeeds and @is_resolved() and other.is_resolved() { result.is_resolved() }
+  claim if succeeds { result.has_just_the_marks_of(self, other) }
 
   @combine(other, :minus)
 }
@@ -40,6 +42,7 @@ pub fn Function.minus(self, other: Function) -> Function fails Problem {
 pub fn Function.times(self, other: Function) -> Function fails Problem {
   claim if succeeds { result.comes_from(self) and result.comes_from(other) }
   claim if succeeds and @is_resolved() and other.is_resolved() { result.is_resolved() }
+  claim if succeeds { result.has_just_the_marks_of(self, other) }
 
   @combine(other, :times)
 }
@@ -67,6 +70,7 @@ type Operation = plus | minus | times
 fn Function.combine(self, other: Function, operation: Operation) -> Function fails Problem {
   claim if succeeds { result.comes_from(self) and result.comes_from(other) }
   claim if succeeds and @is_resolved() and other.is_resolved() { result.is_resolved() }
+  claim if succeeds { result.has_just_the_marks_of(self, other) }
 
   if @interval != other.interval { fail :different_intervals }
   overlaps = overlay(@interval, @intervals(), other.intervals())
@@ -74,6 +78,7 @@ fn Function.combine(self, other: Function, operation: Operation) -> Function fai
   for done, overlap in overlaps {
     invariant pieces.size == done and every i, made in pieces { made.interval == overlaps[i].span }
     invariant keeps_marks(@pieces, pieces) and keeps_marks(other.pieces, pieces)
+    invariant every made in pieces { made.is_resolved or is_marked_by(self, other, made.interval) }
     invariant if @is_resolved() and other.is_resolved() { pieces.all(made => made.is_resolved) }
 
     left = @pieces[overlap.first].restricted(overlap.span)
@@ -101,4 +106,15 @@ spec fn Function.comes_from(self, source: Function) -> Bool {
   @interval == source.interval
     and keeps_marks(source.pieces, @pieces)
     and (source.is_resolved() or not @is_resolved())
+}
+
+// Says that each unresolved piece lies over an unresolved one of `first` or `second`.
+spec fn Function.has_just_the_marks_of(self, first: Function, second: Function) -> Bool {
+  every made in @pieces {
+    made.is_resolved or is_marked_by(first, second, made.interval)
+  }
+}
+
+spec fn is_marked_by(first: Function, second: Function, span: Interval) -> Bool {
+  not (is_clear_of_marks(first.pieces, span) and is_clear_of_marks(second.pieces, span))
 }

@@ -19,6 +19,9 @@ pub fn Function.map<E>(
 ) -> Function fails Problem | E {
   claim calls_per_sample * call.calls.size <= budget
   claim if succeeds { result.comes_from(self) }
+  claim if succeeds {
+    last refine returned sampled and result.adopts(sampled, self)
+  }
 
   least = calls_per_sample * starting_cost(1) * @pieces.size
   if budget < least { fail Problem.budget_too_small(least) }
@@ -50,6 +53,13 @@ pub fn Function.after(
   claim before Function.sample_after(_, fed, _, x) {
     if @route(inner) returns routed { fed.is_resolved or not routed.piece_at(x).is_resolved }
   }
+
+  // It has no other marks but those that its own samples earned.
+  claim if succeeds {
+    last refine returned sampled and result.adopts(sampled, @route(inner))
+  }
+
+  claim if succeeds and @is_resolved() and inner.is_resolved() { @route(inner).is_resolved() }
 
   // The mean says which piece each part feeds, since any one value could be right at a break.
   routed = @route(inner)
@@ -186,6 +196,10 @@ pub fn Function.divided_by(
 ) -> Function fails Problem {
   claim calls_per_sample * call.calls.size <= budget
   claim if succeeds { result.comes_from(self) and result.comes_from(divisor) }
+  claim if succeeds { divisor.roots().guess().is_empty() }
+  claim if succeeds {
+    last Function.map returned reciprocal and result.has_just_the_marks_of(self, reciprocal)
+  }
 
   if @interval != divisor.interval { fail :different_intervals }
   if divisor.roots().guess().first() is some(root) { fail :division_by_zero(root.x) }
