@@ -32,6 +32,7 @@ internal fn Budget.sample<E>(edit self, xs: [F64], f: fn(F64) -> Sample fails E)
   require xs.all(x => @interval.has(x))
   claim call.calls.size <= old @left - @left
   claim if succeeds { (result is none) == (xs.size > old @left) }
+  claim @left == old @left - if xs.size > old @left { 0 } else { xs.size }
 
   if xs.size > @left { return none }
   @left -= xs.size

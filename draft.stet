@@ -68,6 +68,11 @@ internal fn Draft.start<E>(
 ) -> Draft? fails E {
   claim call.calls.size <= old budget.left - budget.left
   claim if succeeds and result is some(draft) { identical(draft.interval, interval) }
+  claim if succeeds {
+    (result is none) == (starting_cost(degree) > old budget.left)
+  }
+
+  claim budget.left >= old budget.left - starting_cost(degree)
 
   var on_grid = try budget.sample(places(interval, transform.points(degree) + probes), f)
   witnesses = on_grid.split_off(degree + 1)
@@ -80,6 +85,7 @@ internal fn Draft.double<E>(edit self, edit budget: Budget, f: fn(F64) -> Sample
     fails E {
   claim call.calls.size <= old budget.left - budget.left
   claim identical(@interval, old @interval)
+  claim if succeeds and not result { budget.left < (old self).degree() }
 
   finer = transform.points(2 * @degree())
   new_places = places(@interval, List.filled_by(@degree(), j => finer[2 * j + 1]))
@@ -141,6 +147,9 @@ fn nearly_largest(xs: [F64]) -> F64 { xs.sorted()[xs.size * 7 / 8] }
 // negligible depends on the piece's own size, or on `overall_size` if that's larger.
 internal fn Draft.fit(self, tolerance: Tolerance, overall_size: F64) -> Piece fails Problem {
   claim if succeeds { identical(result.interval, @interval) }
+  claim if succeeds and result.is_resolved {
+    @degree() >= 16 and @dies_away(tolerance, overall_size)
+  }
 
   degree = @degree()
   own_size = largest_size(@values())
@@ -191,6 +200,25 @@ internal fn Draft.fit(self, tolerance: Tolerance, overall_size: F64) -> Piece fa
   // A witness may be the only sample that comes within its error of a formula's corner.
   error = own_error + max(inherited, largest_size(@witnesses.map(sample => sample.error)))
   Piece.checked(@interval, if is_resolved { kept } else { whole }, error, is_resolved)
+}
+
+// Says that the last quarter of the coefficients is negligible, by one of the rules in NOTES.md.
+spec fn Draft.dies_away(self, tolerance: Tolerance, overall_size: F64) -> Bool {
+  whole = Series.through(@values())
+  left = largest_size(whole.tail(4).on_grid(whole.size() - 1))
+  size = @size_beside(overall_size)
+  rounding = @rounding() + largest_size(@on_grid.map(sample => sample.error))
+  left <= tolerance * size
+    or left <= F64.smallest_normal()
+    or (left <= rounding and left <= 1e-6 * size)
+    or (@degree() >= 128 and left <= 1e-10 * size)
+}
+
+spec fn Draft.size_beside(self, overall_size: F64) -> F64 {
+  max(
+    max(largest_size(@values()), overall_size),
+    largest_size(@on_grid.map(sample => sample.scale)),
+  )
 }
 
 // Returns where a corner is most likely to be. That's the few cells of the grid where the last

@@ -15,6 +15,8 @@ pub fn Interval.width(self) -> F64 { @high - @low }
 
 pub fn Interval.has(self, x: F64) -> Bool { @low <= x <= @high }
 
+internal fn Interval.surrounds(self, x: F64) -> Bool { @low < x < @high }
+
 internal fn Interval.holds(self, other: Interval) -> Bool {
   @low <= other.low and other.high <= @high
 }

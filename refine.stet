@@ -37,6 +37,23 @@ fn Entry.interval(self) -> Interval {
 
 spec fn spans(entries: [Entry]) -> [Interval] { entries.map(entry => entry.interval()) }
 
+// Says that `Draft.fit` made this piece and gave it its mark. If that's unresolved, then `improve`
+// has given up.
+spec fn is_judged(piece: Piece) -> Bool {
+  (any Draft.fit returned fit { identical(fit, piece) })
+    and (piece.is_resolved or improve returned none)
+}
+
+spec fn are_open(entries: [Entry]) -> Bool {
+  every entry in entries { entry is :open(_) }
+}
+
+spec fn are_judged(entries: [Entry]) -> Bool {
+  every entry in entries {
+    if entry is :settled(piece) { is_judged(piece) }
+  }
+}
+
 // Captures `f` on `whole` with at most `calls` calls, starting with one piece for each of `parts`.
 // It also samples the `landmarks`, which are sorted, since something narrow may happen at them.
 internal fn refine<E>(
@@ -50,12 +67,16 @@ internal fn refine<E>(
   proved require covers(parts, whole.low, whole.high)
   claim call.calls.size <= calls
   claim if succeeds { covers(intervals_of(result), whole.low, whole.high) }
+  claim if succeeds {
+    every piece in result { is_judged(piece) }
+  }
 
   var budget = Budget(whole, calls)
   var entries = start(parts, landmarks, edit budget, f)
   loop {
     invariant call.calls.size <= calls - budget.left
     invariant covers(spans(entries), whole.low, whole.high)
+    invariant are_judged(entries)
 
     if settled_pieces(entries) is some(pieces) { return pieces }
     entries = run_round(entries, whole, tolerance, edit budget, f)
@@ -71,6 +92,7 @@ fn start<E>(
 ) -> List<Entry> {
   claim call.calls.size <= old budget.left - budget.left
   claim if succeeds { identical(spans(result), parts) }
+  claim if succeeds { are_open(result) }
 
   var degree = least_degree
   while degree > 1 and starting_cost(degree) * parts.size > budget.left { degree /= 2 }
@@ -101,6 +123,9 @@ fn start<E>(
 // Returns the pieces, or none if some entry is still open.
 fn settled_pieces(entries: [Entry]) -> List<Piece>? {
   claim if result is some(pieces) { identical(intervals_of(pieces), spans(entries)) }
+  claim if result is some(pieces) {
+    every i, piece in pieces { entries[i] is :settled(kept) and identical(kept, piece) }
+  }
 
   var pieces = List<Piece>()
   for entry in entries {
@@ -121,12 +146,25 @@ fn run_round<E>(
   proved require covers(spans(entries), whole.low, whole.high)
   claim call.calls.size <= old budget.left - budget.left
   claim if succeeds { covers(spans(result), whole.low, whole.high) }
+  claim if succeeds {
+    every entry in result {
+      if entry is :settled(piece) {
+        is_judged(piece) or any kept in old entries { identical(kept, entry) }
+      }
+    }
+  }
 
   size = overall_size(entries, whole)
   var next = List<Entry>()
   for done, entry in take entries {
     invariant call.calls.size <= old budget.left - budget.left
     invariant next.size >= done
+    invariant every made in next {
+      if made is :settled(piece) {
+        is_judged(piece) or any kept in old entries { identical(kept, made) }
+      }
+    }
+
     invariant reaches(
       spans(next),
       whole.low,
@@ -155,6 +193,8 @@ fn advance<E>(
   claim if succeeds {
     covers(spans(result), (old draft).interval.low, (old draft).interval.high)
   }
+
+  claim if succeeds { are_judged(result) }
 
   if draft.hole() is some(x) {
     return split(draft, x, least_degree, edit budget, f) else fail Problem.not_finite(x)
@@ -196,6 +236,16 @@ fn improve<E>(
     covers(spans(entries), (old draft).interval.low, (old draft).interval.high)
   }
 
+  claim if succeeds and result is some(entries) { are_open(entries) }
+
+  // It only gives up if the budget can't pay for its dearest step, or the floats have run out.
+  claim if succeeds and result is none {
+    budget.left < 262
+      or is_too_narrow((old draft).interval, whole)
+      or (old draft).is_lost_in_rounding()
+      or not (old draft).interval.surrounds((old draft).interval.from_unit(0.0))
+  }
+
   span = draft.interval
   if draft.degree() >= search_degree {
     if is_too_narrow(span, whole) or draft.is_lost_in_rounding() { return none }
@@ -206,7 +256,7 @@ fn improve<E>(
         :at_high_end => span.high - end_share * span.width()
       }
 
-      if span.low < x < span.high { return split(draft, x, least_degree, edit budget, f) }
+      if span.surrounds(x) { return split(draft, x, least_degree, edit budget, f) }
     }
   }
 
@@ -235,7 +285,13 @@ fn split<E>(
     covers(spans(entries), parent.interval.low, parent.interval.high)
   }
 
-  if not (parent.interval.low < x < parent.interval.high) { return none }
+  claim if succeeds and result is some(entries) { are_open(entries) }
+
+  claim if succeeds and result is none {
+    budget.left < 2 * (degree + 3) or not parent.interval.surrounds(x)
+  }
+
+  if not parent.interval.surrounds(x) { return none }
   if 2 * starting_cost(degree) > budget.left { return none }
   var left = try Draft.start(Interval { ..parent.interval, high: x }, degree, edit budget, f)
   var right = try Draft.start(Interval { ..parent.interval, low: x }, degree, edit budget, f)

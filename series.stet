@@ -7,6 +7,8 @@ internal data Series { coefficients: List<F64> } where coefficients.size >= 1
 
 // Returns the polynomial that has these values at the Chebyshev points.
 internal fn Series.through(values: [F64]) -> Series {
+  claim result.size() == values.size
+
   Series { coefficients: transform.to_coefficients(values) }
 }
 
