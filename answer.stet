@@ -12,6 +12,7 @@ pub fn Answer.is_resolved(self) -> Bool { self is :resolved(_) }
 // Returns the result, or fails if it's unresolved.
 pub fn Answer.value(take self) -> T fails Problem {
   claim succeeds == (old self).is_resolved()
+  claim if succeeds { old self is :resolved(found) and identical(result, found) }
 
   match take self {
     :resolved(found) => found

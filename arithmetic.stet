@@ -8,6 +8,11 @@ pub fn constant(low: F64, high: F64, value: F64) -> Function fails Problem {
     result.is_resolved() and result.interval.low == low and result.interval.high == high
   }
 
+  claim succeeds == (low < high and (high - low).is_finite() and value.is_finite())
+  claim if succeeds {
+    result.pieces is [only] and only.coefficients() == [value] and only.error == 0.0
+  }
+
   whole = Interval.checked(low, high)
   if not value.is_finite() { fail :bad_constant(value) }
   Function {
@@ -18,6 +23,15 @@ pub fn constant(low: F64, high: F64, value: F64) -> Function fails Problem {
 
 // Returns the function x, from `low` to `high`.
 pub fn identity(low: F64, high: F64) -> Function fails Problem {
+  claim if succeeds {
+    result.is_resolved() and result.interval.low == low and result.interval.high == high
+  }
+
+  claim if succeeds {
+    result.pieces is [only]
+      and only.coefficients() == [high - (high - low) / 2.0, (high - low) / 2.0]
+  }
+
   whole = Interval.checked(low, high)
   line = Series { coefficients: [whole.from_unit(0.0), whole.width() / 2.0] }
   Function { interval: whole, pieces: [Piece.checked(whole, line, 2.0 * whole.grain(), true)] }

@@ -22,6 +22,10 @@ internal fn Piece.checked(
     identical(result.interval, interval) and result.is_resolved == is_resolved
   }
 
+  claim if succeeds {
+    identical(result.series, old series) and result.error == error
+  }
+
   if not (series.bound() + error).is_finite() { fail :overflow }
   Piece { interval, series, error, is_resolved }
 }
@@ -37,6 +41,12 @@ internal fn Piece.computed(
 ) -> Piece fails Problem {
   claim if succeeds {
     identical(result.interval, interval) and result.is_resolved == is_resolved
+  }
+
+  claim if succeeds and size >= 0.0 { result.error >= error }
+  claim if succeeds {
+    result.series.size() <= series.size()
+      and identical(result.series.coefficients, series.coefficients[..result.series.size()])
   }
 
   rounding = F64.epsilon() * size
@@ -58,9 +68,25 @@ internal fn Piece.restricted(self, span: Interval) -> Piece fails Problem {
     result.interval == span and result.is_resolved == @is_resolved
   }
 
+  claim if succeeds { result.is_part_of(self) }
+
   if span == @interval { return self }
   series = @series.restricted(@interval.to_unit(span.low), @interval.to_unit(span.high))
   Piece.computed(span, series, @series.bound(), @error, @is_resolved)
+}
+
+// Says that this piece is `source`, or else its series stretched over a part, less any last terms.
+internal spec fn Piece.is_part_of(self, source: Piece) -> Bool {
+  (low, high) = (source.interval.to_unit(@interval.low), source.interval.to_unit(@interval.high))
+  stretched = source.series.restricted(low, high)
+  if @interval == source.interval {
+    identical(self, source)
+  } else {
+    @is_resolved == source.is_resolved
+      and @error >= source.error
+      and @series.size() <= stretched.size()
+      and identical(@series.coefficients, stretched.coefficients[..@series.size()])
+  }
 }
 
 internal fn Piece.unresolved_unless(self, is_sound: Bool) -> Piece {

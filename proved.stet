@@ -1,4 +1,4 @@
-// Proves what the package does with the functions that it's given. Nothing imports this file.
+// Proves what a user of the package sees, across several calls. Nothing imports this file.
 //
 // A claim can't name a function parameter, so the claims in the package count samples, which are
 // the calls of `call`. Here a port stands for the user's function, so that its own calls are seen,
@@ -43,4 +43,51 @@ export fn map_formula(f: Function, budget: Size, tolerance: Tolerance) -> Functi
   claim 4 * call.calls.size <= budget
 
   f.map(y => Formula.value_at(y), budget, tolerance)
+}
+
+// A constant is exactly its value everywhere.
+pub proof fn constant_has_its_value(low: F64, high: F64, value: F64, x: F64) {
+  claim if smooth.constant(low, high, value) returns f and f.at(x) returns answer {
+    answer.is_resolved() and answer.guess() == value
+  }
+}
+
+// The function x is right to 14 digits of the interval's larger end.
+pub proof fn identity_is_x(low: F64, high: F64, x: F64) {
+  require -1e6 <= low <= x <= high <= 1e6, high - low >= 1e-6
+  claim if smooth.identity(low, high) returns f and f.at(x) returns answer {
+    answer.is_resolved() and (answer.guess() - x).abs() <= 1e-14 * max(low.abs(), high.abs())
+  }
+
+  if smooth.identity(low, high) returns f and f.at(x) returns answer {
+    width = high - low
+    t = ((x - low) - (high - x)) / width
+    y = high - width / 2.0 + t * (width / 2.0)
+    prove identical(f.interval.low, low) and identical(f.interval.high, high)
+    prove identical(f.pieces[0].interval, f.interval)
+    prove answer.guess() == f.pieces[0].at(x)
+    prove answer.guess() == y
+    line_is_near(low, high, x, width, t)
+    equal_is_as_near(answer.guess(), y, x)
+  }
+}
+
+// This is the arithmetic that `identity` and `at` do between them.
+proof fn line_is_near(low: F64, high: F64, x: F64, width: F64, t: F64) {
+  require -1e6 <= low <= x <= high <= 1e6, width >= 1e-6
+  require identical(width, high - low), identical(t, ((x - low) - (high - x)) / width)
+  claim (high - width / 2.0 + t * (width / 2.0) - x).abs() <= 1e-14 * max(low.abs(), high.abs())
+
+  size = max(low.abs(), high.abs())
+  offset = (x - low) - (high - x)
+  prove width <= 2.1 * size and size >= 4e-7
+  prove offset.abs() <= 2.1 * size
+  prove (t * (width / 2.0) - offset / 2.0).abs() <= 2e-15 * size
+  prove (high - width / 2.0 + offset / 2.0 - x).abs() <= 3e-15 * size
+}
+
+// Equal floats may still differ in the sign of a zero.
+proof fn equal_is_as_near(a: F64, b: F64, x: F64) {
+  require a == b, x.is_finite()
+  claim (a - x).abs() == (b - x).abs()
 }

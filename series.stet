@@ -16,8 +16,16 @@ internal fn Series.size(self) -> Size { @coefficients.size }
 
 // Evaluates the series by Clenshaw's recurrence.
 internal fn Series.at(self, t: F64) -> F64 {
+  claim if @size() == 1 and result.is_finite() { result == @coefficients[0] }
+  claim if @size() == 2 and result.is_finite() { result == @coefficients[0] + t * @coefficients[1] }
+
   var next = 0.0, after_next = 0.0
   for k in reverse 1..@size() {
+    invariant if k == @size() { identical(next, 0.0) and identical(after_next, 0.0) }
+    invariant if k == @size() - 1 {
+      identical(after_next, 0.0) and (next.is_nan() or next == @coefficients[k])
+    }
+
     (next, after_next) = (@coefficients[k] - after_next + 2.0 * t * next, next)
   }
 
@@ -129,6 +137,8 @@ internal fn Series.mean(self) -> F64 {
 }
 
 internal fn sum_of_sizes(xs: [F64]) -> F64 {
+  claim not result < 0.0
+
   var total = 0.0
   for x in xs { total += x.abs() }
   total

@@ -76,6 +76,16 @@ pub fn Function.at(self, x: F64) -> Answer<F64> fails Problem {
 
   claim if succeeds and @is_resolved() { result.is_resolved() }
 
+  // The number is that of the piece which x belongs to.
+  claim if succeeds {
+    every source in @pieces {
+      if source.interval.low <= x < source.interval.high { result.guess() == source.at(x) }
+    }
+  }
+
+  claim if succeeds and x == @interval.high { result.guess() == @pieces[@pieces.size - 1].at(x) }
+  claim if @interval.has(x) { succeeds or fails :overflow } else { fails :outside_interval(_) }
+
   if not @interval.has(x) { fail :outside_interval(x) }
   proof in_order(intervals_of(@pieces), @interval.low, @interval.high)
   found = @pieces[@index_at(x)]
@@ -96,6 +106,9 @@ pub fn Function.restricted(self, low: F64, high: F64) -> Function fails Problem 
   claim if succeeds { result.interval.low == low and result.interval.high == high }
   claim if succeeds { keeps_marks(@pieces, result.pieces) }
   claim if succeeds and @is_resolved() { result.is_resolved() }
+  claim if succeeds {
+    every made in result.pieces { @has_given(made, low, high) }
+  }
 
   span = Interval.checked(low, high)
   if not @interval.has(low) { fail :outside_interval(low) }
@@ -108,6 +121,8 @@ pub fn Function.restricted(self, low: F64, high: F64) -> Function fails Problem 
     }
 
     invariant if @is_resolved() { pieces.all(made => made.is_resolved) }
+    invariant every made in pieces { @has_given(made, low, high) }
+    invariant reached == low or reached == high or reached == @pieces[at].interval.low
 
     next =
       @pieces[at].restricted(Interval { low: reached, high: min(@pieces[at].interval.high, high) })
@@ -118,6 +133,16 @@ pub fn Function.restricted(self, low: F64, high: F64) -> Function fails Problem 
   }
 
   Function { interval: span, pieces }
+}
+
+// Says that `made` is what one of these pieces has from `low` to `high`. If that's the whole piece,
+// it's unchanged.
+spec fn Function.has_given(self, made: Piece, low: F64, high: F64) -> Bool {
+  any source in @pieces {
+    made.interval.low == max(source.interval.low, low)
+      and made.interval.high == min(source.interval.high, high)
+      and made.is_part_of(source)
+  }
 }
 
 fn Function.piece_at(self, x: F64) -> read Piece { @pieces[@index_at(x)] }

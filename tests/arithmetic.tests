@@ -50,3 +50,14 @@ test "mismatched intervals, bad numbers and overflow are refused" {
   expect x.scaled(each(F64.nan(), F64.infinity())) fails :bad_constant(_)
   expect x.scaled(1e200).scaled(1e200) fails :overflow
 }
+
+test "x and a constant have their values, on an interval of any size" (a: F64, b: F64, value: F64) {
+  (low, high) = (min(a, b), max(a, b))
+  if not (low < high and max(low.abs(), high.abs()) < 1e307 and value.is_finite()) { return }
+  (line, level) = (identity(low, high), constant(low, high, value))
+  for i in 0..=20 {
+    x = min(low + F64(i) / 20.0 * (high - low), high)
+    expect line.at(x).value().is_near(x, line.error().value())
+    expect level.at(x) == :resolved(value)
+  }
+}

@@ -1,6 +1,8 @@
 import math { pi }
 import smooth { capture }
-import ./helpers { breaks_of, expect_close, expect_unresolved_between, spoiled_in_the_middle }
+import ./helpers {
+  breaks_of, expect_close, expect_unresolved_between, scattered, spoiled_in_the_middle,
+}
 
 test "integrals match their closed forms" {
   expect capture(0.0, pi, x => x.sin()).integral().value().is_near(2.0, 2e-15)
@@ -38,6 +40,14 @@ test "a restricted function keeps the breaks that are inside it" {
   expect middle.restricted(0.5, 2.0) fails :outside_interval(_)
   expect middle.restricted(2.0, 3.0) fails :outside_interval(_)
   expect middle.restricted(2.0, 2.0) fails :bad_interval(_, _)
+}
+
+test "any restriction has the values that it had" (first: u16, second: u16) {
+  f = capture(0.0, 1.0, x => (40.0 * x).sin() + (4.0 * x).floor(), breaks: [0.25, 0.5, 0.75])
+  (a, b) = (scattered(first), scattered(u32(second) + 70_000))
+  part = f.restricted(min(a, b), max(a, b))
+  expect_close(part, x => (40.0 * x).sin() + (4.0 * x).floor(), 1e-12)
+  expect breaks_of(part) == breaks_of(f).filter(x => min(a, b) < x < max(a, b))
 }
 
 test "an unresolved piece marks just what depends on it" {
