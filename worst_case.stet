@@ -12,7 +12,6 @@
 // What's left is c, which is stepped across the grid, and p. The tests try other places, and find
 // that no p is worse than a cube root's.
 
-import ./draft
 import ./series { Series }
 import ./transform { Degree }
 import ./unseen { Tail, at_a_corner }
@@ -20,8 +19,8 @@ import ./unseen { Tail, at_a_corner }
 // Each limit has to be this many times the error, which leaves room for the places between steps.
 const spare = 1.1
 
-// The coarsest grid that can be resolved, and the next. The tests cover the finer ones.
-const coarse_degrees = [draft.least_degree, 2 * draft.least_degree]
+// `Draft.fit` claims that no coarser grid is resolved. The tests cover the finer ones.
+const coarse_degrees = [16, 32]
 
 // A corner only cancels out at a few places in a cell, so it needs the smaller steps.
 const corner_cover = least_cover(coarse_degrees, 1.0, steps_per_cell: 100)

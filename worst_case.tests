@@ -15,7 +15,7 @@ test "the ratios cover the places between the steps, and every gentler power" (
   doublings: Doublings,
   seed: u16,
 ) {
-  degree = draft.least_degree << doublings
+  degree = 16 << doublings
   for cell in [0, 1, 2, Int(seed) % degree, degree - 1] {
     for power in [1.0 / 3.0, 0.35, 0.5, 0.75, 0.99, 1.0] {
       expect cover(degree, cell, spread(seed), power) >= 1.05
