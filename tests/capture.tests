@@ -103,3 +103,12 @@ test "bad intervals, places and values are refused" {
 test "the function's own failure is passed on" {
   expect capture(0.0, 1.0, x => if x > 0.5 { fail Broken { x } } else { x }) fails Broken { .. }
 }
+
+test "noise that's just above what's tolerated is unresolved" {
+  expect not capture(0.0, 1.0, x => x.exp() + 3e-9 * static(x), budget: 1000).is_resolved()
+}
+
+test "rounding isn't excused once it's large" {
+  // The floats there are 1e-5 apart.
+  expect not capture(1e11, 1e11 + 5.0, x => x.sin(), budget: 1000).is_resolved()
+}

@@ -4,6 +4,7 @@ import ./helpers {
 }
 
 type Calls = Int where 0 <= it <= 2000
+type Broken {}
 
 test "a function can be passed through any formula" {
   wave = capture(0.0, 6.0, x => (3.0 * x).sin())
@@ -156,4 +157,24 @@ test "the flat side of a corner doesn't hide the error on its other side" {
     piece = f.pieces.first_where(piece => x < piece.interval.high) else panic("a gap")
     expect f.at(x).value().is_near(hinge.at(grazing(x) + slope * (x - 0.45)), piece.error)
   }
+}
+
+test "each way of composing takes its own budget and tolerance" {
+  (x, hump) = (identity(-1.0, 1.0), capture(-1.0, 1.0, t => 1.0 / (1.0 + 25.0 * t * t)))
+  (one, divisor) = (constant(-1.0, 1.0, 1.0), x.times(x).scaled(25.0).shifted(1.0))
+  (tolerance, is_enough) = each((1e-14, false), (1e-6, true))
+  expect hump.after(x, 150, tolerance).is_resolved() == is_enough
+  expect divisor.map(y => 1.0 / y, 600, tolerance).is_resolved() == is_enough
+  expect one.divided_by(divisor, 600, tolerance).is_resolved() == is_enough
+  expect hump.after(x, budget: 3) fails :budget_too_small(4)
+  expect one.divided_by(divisor, budget: 15) fails :budget_too_small(16)
+}
+
+test "a formula's own failure is passed on" {
+  expect identity(0.0, 1.0).map(y => if y > 0.5 { fail Broken {} } else { y }) fails Broken {}
+}
+
+test "a formula of what's only rounding is unresolved, even if its samples agree" {
+  large = each(1e12, 1e17)
+  expect not identity(0.0, 1.0).shifted(large).map(y => y - large).is_resolved()
 }

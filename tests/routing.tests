@@ -67,3 +67,18 @@ test "a composition is unresolved where the outer function is, and resolved well
 
   expect not f.is_resolved()
 }
+
+test "a piece that the inner function comes within its error of may have been used" {
+  side = each(-1.0, 1.0)
+  coarse = capture(
+    0.0,
+    1.0,
+    x => side * (0.4 * (x - 0.3) * (x - 0.3) + 1e-5 + 1e-5 * static(x)),
+    tolerance: 1e-3,
+  )
+
+  f = spoiled_between(min(0.0, -0.5 * side), max(0.0, -0.5 * side)).after(coarse)
+  expect coarse.roots().value().size == 1 and side * coarse.at(0.3).value() > 0.0
+  expect not f.at(0.3).is_resolved()
+  expect f.at(0.2).is_resolved() and f.at(0.4).is_resolved()
+}

@@ -86,3 +86,10 @@ test "corners that fall between the points of a fine grid are still found" {
   f = first.times(second).map(y => y.abs())
   expect_close(f, x => ((17.0 * x + 1.0).sin() * (10.0 * x + 1.0).sin()).abs(), 1e-11)
 }
+
+test "no piece is longer or narrower than NOTES.md says" {
+  at_zero = capture(0.0, 1.0, x => 1.0 / x).pieces[0]
+  expect 1e-62 < at_zero.interval.width() <= 1e-60
+  wild = capture(0.0, 1.0, x => (1.0 / (x + 1e-4)).sin(), budget: 20_000)
+  expect wild.pieces.map(piece => piece.coefficients().size).max() == 257
+}
