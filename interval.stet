@@ -23,6 +23,8 @@ internal fn Interval.holds(self, other: Interval) -> Bool {
 
 // Says whether the two share more than an end.
 internal fn Interval.overlaps(self, other: Interval) -> Bool {
+  claim result == (max(@low, other.low) < min(@high, other.high))
+
   @low < other.high and other.low < @high
 }
 
