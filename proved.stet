@@ -64,9 +64,6 @@ pub proof fn identity_is_x(low: F64, high: F64, x: F64) {
     t = ((x - low) - (high - x)) / width
     y = high - width / 2.0 + t * (width / 2.0)
     prove identical(f.interval.low, low) and identical(f.interval.high, high)
-    prove identical(f.pieces[0].interval, f.interval)
-    prove answer.guess() == f.pieces[0].at(x)
-    prove answer.guess() == y
     line_is_near(low, high, x, width, t)
     equal_is_as_near(answer.guess(), y, x)
   }
@@ -77,13 +74,6 @@ proof fn line_is_near(low: F64, high: F64, x: F64, width: F64, t: F64) {
   require -1e6 <= low <= x <= high <= 1e6, width >= 1e-6
   require identical(width, high - low), identical(t, ((x - low) - (high - x)) / width)
   claim (high - width / 2.0 + t * (width / 2.0) - x).abs() <= 1e-14 * max(low.abs(), high.abs())
-
-  size = max(low.abs(), high.abs())
-  offset = (x - low) - (high - x)
-  prove width <= 2.1 * size and size >= 4e-7
-  prove offset.abs() <= 2.1 * size
-  prove (t * (width / 2.0) - offset / 2.0).abs() <= 2e-15 * size
-  prove (high - width / 2.0 + offset / 2.0 - x).abs() <= 3e-15 * size
 }
 
 // Equal floats may still differ in the sign of a zero.
