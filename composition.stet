@@ -18,6 +18,7 @@ pub fn Function.map<E>(
   tolerance: Tolerance = default_tolerance,
 ) -> Function fails Problem | E {
   claim calls_per_sample * call.calls.size <= budget
+  claim before Draft.fit(_, used, _) { used == tolerance }
   claim if succeeds { result.comes_from(self) }
   claim if succeeds {
     last refine returned sampled and result.adopts(sampled, self)
@@ -45,6 +46,7 @@ pub fn Function.after(
   tolerance: Tolerance = default_tolerance,
 ) -> Function fails Problem {
   claim call.calls.size <= budget
+  claim before Draft.fit(_, used, _) { used == tolerance }
   claim if succeeds { result.comes_from(inner) }
 
   // The result is unresolved wherever the route is, and that's everywhere that an unresolved piece
@@ -195,6 +197,7 @@ pub fn Function.divided_by(
   tolerance: Tolerance = default_tolerance,
 ) -> Function fails Problem {
   claim calls_per_sample * call.calls.size <= budget
+  claim before Draft.fit(_, used, _) { used == tolerance }
   claim if succeeds { result.comes_from(self) and result.comes_from(divisor) }
   claim if succeeds { divisor.roots().guess().is_empty() }
   claim if succeeds {

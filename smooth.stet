@@ -8,7 +8,7 @@ part arithmetic, calculus, composition, search
 import math
 import ./answer
 import ./budget { Sample, call }
-import ./draft { starting_cost }
+import ./draft { Draft, starting_cost }
 import ./interval { covers, in_order, overlay, reaches }
 import ./piece {
   intervals_of, is_clear_of_marks, keeps_marks, marks_are_local, marks_pass_through, marks_survive,
@@ -48,6 +48,11 @@ pub fn capture<E>(
 ) -> Function fails Problem | E {
   claim call.calls.size <= budget
   claim if succeeds { result.interval.low == low and result.interval.high == high }
+  claim if succeeds {
+    last refine returned sampled and identical(result.pieces, sampled)
+  }
+
+  claim before Draft.fit(_, used, _) { used == tolerance }
 
   whole = Interval.checked(low, high)
   if breaks.first_where(x => not whole.has(x)) is some(x) { fail Problem.outside_interval(x) }
