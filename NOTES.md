@@ -4,6 +4,7 @@
 - How is a number "marked unresolved"? Here it comes as an `Answer`, whose `value()` fails if it's unresolved, and whose `guess()` gives it anyway.
 - Does "anything computed from it" reach the parts of a result that don't depend on the piece? Here it doesn't. A sum is unresolved only over that piece, and an antiderivative from that piece onward.
 - Should a result become unresolved when its error grows large, as after many derivatives? Here it doesn't, since the spec ties the mark to the coefficients. Only its error estimate shows it.
+- Should the estimate cover a jump that's out of place because the inner function is coarse, as in `f.map(y => y.sign())`? Here it doesn't, though rule 6 could be read to ask for it. Covering it would make the error of every such result as large as the jump.
 
 ## Rules that must always hold
 1. Capturing never calls my function more often than my budget allows, or outside my interval.
@@ -27,4 +28,5 @@
 - A jump across zero isn't a root, and a jump adds nothing to the derivative.
 - Dividing by a function that can't be told from zero somewhere is refused, even if the quotient has a limit there.
 - `map` also calls its formula slightly beyond the function's values, to see how the error carries over.
+- `g.after(f)` is also unresolved where f is within its error of an unresolved piece of g, and for a few floats on each side.
 - A result that's too large for an F64 fails with `overflow`.

@@ -42,23 +42,44 @@ If your function is only good to a few digits, say so with a `tolerance` such as
 - A spike that's so narrow that no sample lands on it is missed. If you know where it is, put a break there.
 - The error is an estimate and not a bound. The few floats next to an end or a break aren't sampled, so a jump may be that far out of place.
 - A steep zero looks just like a very near miss, or a very small jump. The rule is that the function is taken to carry on through those last floats as a power of the distance, as a square root does. The error includes twice that rise, and whatever is within the error of zero is a root. For √|x − c| with c near 1, a miss or a jump of 1e-8 counts as a root, one of 1e-5 doesn't, and one in between may go either way. For a cube root, those limits are 1e-6 and 1e-3. They grow with the function, with the spacing of the floats at c, and with a loose tolerance.
-- A zero that's steeper than a cube root's may be missed, though at the default tolerance it's usually unresolved. The cusp of a cube root may also be missed if it's a dozen or so floats from an end or a break, and not at it.
-- A corner can be so faint, or so near an end or a break, that it looks like rounding. The value there may then be a few times further off than the estimate, though by less than about 1e-13 of the function's size, or 1e-11 for a cusp.
+- A zero that's steeper than a cube root's may be missed, though at the default tolerance it's usually unresolved. The cusp of a cube root may also be missed if it's within about a hundred floats of an end or a break, and not at it.
+- A corner can be so faint, or so near an end or a break, that it looks like rounding. The value there may then be a few times further off than the estimate, though by less than about 1e-13 of the function's size. For a cusp, that's some 50 times, and 1e-11.
+- Where a formula or an outer function jumps, `map` and `after` put the jump where the inner series gets to it. So it may be out of place by as far as the inner function takes to rise by its error, and the estimate doesn't cover that stretch.
 - Each derivative multiplies the error, most of all on a narrow piece. It stays resolved, so look at its `error()`.
 - Two roots are reported as one if the function between them hardly leaves its error. Across a break, that's the larger of the two pieces' errors.
 - Where a function fades below its error, as a bell curve's tail does, that whole stretch is one wide root whose `changes_sign` is false.
 
 ## What's proved
-These hold of every call that succeeds. That good input does succeed is only tested.
+The budgets hold even if a call fails. The rest holds of every call that succeeds.
+
+**Budgets**
+- `capture` calls your function no more often than its budget allows, and `map` does the same for your formula. That's two claims: the samples are within the budget, and your function is never called outside a sample, or more than once in one (four times for a formula). proved.stet has the second. Both take it that your function doesn't itself capture or compose.
+- `after` and `divided_by` take no more samples than their budgets.
+
+**Pieces**
 - The pieces of every function cover its interval from end to end, with no gap or overlap.
+- A sampled piece is resolved only if the last quarter of its coefficients is negligible, at your tolerance or by NOTES.md's rules for noise and rounding. The proof stops at the arithmetic that gives the coefficients, the rounding and the function's size.
+- Sampling only leaves a piece unresolved if it had to give up somewhere: fewer than 262 samples were left, or a piece was too narrow or lost in rounding. The tests for those last two aren't proved.
+
+**Marks**
 - A sum, difference, product, quotient, `map`, derivative or restriction is unresolved wherever an operand is, and `g.after(f)` is unresolved wherever f is. An antiderivative is unresolved from the first unresolved piece onward.
+- `g.after(f)` cuts f into parts, and takes each part's values from one piece of g. It's unresolved over a part if that piece is, or if any piece of g between f's values at the part's two ends is. That f doesn't stray into another piece in the middle of a part is only tested.
+- A sum, difference or product is unresolved only over an operand's unresolved piece. `map` has just the pieces that sampling gave, with their marks and f's, and a quotient has no marks but the dividend's and those of the divisor's `map` to 1 / y. `g.after(f)` has just the pieces that sampling gave too, and adds no mark to them if f and g are resolved.
 - A value inside an unresolved piece is unresolved. The integral, roots, extremes and error are unresolved exactly when some piece is, and `value()` fails exactly when its answer is unresolved.
 
-It's also proved that `capture` takes no more samples than its budget, even if it fails. That a sample is just one call of your function is only tested.
+**Values**
+- `at` gives the number from the series of the piece that x belongs to. It fails only outside the interval, or on overflow.
+- `constant` accepts any finite value and interval, and is exactly that value everywhere.
+- `identity` is within 1e-14 of x, relative to the interval's larger end. That's for an interval between -1e6 and 1e6 that's at least 1e-6 wide.
+- `restricted` keeps whole pieces unchanged. A piece that it cuts is made from that piece's series, and has at least its error. How close it is to the uncut piece is only tested.
+- A quotient is refused if the divisor has a root that `roots()` finds.
 
-Later operations can't call the original, since a `Function` holds only numbers. That no sample is outside the interval is checked on every call.
+## What's checked in other ways
+- Later operations can't call the original, since a `Function` holds only numbers.
+- That your function isn't called outside the interval is checked on every call.
+- The allowance for a corner or a cusp between two samples is worked out in worst_case.stet, and `stet prove` fails if it's under 1.1 times the worst case. That covers a lone corner or cube root's cusp, with any steepness on each side, on the two coarsest grids. It's a calculation in floats, at 100 places in each cell for a corner and 16 for a cusp, and not a proof for every place.
 
 ## What's only tested
-- The decision that a piece's coefficients have died away, and the finding of corners.
-- All accuracy: values, error estimates, derivatives, integrals, roots and extremes. They're compared with closed forms, and with generated formulas that are worked out in plain floats. Corners and steep zeros are also drawn at random places and tolerances.
-- That `map` keeps to its own budget, and that `g.after(f)` is unresolved where it uses an unresolved piece of g.
+- That good input succeeds, apart from `constant` and `at`, and that a smooth function's coefficients are found to have died away.
+- The finding of corners, and the allowance for one on finer grids, at other places, for gentler cusps, or on top of another function.
+- All other accuracy: values, error estimates, derivatives, integrals, roots and extremes. They're compared with closed forms, and with generated formulas that are worked out in plain floats. Corners and steep zeros are also drawn at random places and tolerances.
