@@ -1,7 +1,10 @@
 // A pole mustn't lower the standard that the rest of the function is held to.
 
-import smooth { Function, capture }
-import ./helpers { static }
+import smooth { Function, capture, identity }
+import ./helpers { scattered, static }
+
+type Power = Int where 1 <= it <= 8
+type Way = captured | mapped | composed
 
 // Returns `left` up to 1, and from there to 2 a pole that the budget leaves unresolved.
 fn beside_a_pole(left: fn(F64) -> F64, budget: Size) -> Function {
@@ -18,4 +21,35 @@ test "a formula's noise is unresolved beside an unresolved piece with huge value
 
 test "a steep end doesn't spoil the values that are far from it" {
   expect capture(1e-5, 1.0, x => x.powi(-6)).at(0.9).value().is_near((0.9).powi(-6), 0.01)
+}
+
+test "a resolved piece is accurate for the size that a hundredth of the function reaches" (
+  power: Power,
+  way: Way,
+  is_at_the_end: Bool,
+  seed: u16,
+) {
+  set_time_limit(120s)
+  pole = if is_at_the_end { 2.0 + 1e-7 } else { 1.1 + 0.8 * scattered(seed) }
+  size = (if is_at_the_end { 0.02 } else { 0.01 }).powi(-power)
+  for doublings in 0..8 {
+    budget = (40 + Int(seed) % 40) << doublings
+    f = capture(
+      0.0,
+      2.0,
+      x => if x < 1.0 { 1e-7 * size * (60.0 * x).sin() } else { (x - pole).powi(-power) },
+      budget,
+      breaks: [1.0],
+    )
+
+    made = match way {
+      :captured => f
+      :mapped => f.map(y => y, 4 * budget)
+      :composed => f.after(identity(0.0, 2.0), budget)
+    }
+
+    expect made.pieces.all(piece => {
+      piece.interval.high > 1.0 or not piece.is_resolved or piece.error <= 1e-11 * size
+    })
+  }
 }
