@@ -19,6 +19,7 @@
 - A piece needs 19 calls to be resolved. A budget under 4 calls for each starting piece is refused, and for `map` that's 16.
 - A piece is resolved only if it also agrees with two samples off its grid, and with those from the grids that it was split from.
 - At a loose tolerance, a piece whose coefficients are negligible still gets more samples if it could be hiding a corner of over 20 times the tolerance, unless they're as flat as noise. If the budget ends first, it's unresolved.
+- The function's size, which the tolerance is relative to, is the largest value on the piece, or else a value that's reached on a hundredth of the interval, if that's larger. Unresolved pieces don't count toward it.
 - Coefficients also count as negligible if they level off as noise below 1e-10 of the function's size, or are no more than rounding and below 1e-6 of it. The error estimate includes that.
 - A piece is sampled a few floats inside its ends, so the function needn't be defined right at an end or a break.
 - A single place where the function is NaN or infinite becomes a break. A stretch of them fails with `not_finite`, and so does a single one if the budget can't pay for the split.

@@ -29,7 +29,8 @@ pub fn Function.map<E>(
 
   // Where this function turns, it may dip past a corner of `outer` too briefly for a grid to see.
   turns = @ends_and_turns().map(point => point.x).sorted()
-  pieces = refine(@interval, @intervals(), turns, budget / calls_per_sample, tolerance, x => {
+  samples = budget / calls_per_sample
+  pieces = refine(@interval, @intervals(), turns, @guesses(), samples, tolerance, x => {
     source = @piece_at(x)
     carry_error(x, source.at(x), source, outer)
   })
@@ -66,10 +67,18 @@ pub fn Function.after(
   // The mean says which piece each part feeds, since any one value could be right at a break.
   routed = @route(inner)
   means = routed.pieces.map(feed => feed.series.mean())
-  sampled = refine(inner.interval, routed.intervals(), [], budget, tolerance, x => {
-    fed = @piece_nearest(means[routed.index_at(x)])
-    @sample_after(fed, inner.piece_at(x), x)
-  })
+  sampled = refine(
+    inner.interval,
+    routed.intervals(),
+    [],
+    routed.guesses(),
+    budget,
+    tolerance,
+    x => {
+      fed = @piece_nearest(means[routed.index_at(x)])
+      @sample_after(fed, inner.piece_at(x), x)
+    },
+  )
 
   composed = routed.lend_marks(sampled)
   proof marks_pass_through(inner.pieces, routed.pieces, composed.pieces, inner.interval)
@@ -237,6 +246,11 @@ fn carry_error<E>(x: F64, y: F64, source: Piece, outer: fn(F64) -> F64 fails E) 
   rise = (near - middle).abs()
   if not (middle.is_finite() and rise.is_finite() and rise > error) { return gentle }
   Sample { ..gentle, error: error.max_ignoring_nan(min(rise, 4.0 * (outer(far) - near).abs())) }
+}
+
+// Returns where this function is unresolved.
+fn Function.guesses(self) -> List<Interval> {
+  @pieces.filter(source => not source.is_resolved).map(source => source.interval)
 }
 
 // Makes a function of `pieces`, which were computed from this one and so take on its marks.

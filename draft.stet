@@ -133,10 +133,10 @@ internal fn Draft.hole(self) -> F64? fails Problem {
   first_hole(@on_grid) else first_hole(@witnesses)
 }
 
-// Returns the size of the finite samples, in a way that a pole doesn't inflate.
-internal fn Draft.typical_size(self) -> F64 {
-  sizes = @values().filter(value => value.is_finite()).map(value => value.abs())
-  if sizes.is_empty() { 0.0 } else { nearly_largest(sizes) }
+// Returns the values on the grid of `least_degree`, or on its own grid if that's coarser.
+internal fn Draft.coarse_values(self) -> List<F64> {
+  degree = min(@degree(), least_degree)
+  List.filled_by(degree + 1, j => @on_grid[j * (@degree() / degree)].value)
 }
 
 // Returns the largest of `xs` once the top eighth is left out, so that a spike doesn't count.

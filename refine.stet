@@ -9,6 +9,7 @@ import ./draft { Draft, Tolerance, least_degree, starting_cost }
 import ./interval { Interval, covers, reaches }
 import ./piece { Piece, intervals_of }
 import ./problem { Problem }
+import ./transform
 
 // A piece that needs a longer series is halved, which keeps evaluation and root finding quick.
 const greatest_degree = 256
@@ -55,11 +56,13 @@ spec fn are_judged(entries: [Entry]) -> Bool {
 }
 
 // Captures `f` on `whole` with at most `calls` calls, starting with one piece for each of `parts`.
-// It also samples the `landmarks`, which are sorted, since something narrow may happen at them.
+// It also samples the `landmarks`, which are sorted, since something narrow may happen at them. On
+// the `guesses`, which are in order, f comes from an unresolved piece and may be any size.
 internal fn refine<E>(
   whole: Interval,
   parts: [Interval],
   landmarks: [F64],
+  guesses: [Interval],
   calls: Size,
   tolerance: Tolerance,
   f: fn(F64) -> Sample fails E,
@@ -79,7 +82,8 @@ internal fn refine<E>(
     invariant are_judged(entries)
 
     if settled_pieces(entries) is some(pieces) { return pieces }
-    entries = run_round(entries, whole, tolerance, edit budget, f)
+    size = overall_size(entries, whole, guesses)
+    entries = run_round(entries, whole, tolerance, size, edit budget, f)
   }
 }
 
@@ -140,6 +144,7 @@ fn run_round<E>(
   take entries: List<Entry>,
   whole: Interval,
   tolerance: Tolerance,
+  size: F64,
   edit budget: Budget,
   f: fn(F64) -> Sample fails E,
 ) -> List<Entry> {
@@ -154,7 +159,6 @@ fn run_round<E>(
     }
   }
 
-  size = overall_size(entries, whole)
   var next = List<Entry>()
   for done, entry in take entries {
     invariant call.calls.size <= old budget.left - budget.left
@@ -208,20 +212,35 @@ fn advance<E>(
 // Returns a size that the function reaches on a hundredth of the interval or more. Small pieces
 // are judged against it, or the foot of a square root would never be resolved. The largest sample
 // wouldn't do, since next to a pole everything else would be negligible.
-fn overall_size(entries: [Entry], whole: Interval) -> F64 {
-  var sizes = entries.map(entry => match entry {
-    :open(draft) => (draft.typical_size(), draft.interval.width())
-    :settled(piece) => (piece.series.bound(), piece.interval.width())
-  })
+fn overall_size(entries: [Entry], whole: Interval, guesses: [Interval]) -> F64 {
+  var cells = List<(F64, F64)>()
+  for entry in entries {
+    span = entry.interval()
+    next_guess = guesses.get(guesses.partition_point(guess => guess.high <= span.low))
+    if next_guess is some(guess) and guess.overlaps(span) { continue }
+    values = match entry {
+      :open(draft) => draft.coarse_values()
+      :settled(piece) if piece.is_resolved => piece.series.at_each(transform.points(least_degree))
+      :settled(_) => continue
+    }
 
-  sizes.sort_by(((size, _)) => -size)
+    // A cell of the grid counts for the smaller of its two ends.
+    ts = transform.points(values.size - 1)
+    for j in 1..values.size {
+      size = min(values[j - 1].abs(), values[j].abs())
+      if size.is_finite() { cells.push((size, (ts[j] - ts[j - 1]) / 2.0 * span.width())) }
+    }
+  }
+
+  cells.sort_by(((size, _)) => -size)
   var covered = 0.0
-  for (size, width) in sizes {
+  for (size, width) in cells {
     covered += width
     if covered >= whole.width() / 100.0 { return size }
   }
 
-  panic("the entries cover the interval")
+  // Too little of the function is known, so each piece is judged against its own size.
+  0.0
 }
 
 // Lengthens or splits an unresolved draft. Returns none if that can't help, or can't be paid for.

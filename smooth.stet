@@ -57,7 +57,7 @@ pub fn capture<E>(
   whole = Interval.checked(low, high)
   if breaks.first_where(x => not whole.has(x)) is some(x) { fail Problem.outside_interval(x) }
   pieces =
-    refine(whole, whole.cut_at(breaks), [], budget, tolerance, x => Sample { x, value: f(x) })
+    refine(whole, whole.cut_at(breaks), [], [], budget, tolerance, x => Sample { x, value: f(x) })
   Function { interval: whole, pieces }
 }
 
