@@ -28,7 +28,8 @@ pub fn Function.map<E>(
   if budget < least { fail Problem.budget_too_small(least) }
 
   // Where this function turns, it may dip past a corner of `outer` too briefly for a grid to see.
-  turns = @ends_and_turns().map(point => point.x).sorted()
+  sound = @pieces.filter(source => source.is_resolved)
+  turns = sound.flat_map(source => Profile(source).turns()).map(turn => turn.x).sorted()
   samples = budget / calls_per_sample
   pieces = refine(@interval, @intervals(), turns, @guesses(), samples, tolerance, x => {
     source = @piece_at(x)

@@ -54,6 +54,8 @@ internal type Draft {
   // The probes, any landmarks, and what was sampled here before a split. A resolved piece has to
   // agree with them, so a narrow spike that has been seen once isn't lost.
   witnesses: List<Sample>,
+  // If the budget couldn't pay for the landmarks, the samples may have missed anything.
+  has_skipped_landmarks: Bool = false,
 }
 
 // Returns how many calls it takes to start a draft.
@@ -98,12 +100,13 @@ internal fn Draft.double<E>(edit self, edit budget: Budget, f: fn(F64) -> Sample
 internal fn Draft.inherit(edit self, parent: Draft) {
   claim identical(@interval, old @interval)
 
+  @has_skipped_landmarks = parent.has_skipped_landmarks
   (first, last) = (@on_grid[0].x, @on_grid[@degree()].x)
   @witnesses.append(parent.on_grid.filter(sample => first <= sample.x <= last))
   @witnesses.append(parent.witnesses.filter(sample => first <= sample.x <= last))
 }
 
-// Samples more witnesses, unless the budget doesn't allow it.
+// Samples more witnesses. The budget has to allow it.
 internal fn Draft.look_at<E>(
   edit self,
   xs: [F64],
@@ -113,9 +116,15 @@ internal fn Draft.look_at<E>(
   claim call.calls.size <= old budget.left - budget.left
   claim identical(@interval, old @interval)
 
-  if budget.sample(xs.map(x => @interval.off_the_ends(x)), f) is some(samples) {
-    @witnesses.append(samples)
-  }
+  inside = xs.map(x => @interval.off_the_ends(x))
+  @witnesses.append(budget.sample(inside, f) else panic("they were affordable"))
+}
+
+// Keeps this draft from being resolved, along with any that are split from it.
+internal fn Draft.skip_landmarks(edit self) {
+  claim identical(@interval, old @interval)
+
+  @has_skipped_landmarks = true
 }
 
 fn places(interval: Interval, ts: [F64]) -> List<F64> {
@@ -148,7 +157,7 @@ fn nearly_largest(xs: [F64]) -> F64 { xs.sorted()[xs.size * 7 / 8] }
 internal fn Draft.fit(self, tolerance: Tolerance, overall_size: F64) -> Piece fails Problem {
   claim if succeeds { identical(result.interval, @interval) }
   claim if succeeds and result.is_resolved {
-    @degree() >= 16 and @dies_away(tolerance, overall_size)
+    @degree() >= 16 and @dies_away(tolerance, overall_size) and not @has_skipped_landmarks
   }
 
   degree = @degree()
@@ -192,7 +201,8 @@ internal fn Draft.fit(self, tolerance: Tolerance, overall_size: F64) -> Piece fa
 
   // Samples that are mostly rounding can be equal by accident, which shows nothing.
   is_legible = @on_grid.all(sample => sample.jitter <= max(tolerance, rounding_ceiling) * size)
-  is_resolved = degree >= least_degree and has_died_away and agrees and hides_little and is_legible
+  has_seen_enough = degree >= least_degree and not @has_skipped_landmarks
+  is_resolved = has_seen_enough and has_died_away and agrees and hides_little and is_legible
 
   // The samples are rounded, those at the ends are a few floats in, and evaluating rounds again.
   own_error = largest_size([safety * lost, 2.0 * miss, 3.0 * rounding, hidden])

@@ -29,6 +29,9 @@ internal fn Profile.points(self) -> List<Point> {
   List.filled_by(@knots.size, i => Point { x: @x_at(@knots[i]), y: @values[i] * @scale })
 }
 
+// Returns the same without the ends.
+internal fn Profile.turns(self) -> List<Point> { copy @points()[1..@knots.size - 1] }
+
 // Returns, in order, the part of each rise or fall that's within the piece's error of `level`, and
 // how far above it each of the other knots is.
 internal fn Profile.stages_at(self, level: F64) -> List<Stage> {

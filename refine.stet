@@ -56,8 +56,9 @@ spec fn are_judged(entries: [Entry]) -> Bool {
 }
 
 // Captures `f` on `whole` with at most `calls` calls, starting with one piece for each of `parts`.
-// It also samples the `landmarks`, which are sorted, since something narrow may happen at them. On
-// the `guesses`, which are in order, f comes from an unresolved piece and may be any size.
+// It also samples the `landmarks`, which are sorted, since something narrow may happen at them. If
+// it can't afford them all, no piece is resolved. On the `guesses`, which are in order, f comes
+// from an unresolved piece and may be any size.
 internal fn refine<E>(
   whole: Interval,
   parts: [Interval],
@@ -116,6 +117,8 @@ fn start<E>(
         landmarks.partition_point(x => x < part.high),
       )
       draft.look_at(landmarks[first..end], edit budget, f)
+    } else {
+      draft.skip_landmarks()
     }
 
     entries.push(:open(draft))
