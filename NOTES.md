@@ -17,7 +17,7 @@
 
 ## Other rules
 - A piece needs 19 calls to be resolved. A budget under 4 calls for each starting piece is refused, and for `map` that's 16.
-- `map` also takes a sample at each turn of the function. If its budget can't pay for them all, the whole result is unresolved.
+- `map` also takes a sample at each turn of the function, and `after` at each turn of its result. If the budget can't pay for them all, the whole result is unresolved.
 - A piece is resolved only if it also agrees with two samples off its grid, and with those from the grids that it was split from.
 - At a loose tolerance, a piece whose coefficients are negligible still gets more samples if it could be hiding a corner of over 20 times the tolerance, unless they're as flat as noise. If the budget ends first, it's unresolved.
 - The function's size, which the tolerance is relative to, is the largest value on the piece, or else a value that's reached on a hundredth of the interval, if that's larger. Unresolved pieces don't count toward it.

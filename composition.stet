@@ -68,10 +68,21 @@ pub fn Function.after(
   // The mean says which piece each part feeds, since any one value could be right at a break.
   routed = @route(inner)
   means = routed.pieces.map(feed => feed.series.mean())
+  outlines = @pieces.map(fed => Outline(fed))
+
+  // The turns can far outnumber the budget, and then there's no need to find them all.
+  var turns = List<F64>()
+  for i, part in routed.pieces {
+    if part.is_resolved and turns.size <= budget {
+      turns.append(outlines[@index_nearest(means[i])].turns_after(part))
+    }
+  }
+
+  turns.sort()
   sampled = refine(
     inner.interval,
     routed.intervals(),
-    [],
+    turns,
     routed.guesses(),
     budget,
     tolerance,

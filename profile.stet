@@ -32,6 +32,19 @@ internal fn Profile.points(self) -> List<Point> {
 // Returns the same without the ends.
 internal fn Profile.turns(self) -> List<Point> { copy @points()[1..@knots.size - 1] }
 
+// Returns, in order, the places where the series passes from one side of `level` to the other.
+internal fn Profile.crossings(self, level: F64) -> List<F64> {
+  center = level / @scale
+  var places = List<F64>()
+  for i in 1..@knots.size {
+    if (@values[i - 1] < center) != (@values[i] < center) {
+      places.push(@x_at(solve(@series, center, @knots[i - 1], @knots[i])))
+    }
+  }
+
+  places
+}
+
 // Returns, in order, the part of each rise or fall that's within the piece's error of `level`, and
 // how far above it each of the other knots is.
 internal fn Profile.stages_at(self, level: F64) -> List<Stage> {

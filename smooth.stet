@@ -10,6 +10,7 @@ import ./answer
 import ./budget { Sample, call }
 import ./draft { Draft, starting_cost }
 import ./interval { covers, in_order, overlay, reaches }
+import ./outline { Outline }
 import ./piece {
   intervals_of, is_clear_of_marks, keeps_marks, marks_are_local, marks_pass_through, marks_survive,
 }
