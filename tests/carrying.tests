@@ -1,6 +1,11 @@
 // How a coarse inner function's error carries over to a composition.
 
-import smooth { Function, capture, identity }
+import smooth { Function, capture, constant, identity }
+import ./helpers { scattered }
+
+type Digits = Int where 1 <= it <= 5
+type Sharpness = Int where 0 <= it <= 4
+type Feature = wall | hump | ramp | wave
 
 // Returns the distance from `corner`. Its tip is rounded off, and stays well above zero.
 fn blunt_vee(corner: F64, tolerance: F64) -> Function {
@@ -32,4 +37,53 @@ test "an error that's wider than a formula's domain isn't lost" {
 test "a formula that's infinite at every value isn't resolved" {
   zero = identity(0.0, 1.0).minus(identity(0.0, 1.0))
   expect not each(zero.map(y => 1.0 / y), zero.map(y => y.ln())).is_resolved()
+}
+
+// Each is continuous from 0 to 1, and changes over about `width`, near `center` or near 0.
+fn Feature.at(self, y: F64, center: F64, width: F64) -> F64 {
+  d = (y - center) / width
+  match self {
+    :wall => (-y / width).exp()
+    :hump => 1.0 / (1.0 + d * d)
+    :ramp => max(-d, 0.0)
+    :wave => (y / width.sqrt()).sin()
+  }
+}
+
+// Returns a series that's 0.5 everywhere, with about this error. Rounding has taken the rest, so
+// it stands for any function that stays within `error` of 0.5.
+fn blurred_half(error: F64) -> Function {
+  large = error / F64.epsilon() / 8.0
+  constant(0.0, 1.0, large).shifted(0.0).shifted(-large).shifted(0.5)
+}
+
+test "the estimate covers every value that the outer function has within the inner one's error" (
+  feature: Feature,
+  sharpness: Sharpness,
+  digits: Digits,
+  seed: u16,
+) {
+  set_time_limit(120s)
+  inner = blurred_half(30.0 * scattered(seed) * (0.1).powi(digits))
+  (error, width) = (inner.error().value(), (0.1).powi(sharpness))
+  (low, high) = (max(0.5 - error, 0.0), min(0.5 + error, 1.0))
+  center = low + scattered(u32(seed) + 70_000) * (high - low)
+  f = capture(0.0, 1.0, y => feature.at(y, center, width), breaks: [center]).after(inner)
+  for y in List.filled_by(51, i => low + F64(i) / 50.0 * (high - low)) + [center] {
+    expect f.at(0.5).value().is_near(feature.at(y, center, width), f.error().value())
+  }
+}
+
+test "a formula of a coarse function is covered up to the edges of its domain" (
+  digits: Digits,
+  seed: u16,
+) {
+  set_time_limit(120s)
+  corner = 0.1 + 0.4 * scattered(seed)
+  top = 1.0 - corner
+  f = blunt_vee(corner, 0.5 * (0.1).powi(digits)).map(y => (y * (top - y)).sqrt(), 100_000)
+  for x in List.filled_by(101, i => F64(i) / 100.0) + [corner] {
+    y = (x - corner).abs()
+    expect_covered(f, x, (y * (top - y)).sqrt())
+  }
 }
