@@ -8,7 +8,8 @@ internal data Sample {
   value: F64,
   // How far off the value may be, because the series is.
   error: F64 = 0.0,
-  // The part of that which is rounding, and so differs from each sample to the next.
+  // The part of that which is rounding, and so differs from each sample to the next. It's infinite
+  // if the value means nothing.
   jitter: F64 = 0.0,
   // The size of the series that gave the value. Next to that, a small value's digits mean little.
   scale: F64 = 0.0,

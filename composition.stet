@@ -54,7 +54,7 @@ pub fn Function.after(
   // The result is unresolved wherever the route is, and that's everywhere that an unresolved piece
   // of this function is sampled or reached.
   claim if succeeds { result.comes_from(@route(inner)) }
-  claim before Function.sample_after(_, fed, _, x) {
+  claim before Function.sample_after(_, _, fed, _, x) {
     if @route(inner) returns routed { fed.is_resolved or not routed.piece_at(x).is_resolved }
   }
 
@@ -88,7 +88,7 @@ pub fn Function.after(
     tolerance,
     x => {
       fed = @piece_nearest(means[routed.index_at(x)])
-      @sample_after(fed, inner.piece_at(x), x)
+      @sample_after(outlines, fed, inner.piece_at(x), x)
     },
   )
 
@@ -195,17 +195,27 @@ fn Function.piece_nearest(self, y: F64) -> read Piece { @pieces[@index_nearest(y
 fn Function.index_nearest(self, y: F64) -> Int { @index_at(y.clamp(@interval.low, @interval.high)) }
 
 // Samples fed(source(x)). The error may have put source(x) just outside `fed`, and beyond a jump.
-fn Function.sample_after(self, fed: Piece, source: Piece, x: F64) -> Sample {
-  y = source.at(x).clamp(fed.interval.low, fed.interval.high)
-  carried = carry_error(x, y, source, near => {
-    if @interval.has(near) { @piece_at(near).at(near) } else { F64.nan() }
-  })
+fn Function.sample_after(self, outlines: [Outline], fed: Piece, source: Piece, x: F64) -> Sample {
+  found = source.at(x)
+  y = found.clamp(fed.interval.low, fed.interval.high)
+
+  // The true value may be anywhere within the error. Going piece by piece leaves out the jumps.
+  (low, high) = (min(found - source.error, y), max(found + source.error, y))
+  var error = 0.0, own_spread = 0.0
+  for near in outlines[@index_nearest(low)..@index_nearest(high) + 1] {
+    if near.piece.interval == fed.interval {
+      own_spread = near.spread_between(low, high)
+      error += own_spread + fed.error
+    } else if near.piece.is_resolved {
+      error += near.spread_between(low, high) + near.error_between(low, high)
+    }
+  }
 
   Sample {
     x,
     value: fed.at(y),
-    error: carried.error + fed.error,
-    jitter: carried.jitter + fed.rounding(),
+    error,
+    jitter: own_spread * source.share_of_rounding() + fed.rounding(),
     scale: fed.series.bound(),
   }
 }
@@ -247,9 +257,14 @@ fn carry_error<E>(x: F64, y: F64, source: Piece, outer: fn(F64) -> F64 fails E) 
     (below, 4.0 * (outer(y - 2.0 * step) - below).abs())
   }
 
-  // If `outer` is defined at just one place nearby, then there's no other value to be had.
-  if not error.is_finite() or step == 0.0 { return Sample { x, value } }
-  gentle = Sample { x, value, error, jitter: error * min(source.rounding() / step, 1.0) }
+  if step == 0.0 { return Sample { x, value } }
+
+  // At a pole, or where the error is wider than the domain, the true value could be anything.
+  if middle.abs() == F64.infinity() or not error.is_finite() {
+    return Sample { x, value, jitter: F64.infinity() }
+  }
+
+  gentle = Sample { x, value, error, jitter: error * source.share_of_rounding() }
 
   // The steeper side counts too, as far as `outer` carries on beyond it. It does past a corner, as
   // in max(y, 0), and doesn't past a jump.

@@ -3,8 +3,8 @@
 import ./piece { Piece }
 import ./profile { Point, Profile }
 
-// The turns are from left to right.
-internal type Outline { turns: List<Point> }
+// The turns are from left to right, and `spread` is from the piece's lowest value to its highest.
+internal type Outline { internal readonly piece: read Piece, turns: List<Point>, spread: F64 }
 
 // Leaves out each turn that's within the piece's error of the last, as a flat tail's ripples are.
 internal fn Outline.new(piece: Piece) -> Outline {
@@ -16,7 +16,35 @@ internal fn Outline.new(piece: Piece) -> Outline {
     }
   }
 
-  Outline { turns }
+  Outline { piece, turns, spread: spread_of(piece, turns, piece.interval.low, piece.interval.high) }
+}
+
+// Returns how far apart two of the piece's values can be, at places from `low` to `high`.
+internal fn Outline.spread_between(self, low: F64, high: F64) -> F64 {
+  span = @piece.interval
+  if low <= span.low and span.high <= high { return @spread }
+  (from, to) = (low.clamp(span.low, span.high), high.clamp(span.low, span.high))
+  first = @turns.partition_point(turn => turn.x < from)
+  end = first + @turns[first..].partition_point(turn => turn.x <= to)
+  spread_of(@piece, @turns[first..end], from, to)
+}
+
+// Returns how much the piece's error can add to that. Over a short way the true function can't
+// stray much further from the series, even at a cube root's cusp.
+internal fn Outline.error_between(self, low: F64, high: F64) -> F64 {
+  span = @piece.interval
+  share = (low.clamp(span.low, span.high) - high.clamp(span.low, span.high)).abs() / span.width()
+  2.0 * @piece.error * share.cbrt()
+}
+
+fn spread_of(piece: Piece, turns: [Point], from: F64, to: F64) -> F64 {
+  (first, last) = (piece.at(from), piece.at(to))
+  var lowest = min(first, last), highest = max(first, last)
+  for turn in turns {
+    (lowest, highest) = (min(lowest, turn.y), max(highest, turn.y))
+  }
+
+  highest - lowest
 }
 
 // Returns every place where this piece of `inner` turns: where `inner` does, and where it passes

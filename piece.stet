@@ -62,6 +62,11 @@ internal fn Piece.at(self, x: F64) -> F64 { @series.at(@interval.to_unit(x)) }
 // Returns about how much rounding there is in a value.
 internal fn Piece.rounding(self) -> F64 { 2.0 * F64.epsilon() * @series.bound() }
 
+// Returns how much of the error is rounding, from 0 to 1.
+internal fn Piece.share_of_rounding(self) -> F64 {
+  if @rounding() < @error { @rounding() / @error } else { 1.0 }
+}
+
 // Returns the piece on a part of its interval.
 internal fn Piece.restricted(self, span: Interval) -> Piece fails Problem {
   claim if succeeds {

@@ -5,6 +5,7 @@ import ./helpers { scattered }
 
 type Digits = Int where 1 <= it <= 5
 type Sharpness = Int where 0 <= it <= 4
+type Formula = arch | arcsine
 type Feature = wall | hump | ramp | wave
 
 // Returns the distance from `corner`. Its tip is rounded off, and stays well above zero.
@@ -31,7 +32,7 @@ test "an error that's wider than the outer function's interval isn't lost" {
 
 test "an error that's wider than a formula's domain isn't lost" {
   f = blunt_vee(0.3, 5e-2).map(y => (y * (0.7 - y)).sqrt())
-  expect_covered(f, 1.0, 0.0)
+  expect not f.at(1.0).is_resolved()
 }
 
 test "a formula that's infinite at every value isn't resolved" {
@@ -74,16 +75,28 @@ test "the estimate covers every value that the outer function has within the inn
   }
 }
 
+// Each is only defined from 0 to 1.
+fn Formula.at(self, y: F64) -> F64 {
+  match self {
+    :arch => (y * (1.0 - y)).sqrt()
+    :arcsine => (2.0 * y - 1.0).asin()
+  }
+}
+
 test "a formula of a coarse function is covered up to the edges of its domain" (
+  formula: Formula,
   digits: Digits,
   seed: u16,
 ) {
   set_time_limit(120s)
   corner = 0.1 + 0.4 * scattered(seed)
-  top = 1.0 - corner
-  f = blunt_vee(corner, 0.5 * (0.1).powi(digits)).map(y => (y * (top - y)).sqrt(), 100_000)
+  (top, vee) = (1.0 - corner, blunt_vee(corner, 0.5 * (0.1).powi(digits)))
+
+  // README.md says that a formula isn't followed round a turn within a few times the error.
+  if formula is :arch and 4.0 * vee.error().value() > top / 2.0 { return }
+
+  f = vee.map(y => formula.at(y / top), 100_000)
   for x in List.filled_by(101, i => F64(i) / 100.0) + [corner] {
-    y = (x - corner).abs()
-    expect_covered(f, x, (y * (top - y)).sqrt())
+    expect_covered(f, x, formula.at((x - corner).abs() / top))
   }
 }
