@@ -127,6 +127,20 @@ internal fn Draft.skip_landmarks(edit self) {
   @has_skipped_landmarks = true
 }
 
+// A piece that's one float wide has no inside, and is sampled at its low end. If that's a hole,
+// this takes the value at its high end.
+internal fn Draft.step_off_a_hole<E>(edit self, edit budget: Budget, f: fn(F64) -> Sample fails E)
+    fails E {
+  claim call.calls.size <= old budget.left - budget.left
+  claim identical(@interval, old @interval)
+
+  if first_hole(@on_grid) != @interval.low { return }
+  if budget.sample([@interval.high], f) is some([sample]) {
+    @on_grid = List.filled(@on_grid.size, sample)
+    @witnesses.clear()
+  }
+}
+
 fn places(interval: Interval, ts: [F64]) -> List<F64> {
   ts.map(t => interval.off_the_ends(interval.from_unit(t)))
 }
@@ -136,9 +150,14 @@ internal fn Draft.degree(self) -> Degree { @on_grid.size - 1 }
 fn Draft.values(self) -> List<F64> { @on_grid.map(sample => sample.value) }
 
 // Returns a place where the function isn't finite, if it has sampled one. The interval can be split
-// there, unless that's true of an end, which means that the trouble is more than a single point.
+// there, unless that's true of both ends, which means that the trouble is more than a single point.
+// A stretch comes to that after a split or two.
 internal fn Draft.hole(self) -> F64? fails Problem {
-  if first_hole([@on_grid[0], @on_grid[@degree()]]) is some(x) { fail :not_finite(x) }
+  (first, last) = (@on_grid[0], @on_grid[@degree()])
+  if first.x < last.x and not (first.value.is_finite() or last.value.is_finite()) {
+    fail :not_finite(first.x)
+  }
+
   first_hole(@on_grid) else first_hole(@witnesses)
 }
 

@@ -44,8 +44,9 @@ internal fn Interval.from_unit(self, t: F64) -> F64 {
 // Moves x a few floats inside if it's at an end. A function may jump there, or be undefined, as
 // sin(x) / x is at 0, and a piece should follow what it does on the inside.
 internal fn Interval.off_the_ends(self, x: F64) -> F64 {
+  first = max(@low + @margin(), @low.nextafter(@high))
   last = min(@high - @margin(), @high.nextafter(@low))
-  min(max(x, @low + @margin()), last)
+  min(max(x, first), last)
 }
 
 // Returns how far the samples stay from each end.

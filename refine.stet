@@ -203,6 +203,7 @@ fn advance<E>(
 
   claim if succeeds { are_judged(result) }
 
+  draft.step_off_a_hole(edit budget, f)
   if draft.hole() is some(x) {
     return split(draft, x, least_degree, edit budget, f) else fail Problem.not_finite(x)
   }

@@ -25,6 +25,14 @@ test "a hole at any float near a break or an end is passed over" (seed: u16) {
   }
 }
 
+test "a hole is passed over between two breaks that are a few floats apart" {
+  (cut, floats) = (0.7, each(1..=8))
+  hole = F64.from_ordered_bits(cut.ordered_bits() + u64(each(0..=floats)))
+  breaks = [cut, F64.from_ordered_bits(cut.ordered_bits() + u64(floats))]
+  f = capture(0.0, 1.0, x => if x == hole { F64.nan() } else { x.exp() }, breaks: breaks)
+  expect_close(f, x => x.exp(), 1e-13)
+}
+
 test "a stretch that a sample lands in is refused, even if it's short" (digits: Digits, seed: u16) {
   set_time_limit(120s)
   (cut, width) = (0.1 + 0.8 * scattered(seed), (0.1).powi(digits))
