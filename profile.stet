@@ -8,7 +8,8 @@ import ./series { Series }
 pub data Point { x: F64, y: F64 }
 
 // The series only rises or only falls from one knot to the next. It has been divided by `scale`,
-// so that nothing overflows.
+// so that nothing overflows. That's a power of two, so nothing is rounded either. The `values` at
+// the knots are the piece's own.
 internal type Profile {
   piece: read Piece,
   scale: F64,
@@ -18,15 +19,16 @@ internal type Profile {
 }
 
 internal fn Profile.new(piece: Piece) -> Profile {
-  scale = max(piece.series.bound(), F64.smallest_normal())
+  (_, exponent) = max(piece.series.bound(), F64.smallest_normal()).frexp()
+  scale = (0.5).ldexp(exponent)
   series = piece.series.scaled(1.0 / scale)
   knots = [-1.0] + turning_points(series) + [1.0]
-  Profile { piece, scale, series, knots, values: series.at_each(knots) }
+  Profile { piece, scale, series, knots, values: series.at_each(knots).map(value => value * scale) }
 }
 
 // Returns the piece's ends and turning points, from left to right.
 internal fn Profile.points(self) -> List<Point> {
-  List.filled_by(@knots.size, i => Point { x: @x_at(@knots[i]), y: @values[i] * @scale })
+  List.filled_by(@knots.size, i => Point { x: @x_at(@knots[i]), y: @values[i] })
 }
 
 // Returns the same without the ends.
@@ -34,12 +36,9 @@ internal fn Profile.turns(self) -> List<Point> { copy @points()[1..@knots.size -
 
 // Returns, in order, the places where the series passes from one side of `level` to the other.
 internal fn Profile.crossings(self, level: F64) -> List<F64> {
-  center = level / @scale
   var places = List<F64>()
   for i in 1..@knots.size {
-    if (@values[i - 1] < center) != (@values[i] < center) {
-      places.push(@x_at(solve(@series, center, @knots[i - 1], @knots[i])))
-    }
+    if (@values[i - 1] < level) != (@values[i] < level) { places.push(@x_of(level, i)) }
   }
 
   places
@@ -49,11 +48,10 @@ internal fn Profile.crossings(self, level: F64) -> List<F64> {
 // how far above it each of the other knots is.
 internal fn Profile.stages_at(self, level: F64) -> List<Stage> {
   // An unresolved piece's error could swamp it, so there the best guess is the series' own roots.
-  band = if @piece.is_resolved { @piece.error / @scale } else { 4.0 * F64.epsilon() }
-  center = level / @scale
-  sides = @values.map(value => if (value - center).abs() <= band {
+  band = if @piece.is_resolved { @piece.error } else { 2.0 * @piece.rounding() }
+  sides = @values.map(value => if (value - level).abs() <= band {
     0
-  } else if value < center {
+  } else if value < level {
     -1
   } else {
     1
@@ -62,29 +60,28 @@ internal fn Profile.stages_at(self, level: F64) -> List<Stage> {
   var stages = List<Stage>()
   for i, side in sides {
     if i > 0 and sides[i - 1] * side != 1 {
-      ends = [i - 1, i].map(
-        k => @x_at(
-          if sides[k] == 0 {
-            @knots[k]
-          } else {
-            solve(@series, center + F64(sides[k]) * band, @knots[i - 1], @knots[i])
-          }
-        )
-      )
+      ends = [i - 1, i].map(k => {
+        if sides[k] == 0 { @x_at(@knots[k]) } else { @x_of(level + F64(sides[k]) * band, i) }
+      })
 
       stages.push(:near(Stretch {
         low: min(ends[0], ends[1]),
         high: max(ends[0], ends[1]),
-        band: band * @scale,
+        band,
         starts_at_knot: sides[i - 1] == 0,
         ends_at_knot: side == 0,
       }))
     }
 
-    if side != 0 { stages.push(:clear((@values[i] - center) * @scale)) }
+    if side != 0 { stages.push(:clear(@values[i] - level)) }
   }
 
   stages
+}
+
+// Returns where the piece has this value, on its way to knot number `i` from the one before.
+fn Profile.x_of(self, value: F64, i: Int) -> F64 {
+  @x_at(solve(@series, value / @scale, @knots[i - 1], @knots[i]))
 }
 
 fn Profile.x_at(self, t: F64) -> F64 { @piece.interval.from_unit(t) }
