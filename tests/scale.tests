@@ -46,3 +46,10 @@ test "a difference has the same roots at any size" (exponent: Exponent, seed: u1
   expect roots.size == 3 and roots[0].x.is_near(left, 1e-12) and roots[2].x.is_near(right, 1e-12)
   expect roots[1].low == 1.0 and roots[1].high == 2.0
 }
+
+test "a wave that's nearly too large for an F64 has its values, and can be composed" {
+  wave = capture(-1.0, 1.0, x => (100.0 * x.acos()).cos()).scaled(5e306)
+  expect (wave.at(1.0).value() / 5e306).is_near(1.0, 1e-10)
+  squashed = capture(-8e307, 8e307, y => (y / 1e307).atan()).after(wave)
+  expect squashed.at(1.0).value().is_near((0.5).atan(), 1e-9)
+}
