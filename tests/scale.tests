@@ -53,3 +53,20 @@ test "a wave that's nearly too large for an F64 has its values, and can be compo
   squashed = capture(-8e307, 8e307, y => (y / 1e307).atan()).after(wave)
   expect squashed.at(1.0).value().is_near((0.5).atan(), 1e-9)
 }
+
+test "a function of any size has values, and composing it gives a function or a refusal" (
+  headroom: u8,
+  seed: u16,
+) {
+  set_time_limit(120s)
+  degree = F64(1 + Int(seed) % 180)
+  size = (1.0).ldexp(1022 - Int(headroom) % 24)
+  unit = capture(-1.0, 1.0, x => (degree * x.acos()).cos())
+  wave = unit.scaled(size) catch :overflow { return }
+  for x in [-1.0, -0.999, 0.3, 1.0] {
+    expect (wave.at(x).value() / size).is_near(unit.at(x).value(), 1e-9)
+  }
+
+  again = capture(-8e307, 8e307, y => y / size).after(wave) catch :overflow { return }
+  expect again.at(1.0).value().is_near(1.0, 1e-9)
+}
