@@ -31,4 +31,4 @@
 - Dividing by a function that can't be told from zero somewhere is refused, even if the quotient has a limit there.
 - `map` also calls its formula slightly beyond the function's values, to see how the error carries over. The result is unresolved where that shows nothing: the formula is infinite at a sample, or the error is wider than its domain.
 - `g.after(f)` is also unresolved where f is within its error of an unresolved piece of g, and for a few floats on each side.
-- A result that's too large for an F64 fails with `overflow`.
+- A result that's too large for an F64 fails with `overflow`. So may an operation on values above about 1e300, though `at` doesn't.

@@ -57,7 +57,7 @@ internal fn Piece.computed(
 // Coefficient k multiplies T_k(t), where t runs from -1 to 1 across the piece's interval.
 pub fn Piece.coefficients(self) -> [F64] { @series.coefficients }
 
-internal fn Piece.at(self, x: F64) -> F64 { @series.at(@interval.to_unit(x)) }
+internal fn Piece.at(self, x: F64) -> F64 { @series.at_any_size(@interval.to_unit(x)) }
 
 // Returns about how much rounding there is in a value.
 internal fn Piece.rounding(self) -> F64 { 2.0 * F64.epsilon() * @series.bound() }
@@ -150,7 +150,7 @@ internal fn Piece.antiderivative(self, previous: Piece?) -> Piece fails Problem 
   var areas = @series.antiderivative().scaled(@interval.width() / 2.0)
   var error = @error * @interval.width(), is_resolved = @is_resolved
   if previous is some(earlier) {
-    areas.coefficients[0] += earlier.series.at(1.0)
+    areas.coefficients[0] += earlier.series.at_any_size(1.0)
     error += earlier.error
     is_resolved = is_resolved and earlier.is_resolved
   }

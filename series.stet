@@ -32,6 +32,16 @@ internal fn Series.at(self, t: F64) -> F64 {
   @coefficients[0] - after_next + t * next
 }
 
+// The recurrence's sums can be larger than its result, by about the number of terms. If they
+// overflow, they're done again this many times smaller, which is a power of two.
+const headroom = 4_294_967_296.0
+
+// Does the same as `at`, even if the values are near the largest F64.
+internal fn Series.at_any_size(self, t: F64) -> F64 {
+  value = @at(t)
+  if value.is_finite() or @size() <= 2 { value } else { @scaled(1.0 / headroom).at(t) * headroom }
+}
+
 // Does the same as `at` for many places, side by side.
 internal simd fn Series.at_each(self, ts: [F64]) -> List<F64> {
   var next = List.filled(ts.size, 0.0), after_next = List.filled(ts.size, 0.0)
@@ -97,7 +107,9 @@ internal fn Series.times(self, other: Series) -> Series {
 // Returns the same polynomial from `low` to `high`, stretched to run from -1 to 1.
 internal fn Series.restricted(self, low: F64, high: F64) -> Series {
   ts = transform.points(transform.degree_for(@size()))
-  values = @at_each(ts.map(t => low + (1.0 + t) / 2.0 * (high - low)))
+    .map(t => low + (1.0 + t) / 2.0 * (high - low))
+  var values = @at_each(ts)
+  if not values.all(value => value.is_finite()) { values = ts.map(t => @at_any_size(t)) }
   Series.through(values).cut(@size()).0
 }
 
