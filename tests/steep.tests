@@ -113,6 +113,12 @@ test "a square root's cusp is found a few dozen floats from an end" {
   expect_steep_roots(capture(low, 1.0, x => (x - zero).abs().sqrt()), [zero], false)
 }
 
+test "a cube root's cusp is found a few dozen floats from an end" {
+  (low, floats) = each((0.7928639747401841, 61), (0.6804138308121248, 60), (0.1817432905843157, 20))
+  zero = F64.from_ordered_bits(low.ordered_bits() + u64(floats))
+  expect_steep_roots(capture(low, 1.0, x => (x - zero).abs().cbrt()), [zero], false)
+}
+
 test "any near miss or jump that's above README.md's limit isn't a root" (
   power: Power,
   jumps: Bool,
