@@ -119,6 +119,26 @@ test "a cube root's cusp is found a few dozen floats from an end" {
   expect_steep_roots(capture(low, 1.0, x => (x - zero).abs().cbrt()), [zero], false)
 }
 
+test "any cusp near an end is a root and is within the estimate, or else is unresolved" (
+  power: Power,
+  is_lopsided: Bool,
+  seed: u16,
+) {
+  set_time_limit(120s)
+  low = 0.1 + 0.8 * scattered(seed)
+  for step in 0..10 {
+    zero = F64.from_ordered_bits(low.ordered_bits() + u64(10 * step + Int(seed) % 10))
+    f = capture(
+      low,
+      1.0,
+      x => power.of(x - zero) * if is_lopsided and x < zero { 2.0 } else { 1.0 },
+    )
+    if not f.is_resolved() { continue }
+    expect f.at(zero).value().abs() <= f.error().value()
+    expect f.roots().value().any(root => root.low <= zero <= root.high)
+  }
+}
+
 test "any near miss or jump that's above README.md's limit isn't a root" (
   power: Power,
   jumps: Bool,
