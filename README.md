@@ -41,8 +41,8 @@ If your function is only good to a few digits, say so with a `tolerance` such as
 ## What samples can't tell you
 - A spike that's so narrow that no sample lands on it is missed. If you know where it is, put a break there.
 - The error is an estimate and not a bound. The few floats next to an end or a break aren't sampled, so a jump may be that far out of place.
-- A steep zero looks just like a very near miss, or a very small jump. The rule is that the function is taken to carry on through those last floats as a power of the distance, as a square root does. The error includes twice that rise, and whatever is within the error of zero is a root. For √|x − c| with c near 1, a miss or a jump of 1e-8 counts as a root, one of 1e-5 doesn't, and one in between may go either way. For a cube root, those limits are 1e-6 and 1e-3. They grow with the function, with the spacing of the floats at c, and with a loose tolerance.
-- A zero that's steeper than a cube root's may be missed, though at the default tolerance it's usually unresolved. The cusp of a cube root may also be missed if it's within about a hundred floats of an end or a break, and not at it.
+- A steep zero looks just like a very near miss, or a very small jump. The rule is that the function is taken to carry on through those last floats as a power of the distance, as a square root does. The error includes at least twice that rise, and whatever is within the error of zero is a root. For √|x − c| with c near 1, a miss or a jump of 1e-8 counts as a root, one of 1e-5 doesn't, and one in between may go either way. For a cube root, those limits are 1e-6 and 1e-3. They grow with the function, with the spacing of the floats at c, and with a loose tolerance.
+- A zero that's steeper than a cube root's may be missed, though at the default tolerance it's usually unresolved.
 - A corner can be so faint, or so near an end or a break, that it looks like rounding. The value there may then be a few times further off than the estimate, though by less than about 1e-13 of the function's size. For a cusp, that's some 50 times, and 1e-11.
 - `map` only knows a formula by its samples. It can miss a narrow peak of the formula that f passes quickly, or that f only comes within its error of. The estimate can also be too small if the formula turns or levels off within a few times f's error. `after` knows where g turns, so for such a formula, capture it as g and use `g.after(f)`.
 - Where a formula or an outer function jumps, `map` and `after` put the jump where the inner series gets to it. So it may be out of place by as far as the inner function takes to rise by its error, and the estimate doesn't cover that stretch.

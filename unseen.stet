@@ -50,8 +50,9 @@ internal fn on_a_narrow_piece(series: Series, interval: Interval) -> F64 {
   margin = 2.0 * interval.margin() / interval.width()
   rise = max(rise_in_margin(series, -1.0, margin), rise_in_margin(series, 1.0, margin))
 
-  // A steep end fills the tails too, and that much of them isn't a corner.
-  max(2.0 * rise, at_a_cusp(series) - 3.0 * rise)
+  // A steep end fills the tails too, but it can't be told from the side of a cusp, so it all
+  // counts.
+  max(2.0 * rise, at_a_cusp(series))
 }
 
 // Returns about how far the function moves in the `margin` next to an `end`, which is -1 or 1. It's

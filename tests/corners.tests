@@ -48,7 +48,7 @@ test "an infinite slope is fenced off by ever narrower pieces" {
 
 test "a semicircle is followed as closely as the floats near its ends allow" {
   arc = capture(-1.0, 1.0, x => (1.0 - x * x).sqrt())
-  expect_close(arc, x => (1.0 - x * x).sqrt(), 1.4e-7)
+  expect_close(arc, x => (1.0 - x * x).sqrt(), 2.7e-7)
 
   // It rises by 4e-8 over the last four floats, which aren't sampled.
   expect arc.at(each(-1.0, 1.0)).value().is_near(0.0, 5e-8)
