@@ -3,8 +3,11 @@
 ## Open questions about the spec
 - How is a number "marked unresolved"? Here it comes as an `Answer`, whose `value()` fails if it's unresolved, and whose `guess()` gives it anyway.
 - Does "anything computed from it" reach the parts of a result that don't depend on the piece? Here it doesn't. A sum is unresolved only over that piece, and an antiderivative from that piece onward.
-- Should a result become unresolved when its error grows large, as after many derivatives? Here it doesn't, since the spec ties the mark to the coefficients. Only its error estimate shows it.
-- Should the estimate cover a jump that's out of place because the inner function is coarse, as in `f.map(y => y.sign())`? Here it doesn't, though rule 6 could be read to ask for it. Covering it would make the error of every such result as large as the jump.
+- Should a result become unresolved when its error grows large, as after many derivatives? Here it doesn't, since the spec ties the mark to the coefficients. Only its error estimate shows it. So the derivative of √x on [0, 1] is resolved with an error of 8e13 near 0, and has a root there.
+- Should the estimate cover a jump that's out of place because the inner function is coarse, as in `f.map(y => y.sign())`? Here it doesn't, though rule 6 could be read to ask for it. Covering it would make the error of every such result as large as the jump. At a tolerance of 1e-3, such a result's antiderivative has been 4e-5 off with an estimate of 2e-15.
+- Should trouble inside an unresolved piece make a result unresolved, and not make the call fail? Here it fails. 1 / tan x is refused with `division_by_zero`, because the guess at the pole crosses zero, and `map` fails with `not_finite` if a guess is outside its formula's domain.
+- Should a pole that's too strong for an F64 be unresolved? Here 1 / x⁴ on [0, 1] is, but 1 / x⁵ fails with `not_finite`, since it overflows where it's sampled.
+- Should the estimate cover underflow? Here it doesn't. A result that's too small for an F64 becomes 0 with an error of 0, as a float would, so scaling it back up gives a resolved 0.
 
 ## Rules that must always hold
 1. Capturing never calls my function more often than my budget allows, or outside my interval.

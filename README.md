@@ -40,18 +40,18 @@ If your function is only good to a few digits, say so with a `tolerance` such as
 
 ## What samples can't tell you
 - A spike that's so narrow that no sample lands on it is missed. If you know where it is, put a break there.
-- The error is an estimate and not a bound. The few floats next to an end or a break aren't sampled, so a jump may be that far out of place.
+- The error is an estimate and not a bound. The few floats next to an end or a break aren't sampled, so a jump may be that far out of place, and an antiderivative's estimate doesn't cover that. A root's `x` and range are rounded to the nearest floats.
 - A steep zero looks just like a very near miss, or a very small jump. The rule is that the function is taken to carry on through those last floats as a power of the distance, as a square root does. The error includes at least twice that rise, and whatever is within the error of zero is a root. For √|x − c| with c near 1, a miss or a jump of 1e-8 counts as a root, one of 1e-5 doesn't, and one in between may go either way. For a cube root, those limits are 1e-6 and 1e-3. They grow with the function, with the spacing of the floats at c, and with a loose tolerance.
-- A zero that's steeper than a cube root's may be missed, though at the default tolerance it's usually unresolved.
+- A zero that's steeper than a cube root's may be missed, though at the default tolerance it's usually unresolved. Likewise, a logarithm's infinity can pass for a cusp and be resolved at a tolerance of 1e-3 or looser, and so can a pole at 1e-1. That goes for one that `map` makes from so coarse a function too.
 - A corner can be so faint, or so near an end or a break, that it looks like rounding. The value there may then be a few times further off than the estimate, though by less than about 1e-13 of the function's size. For a cusp, that's some 50 times, and 1e-11.
 - `map` only knows a formula by its samples. It can miss a narrow peak of the formula that f passes quickly, or that f only comes within its error of. The estimate can also be too small if the formula turns or levels off within a few times f's error. `after` knows where g turns, so for such a formula, capture it as g and use `g.after(f)`.
 - Where a formula or an outer function jumps, `map` and `after` put the jump where the inner series gets to it. So it may be out of place by as far as the inner function takes to rise by its error, and the estimate doesn't cover that stretch.
-- Each derivative multiplies the error, most of all on a narrow piece. It stays resolved, so look at its `error()`.
+- Each derivative multiplies the error, most of all on a narrow piece. It stays resolved, so look at its `error()`. A ripple that's below the tolerance, and too fast for the samples, can put a derivative further off than that.
 - Two roots are reported as one if the function between them hardly leaves its error. Across a break, that's the larger of the two pieces' errors.
 - Where a function fades below its error, as a bell curve's tail does, that whole stretch is one wide root whose `changes_sign` is false.
 
 ## What's proved
-The budgets hold even if a call fails. The rest holds of every call that succeeds.
+The budgets hold even if a call fails. The rest holds of every call that succeeds. The prover checks `capture` and `map` for the functions that this package passes to them, and not for each function that you could.
 
 **Budgets**
 - `capture` calls your function no more often than its budget allows, and `map` does the same for your formula. That's two claims: the samples are within the budget, and your function is never called outside a sample, or more than once in one (four times for a formula). proved.stet has the second. Both take it that your function doesn't itself capture or compose.
@@ -82,5 +82,8 @@ The budgets hold even if a call fails. The rest holds of every call that succeed
 
 ## What's only tested
 - That good input succeeds, apart from `constant` and `at`, and that a smooth function's coefficients are found to have died away.
+- That the function's size, which the tolerance is relative to, isn't inflated by a pole.
+- That a composition looks at its turns, or is unresolved if its budget can't pay for them, and that it carries the inner function's error over.
+- That a single place where the function isn't defined is passed over.
 - The finding of corners, and the allowance for one on finer grids, at other places, for gentler cusps, or on top of another function.
 - All other accuracy: values, error estimates, derivatives, integrals, roots and extremes. They're compared with closed forms, and with generated formulas that are worked out in plain floats. Corners and steep zeros are also drawn at random places and tolerances.
