@@ -1,7 +1,7 @@
 // How a coarse inner function's error carries over to a composition.
 
 import smooth { Function, capture, constant, identity }
-import ./helpers { scattered }
+import ./helpers { expect_covered, scattered }
 
 type Digits = Int where 1 <= it <= 5
 type Sharpness = Int where 0 <= it <= 4
@@ -11,12 +11,6 @@ type Feature = wall | hump | ramp | wave
 // Returns the distance from `corner`. Its tip is rounded off, and stays well above zero.
 fn blunt_vee(corner: F64, tolerance: F64) -> Function {
   capture(0.0, 1.0, x => (x - corner).abs(), tolerance: tolerance)
-}
-
-// Expects the value at x to be unresolved, or else as near to `truth` as its piece says.
-fn expect_covered(f: Function, x: F64, truth: F64) {
-  piece = f.pieces.last_where(piece => piece.interval.low <= x) else panic("a gap")
-  if piece.is_resolved { expect f.at(x).value().is_near(truth, piece.error) }
 }
 
 test "the estimate covers what the outer function does at the edge of its interval" {

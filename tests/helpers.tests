@@ -1,4 +1,4 @@
-import smooth { Function, capture }
+import smooth { Function, Piece, capture }
 
 // Expects a resolved function that's as near to `truth` as it says, and an estimate that's at most
 // `limit`. It looks at both ends of the interval, and at places inside every piece.
@@ -17,6 +17,16 @@ pub fn expect_close_inside(f: Function, truth: fn(F64) -> F64, limit: F64) {
       if x < piece.interval.high { expect f.at(x).value().is_near(truth(x), piece.error) }
     }
   }
+}
+
+// Expects the value at x to be unresolved, or else as near to `truth` as its piece says.
+pub fn expect_covered(f: Function, x: F64, truth: F64) {
+  piece = piece_at(f, x)
+  if piece.is_resolved { expect f.at(x).value().is_near(truth, piece.error) }
+}
+
+pub fn piece_at(f: Function, x: F64) -> read Piece {
+  f.pieces.last_where(piece => piece.interval.low <= x) else panic("a gap")
 }
 
 // Returns a number from -0.5 to 0.5 that has nothing to do with its neighbors'.
