@@ -45,7 +45,7 @@ If your function is only good to a few digits, say so with a `tolerance` such as
 - A zero that's steeper than a cube root's may be missed, though at the default tolerance it's usually unresolved. Likewise, a logarithm's infinity can pass for a cusp and be resolved at a tolerance of 1e-3 or looser, and so can a pole at 1e-1. That goes for one that `map` makes from so coarse a function too.
 - A corner can be so faint, or so near an end or a break, that it looks like rounding. The value there may then be a few times further off than the estimate, though by less than about 1e-13 of the function's size. For a cusp, that's some 50 times, and 1e-11.
 - `map` only knows a formula by its samples. It can miss a narrow peak of the formula that f passes quickly, or that f only comes within its error of. The estimate can also be too small if the formula turns or levels off within a few times f's error. `after` knows where g turns, so for such a formula, capture it as g and use `g.after(f)`.
-- Where a formula or an outer function jumps, `map` and `after` put the jump where the inner series gets to it. So it may be out of place by as far as the inner function takes to rise by its error, and the estimate doesn't cover that stretch.
+- Where a formula or an outer function jumps, `map` and `after` put the jump where the inner series gets to it. It could really be anywhere that the inner function is within its error of it, so that stretch gets pieces whose error covers the jump. They stay resolved, and may count as a root. But a stretch that's narrower than a billionth of the interval isn't covered, so that an ordinary jump stays sharp. Such a jump may be that far out of place, and an antiderivative's estimate leaves that out.
 - Each derivative multiplies the error, most of all on a narrow piece. It stays resolved, so look at its `error()`. A ripple that's below the tolerance, and too fast for the samples, can put a derivative further off than that.
 - Two roots are reported as one if the function between them hardly leaves its error. Across a break, that's the larger of the two pieces' errors.
 - Where a function fades below its error, as a bell curve's tail does, that whole stretch is one wide root whose `changes_sign` is false.

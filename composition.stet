@@ -5,7 +5,7 @@ part of smooth
 // Series are cheap to sample, so composing has a larger default budget than capturing.
 pub const default_composing_budget = 1_000_000
 
-// The most calls that `carry_error` makes.
+// A reading makes three calls, and `carry_error` may make one more.
 const calls_per_sample = 4
 
 // Returns the function x => outer(self(x)), with at most `budget` calls of `outer`. To see how the
@@ -21,7 +21,11 @@ pub fn Function.map<E>(
   claim before Draft.fit(_, used, _) { used == tolerance }
   claim if succeeds { result.comes_from(self) }
   claim if succeeds {
-    last refine returned sampled and result.adopts(sampled, self)
+    last refine returned sampled
+      and last cover(_, _, doubted) returned covered
+      and are_cut_from(covered, sampled)
+      and (identical(covered, sampled) or not doubted.is_empty())
+      and result.adopts(covered, self)
   }
 
   least = calls_per_sample * starting_cost(1) * @pieces.size
@@ -30,13 +34,16 @@ pub fn Function.map<E>(
   // Where this function turns, it may dip past a corner of `outer` too briefly for a grid to see.
   sound = @pieces.filter(source => source.is_resolved)
   turns = sound.flat_map(source => Profile(source).turns()).map(turn => turn.x).sorted()
-  samples = budget / calls_per_sample
-  pieces = refine(@interval, @intervals(), turns, @guesses(), samples, tolerance, x => {
+  var samples = Budget(@interval, budget / calls_per_sample), uneven = List<Reading>()
+  sampled = refine(@interval, @intervals(), turns, @guesses(), tolerance, edit samples, x => {
     source = @piece_at(x)
-    carry_error(x, source.at(x), source, outer)
+    reading = Reading.around(x, source.at(x), source.error, outer)
+    if source.is_resolved and not reading.is_even() { uneven.push(reading) }
+    carry_error(reading, source, outer)
   })
 
-  @lend_marks(pieces)
+  jumps = find_jumps(uneven, sampled, samples.left, outer)
+  @lend_marks(cover(sampled, @interval, doubts_about(jumps, @pieces, @interval)))
 }
 
 // Returns the function x => self(inner(x)), from at most `budget` samples of the two series. It
@@ -60,7 +67,11 @@ pub fn Function.after(
 
   // It has no other marks but those that its own samples earned.
   claim if succeeds {
-    last refine returned sampled and result.adopts(sampled, @route(inner))
+    last refine returned sampled
+      and last cover(_, _, doubted) returned covered
+      and are_cut_from(covered, sampled)
+      and (identical(covered, sampled) or not doubted.is_empty())
+      and result.adopts(covered, @route(inner))
   }
 
   claim if succeeds and @is_resolved() and inner.is_resolved() { @route(inner).is_resolved() }
@@ -79,20 +90,22 @@ pub fn Function.after(
   }
 
   turns.sort()
+  var samples = Budget(inner.interval, budget)
   sampled = refine(
     inner.interval,
     routed.intervals(),
     turns,
     routed.guesses(),
-    budget,
     tolerance,
+    edit samples,
     x => {
       fed = @piece_nearest(means[routed.index_at(x)])
       @sample_after(outlines, fed, inner.piece_at(x), x)
     },
   )
 
-  composed = routed.lend_marks(sampled)
+  doubts = doubts_about(jumps_in(@pieces), inner.pieces, inner.interval)
+  composed = routed.lend_marks(cover(sampled, inner.interval, doubts))
   proof marks_pass_through(inner.pieces, routed.pieces, composed.pieces, inner.interval)
   composed
 }
@@ -172,7 +185,13 @@ fn Function.cuts_for(self, source: Piece) -> List<F64> fails Problem {
   var cuts: List<F64> = [source.interval.low]
   for fed in @pieces_between(lowest - source.error, highest + source.error) {
     entries = roots_of(shape.stages_at(fed.interval.low))
-    if fed.is_resolved {
+    below = @piece_nearest(fed.interval.low.nextafter(@interval.low))
+    if jump_between(below, fed) is not none
+        and entries.any(root => is_wide(root.high - root.low, source.interval)) {
+      // One cut for a wide root could leave a part that's clear of the jump on the wrong side of
+      // it.
+      cuts.append(shape.crossings(fed.interval.low))
+    } else if fed.is_resolved {
       cuts.append(entries.map(root => root.x))
     } else {
       // Wherever the values are within their error of this piece, they may be in it. The cuts are
@@ -243,10 +262,11 @@ pub fn Function.divided_by(
   quotient
 }
 
-// Returns the sample outer(y), with how far off it may be, given that y is a value of `source`.
-fn carry_error<E>(x: F64, y: F64, source: Piece, outer: fn(F64) -> F64 fails E) -> Sample fails E {
-  step = source.error
-  (below, middle, above) = (outer(y - step), outer(y), outer(y + step))
+// Returns the sample that a reading gives, with how far off it may be because `source` is.
+fn carry_error<E>(reading: Reading, source: Piece, outer: fn(F64) -> F64 fails E) -> Sample
+    fails E {
+  (x, y, step) = (reading.x, reading.middle.x, source.error)
+  (below, middle, above) = (reading.below.y, reading.middle.y, reading.above.y)
   (value, error) = if middle.is_finite() {
     // One side may be beyond a jump or outside the domain, so this goes by the gentler one.
     (middle, 2.0 * (middle - below).abs().min_ignoring_nan((above - middle).abs()))
@@ -267,12 +287,16 @@ fn carry_error<E>(x: F64, y: F64, source: Piece, outer: fn(F64) -> F64 fails E) 
   gentle = Sample { x, value, error, jitter: error * source.share_of_rounding() }
 
   // The steeper side counts too, as far as `outer` carries on beyond it. It does past a corner, as
-  // in max(y, 0), and doesn't past a jump.
+  // in max(y, 0), and doesn't past a jump. If the error is far above rounding, that's judged over
+  // a short way, so that a second jump isn't taken for carrying on.
+  share = if source.share_of_rounding() < 1e-6 { least_jump_share } else { 1.0 }
+  reach = (1.0 + share) * step
   is_steeper_above = (above - middle).abs() > (below - middle).abs()
-  (near, far) = if is_steeper_above { (above, y + 2.0 * step) } else { (below, y - 2.0 * step) }
+  (near, far) = if is_steeper_above { (above, y + reach) } else { (below, y - reach) }
   rise = (near - middle).abs()
   if not (middle.is_finite() and rise.is_finite() and rise > error) { return gentle }
-  Sample { ..gentle, error: error.max_ignoring_nan(min(rise, 4.0 * (outer(far) - near).abs())) }
+  onward = (outer(far) - near).abs() / share
+  Sample { ..gentle, error: error.max_ignoring_nan(min(rise, 4.0 * onward)) }
 }
 
 // Returns where this function is unresolved.

@@ -98,6 +98,17 @@ internal fn Piece.unresolved_unless(self, is_sound: Bool) -> Piece {
   Piece { ..self, is_resolved: @is_resolved and is_sound }
 }
 
+// Returns the same piece with more error.
+internal fn Piece.blurred(self, extra: F64) -> Piece fails Problem {
+  claim if succeeds {
+    result.interval == @interval and result.is_resolved == @is_resolved
+  }
+
+  claim if succeeds and not extra < 0.0 { result.error >= @error }
+
+  Piece.checked(@interval, @series, @error + extra, @is_resolved)
+}
+
 internal fn Piece.negated(self) -> Piece { Piece { ..self, series: @series.scaled(-1.0) } }
 
 internal fn Piece.plus(self, other: Piece) -> Piece fails Problem {

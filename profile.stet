@@ -45,10 +45,10 @@ internal fn Profile.crossings(self, level: F64) -> List<F64> {
 }
 
 // Returns, in order, the part of each rise or fall that's within the piece's error of `level`, and
-// how far above it each of the other knots is.
-internal fn Profile.stages_at(self, level: F64) -> List<Stage> {
+// how far above it each of the other knots is. The level itself may be off by `slack`.
+internal fn Profile.stages_at(self, level: F64, slack: F64 = 0.0) -> List<Stage> {
   // An unresolved piece's error could swamp it, so there the best guess is the series' own roots.
-  band = if @piece.is_resolved { @piece.error } else { 2.0 * @piece.rounding() }
+  band = slack + if @piece.is_resolved { @piece.error } else { 2.0 * @piece.rounding() }
   sides = @values.map(value => if (value - level).abs() <= band {
     0
   } else if value < level {

@@ -55,7 +55,7 @@ spec fn are_judged(entries: [Entry]) -> Bool {
   }
 }
 
-// Captures `f` on `whole` with at most `calls` calls, starting with one piece for each of `parts`.
+// Captures `f` on `whole` within the `budget`, starting with one piece for each of `parts`.
 // It also samples the `landmarks`, which are sorted, since something narrow may happen at them. If
 // it can't afford them all, no piece is resolved. On the `guesses`, which are in order, f comes
 // from an unresolved piece and may be any size.
@@ -64,21 +64,20 @@ internal fn refine<E>(
   parts: [Interval],
   landmarks: [F64],
   guesses: [Interval],
-  calls: Size,
   tolerance: Tolerance,
+  edit budget: Budget,
   f: fn(F64) -> Sample fails E,
 ) -> List<Piece> fails Problem | E {
   proved require covers(parts, whole.low, whole.high)
-  claim call.calls.size <= calls
+  claim call.calls.size <= old budget.left - budget.left
   claim if succeeds { covers(intervals_of(result), whole.low, whole.high) }
   claim if succeeds {
     every piece in result { is_judged(piece) }
   }
 
-  var budget = Budget(whole, calls)
   var entries = start(parts, landmarks, edit budget, f)
   loop {
-    invariant call.calls.size <= calls - budget.left
+    invariant call.calls.size <= old budget.left - budget.left
     invariant covers(spans(entries), whole.low, whole.high)
     invariant are_judged(entries)
 

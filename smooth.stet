@@ -7,9 +7,11 @@ part arithmetic, calculus, composition, search
 
 import math
 import ./answer
-import ./budget { Sample, call }
+import ./budget { Budget, Sample, call }
 import ./draft { Draft, starting_cost }
+import ./formula { Reading, find_jumps, least_jump_share }
 import ./interval { covers, in_order, overlay, reaches }
+import ./jump { are_cut_from, cover, doubts_about, is_wide, jump_between, jumps_in }
 import ./outline { Outline }
 import ./piece {
   intervals_of, is_clear_of_marks, keeps_marks, marks_are_local, marks_pass_through, marks_survive,
@@ -57,8 +59,9 @@ pub fn capture<E>(
 
   whole = Interval.checked(low, high)
   if breaks.first_where(x => not whole.has(x)) is some(x) { fail Problem.outside_interval(x) }
-  pieces =
-    refine(whole, whole.cut_at(breaks), [], [], budget, tolerance, x => Sample { x, value: f(x) })
+  parts = whole.cut_at(breaks)
+  var calls = Budget(whole, budget)
+  pieces = refine(whole, parts, [], [], tolerance, edit calls, x => Sample { x, value: f(x) })
   Function { interval: whole, pieces }
 }
 
