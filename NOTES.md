@@ -4,7 +4,6 @@
 - How is a number "marked unresolved"? Here it comes as an `Answer`, whose `value()` fails if it's unresolved, and whose `guess()` gives it anyway.
 - Does "anything computed from it" reach the parts of a result that don't depend on the piece? Here it doesn't. A sum is unresolved only over that piece, and an antiderivative from that piece onward.
 - Should a result become unresolved when its error grows large, as after many derivatives? Here it doesn't, since the spec ties the mark to the coefficients. Only its error estimate shows it. So the derivative of √x on [0, 1] is resolved with an error of 8e13 near 0, and has a root there.
-- Should trouble inside an unresolved piece make a result unresolved, and not make the call fail? Here it fails. 1 / tan x is refused with `division_by_zero`, because the guess at the pole crosses zero, and `map` fails with `not_finite` if a guess is outside its formula's domain.
 - Should a pole that's too strong for an F64 be unresolved? Here 1 / x⁴ on [0, 1] is, but 1 / x⁵ fails with `not_finite`, since it overflows where it's sampled.
 - Should the estimate cover underflow? Here it doesn't. A result that's too small for an F64 becomes 0 with an error of 0, as a float would, so scaling it back up gives a resolved 0.
 
@@ -12,7 +11,7 @@
 1. Capturing never calls my function more often than my budget allows, or outside my interval.
 2. Nothing that I do with a captured function calls the original again.
 3. A piece whose coefficients fail to die away is marked unresolved.
-4. Anything computed from an unresolved piece is marked unresolved.
+4. Anything computed from an unresolved piece is marked unresolved, and isn't refused for what that piece guesses.
 5. The pieces cover my interval from end to end, with no gap and no overlap.
 6. A resolved function is as close to the truth as its error estimate says, at whatever tolerance I chose, even beside a jump that a composition made, apart from what samples can't tell (see README.md).
 7. No root or extreme of a resolved function is missed. At every root that's reported, the function is within its error of zero.
@@ -30,11 +29,13 @@
 - Where two pieces meet, `at` gives the value on the right, and an extreme may be the limit from the left.
 - A root changes sign if the function has opposite signs on its two sides, even if it jumps to one of them.
 - A jump across zero isn't a root, and a jump adds nothing to the derivative.
-- Dividing by a function that can't be told from zero somewhere is refused, even if the quotient has a limit there.
+- Dividing by a function that can't be told from zero somewhere in a resolved piece is refused, even if the quotient has a limit there. The place that's named is in a resolved piece.
+- A guess never causes `division_by_zero`, `not_finite`, `outside_interval` or `overflow`. Where it leads to no finite number, the result guesses 0.
+- A composition spends its budget on what's resolved first. Its guesses get their first samples, and then what's left.
 - `map` also calls its formula slightly beyond the function's values, to see how the error carries over. The result is unresolved where that shows nothing: the formula is infinite at a sample, or the error is wider than its domain.
 - `g.after(f)` is also unresolved where f is within its error of an unresolved piece of g, and for a few floats on each side.
 - Wherever the inner function is within its error of a jump of the formula or the outer function, the result's error covers that jump, whether or not the inner series crosses it. That stretch gets pieces of its own, stays resolved, and may count as a root. One that's narrower than a billionth of the interval is left alone.
 - An outer function jumps where two of its resolved pieces differ by more than their errors.
 - `map` looks for its formula's jumps with what's left of its budget. If that runs out, a rise that might be a jump is covered as one, over a stretch that may be twice as wide.
 - If a formula has two jumps within f's error of each other, a sample may now and then take them for a slope. Then the whole piece beside them has a jump's error.
-- A result that's too large for an F64 fails with `overflow`. So may an operation on values above about 1e300, though `at` doesn't.
+- A resolved result that's too large for an F64 fails with `overflow`. So may an operation on values above about 1e300, though `at` doesn't.

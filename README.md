@@ -34,7 +34,7 @@ demo/main.stet is a longer example. Build it with `stet build demo/main.stet -o 
 `map`, `after` and `divided_by` sample the series, and take a `budget` (1,000,000 by default) and a `tolerance` of their own. A call that's refused fails with a `Problem` that says why.
 
 ## Unresolved results
-A piece whose coefficients fail to die away is *unresolved*. That happens at a pole, with noise, or when the budget runs out. Anything that's computed from that piece is unresolved too. An `Answer` is `:resolved(v)` or `:unresolved(v)`: its `value()` fails if it's unresolved, and its `guess()` returns the number anyway.
+A piece whose coefficients fail to die away is *unresolved*. That happens at a pole, with noise, or when the budget runs out. Anything that's computed from that piece is unresolved too, and is never refused for what the piece guesses. So 1 / tan x on [1, 2] is unresolved around the pole, and resolved elsewhere. An `Answer` is `:resolved(v)` or `:unresolved(v)`: its `value()` fails if it's unresolved, and its `guess()` returns the number anyway.
 
 If your function is only good to a few digits, say so with a `tolerance` such as 1e-6. Otherwise the budget is spent on its noise. A loose tolerance also saves calls. The error estimate then allows for a corner between two samples, and can be some 50 times the tolerance.
 
@@ -65,15 +65,16 @@ The budgets hold even if a call fails. The rest holds of every call that succeed
 **Marks**
 - A sum, difference, product, quotient, `map`, derivative or restriction is unresolved wherever an operand is, and `g.after(f)` is unresolved wherever f is. An antiderivative is unresolved from the first unresolved piece onward.
 - `g.after(f)` cuts f into parts, and takes each part's values from one piece of g. It's unresolved over a part if that piece is, or if any piece of g between f's values at the part's two ends is. That f doesn't stray into another piece in the middle of a part is only tested.
-- A sum, difference or product is unresolved only over an operand's unresolved piece. `map` has just the pieces that sampling gave, with their marks and f's, and a quotient has no marks but the dividend's and those of the divisor's `map` to 1 / y. `g.after(f)` has just the pieces that sampling gave too, and adds no mark to them if f and g are resolved.
+- A sum, difference or product is unresolved only over an operand's unresolved piece. `map` has no marks but f's and those that sampling gave, and a quotient has no marks but the dividend's and those of the divisor's `map` to 1 / y. `g.after(f)` adds no mark to those that sampling gave, if f and g are resolved.
+- Covering a jump changes no mark, and lowers no error. If no stretch is found to need it, `map` and `after` have just the pieces that sampling gave.
 - A value inside an unresolved piece is unresolved. The integral, roots, extremes and error are unresolved exactly when some piece is, and `value()` fails exactly when its answer is unresolved.
 
 **Values**
 - `at` gives the number from the series of the piece that x belongs to. It fails only outside the interval, or on overflow.
 - `constant` accepts any finite value and interval, and is exactly that value everywhere.
 - `identity` is within 1e-14 of x, relative to the interval's larger end. That's for an interval between -1e6 and 1e6 that's at least 1e-6 wide.
-- `restricted` keeps whole pieces unchanged. A piece that it cuts is made from that piece's series, and has at least its error. How close it is to the uncut piece is only tested.
-- A quotient is refused if the divisor has a root that `roots()` finds.
+- `restricted` keeps whole pieces unchanged. A piece that it cuts has at least that piece's error, and if it's resolved, is made from that piece's series. How close it is to the uncut piece is only tested.
+- A quotient is refused if the search that `roots()` makes finds a root in the divisor's resolved pieces.
 
 ## What's checked in other ways
 - Later operations can't call the original, since a `Function` holds only numbers.
@@ -84,6 +85,8 @@ The budgets hold even if a call fails. The rest holds of every call that succeed
 - That good input succeeds, apart from `constant` and `at`, and that a smooth function's coefficients are found to have died away.
 - That the function's size, which the tolerance is relative to, isn't inflated by a pole.
 - That a composition looks at its turns, or is unresolved if its budget can't pay for them, and that it carries the inner function's error over.
+- That a composition finds its jumps, and that its error covers them.
+- That a guess never makes a call fail, and that a refused division names a place in a resolved piece.
 - That a single place where the function isn't defined is passed over.
 - The finding of corners, and the allowance for one on finer grids, at other places, for gentler cusps, or on top of another function.
 - All other accuracy: values, error estimates, derivatives, integrals, roots and extremes. They're compared with closed forms, and with generated formulas that are worked out in plain floats. Corners and steep zeros are also drawn at random places and tolerances.

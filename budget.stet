@@ -15,6 +15,15 @@ internal data Sample {
   scale: F64 = 0.0,
 }
 
+// Above this, fitting a series to the samples may overflow.
+const largest_guess = 1e300
+
+// Returns a sample that can't make a call fail, in place of one that comes from a guess.
+internal fn Sample.tamed(self) -> Sample {
+  if @value.abs() + @error <= largest_guess { return self }
+  Sample { x: @x, value: 0.0, jitter: F64.infinity() }
+}
+
 // Returns the first place where a sample is infinite or NaN.
 internal fn first_hole(samples: [Sample]) -> F64? {
   samples.first_where(sample => not sample.value.is_finite())?.x

@@ -55,6 +55,10 @@ pub fn Function.antiderivative(self) -> Function fails Problem {
 pub fn Function.integral(self) -> Answer<F64> fails Problem {
   claim if succeeds { result.is_resolved() == @is_resolved() }
 
-  total = math.exact_sum(@pieces.map(source => source.integral()))
+  // If the total overflows, the guesses are left out, since they mustn't make it fail.
+  var total = area_of(@pieces)
+  if not total.is_finite() { total = area_of(@resolved_pieces()) }
   Answer.of(finite(total), @is_resolved())
 }
+
+fn area_of(pieces: [Piece]) -> F64 { math.exact_sum(pieces.map(source => source.integral())) }

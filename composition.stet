@@ -32,14 +32,16 @@ pub fn Function.map<E>(
   if budget < least { fail Problem.budget_too_small(least) }
 
   // Where this function turns, it may dip past a corner of `outer` too briefly for a grid to see.
-  sound = @pieces.filter(source => source.is_resolved)
+  sound = @resolved_pieces()
   turns = sound.flat_map(source => Profile(source).turns()).map(turn => turn.x).sorted()
   var samples = Budget(@interval, budget / calls_per_sample), uneven = List<Reading>()
   sampled = refine(@interval, @intervals(), turns, @guesses(), tolerance, edit samples, x => {
     source = @piece_at(x)
     reading = Reading.around(x, source.at(x), source.error, outer)
-    if source.is_resolved and not reading.is_even() { uneven.push(reading) }
-    carry_error(reading, source, outer)
+    sample = carry_error(reading, source, outer)
+    if not source.is_resolved { return sample.tamed() }
+    if not reading.is_even() { uneven.push(reading) }
+    sample
   })
 
   jumps = find_jumps(uneven, sampled, samples.left, outer)
@@ -47,7 +49,7 @@ pub fn Function.map<E>(
 }
 
 // Returns the function x => self(inner(x)), from at most `budget` samples of the two series. It
-// fails if `inner` goes outside this function's interval by more than its error.
+// fails if a resolved piece of `inner` leaves this function's interval by more than its error.
 pub fn Function.after(
   self,
   inner: Function,
@@ -99,8 +101,12 @@ pub fn Function.after(
     tolerance,
     edit samples,
     x => {
-      fed = @piece_nearest(means[routed.index_at(x)])
-      @sample_after(outlines, fed, inner.piece_at(x), x)
+      at = routed.index_at(x)
+      source = inner.piece_at(x)
+      is_resolved = routed.pieces[at].is_resolved
+      fed = @piece_nearest(if is_resolved { means[at] } else { source.at(x) })
+      sample = @sample_after(outlines, fed, source, x)
+      if is_resolved { sample } else { sample.tamed() }
     },
   )
 
@@ -111,7 +117,7 @@ pub fn Function.after(
 }
 
 // Returns `inner`, cut into parts that each feed one of this function's pieces. A part is marked
-// unresolved if it reaches a piece that is.
+// unresolved if it reaches a piece that is. A piece that's already unresolved is left whole.
 fn Function.route(self, inner: Function) -> Function fails Problem {
   claim if succeeds { result.comes_from(inner) }
   claim if succeeds {
@@ -172,6 +178,7 @@ fn Function.is_resolved_from(self, low: F64, high: F64) -> Bool {
 
 // Returns where `source` starts, and where its values pass from one of these pieces to another.
 fn Function.cuts_for(self, source: Piece) -> List<F64> fails Problem {
+  if not source.is_resolved { return [source.interval.low] }
   shape = Profile(source)
   var lowest = F64.infinity(), highest = -F64.infinity()
   for point in shape.points() {
@@ -239,7 +246,7 @@ fn Function.sample_after(self, outlines: [Outline], fed: Piece, source: Piece, x
   }
 }
 
-// Fails if the divisor can't be told from zero somewhere.
+// Fails if a resolved piece of the divisor can't be told from zero somewhere.
 pub fn Function.divided_by(
   self,
   divisor: Function,
@@ -249,13 +256,19 @@ pub fn Function.divided_by(
   claim calls_per_sample * call.calls.size <= budget
   claim before Draft.fit(_, used, _) { used == tolerance }
   claim if succeeds { result.comes_from(self) and result.comes_from(divisor) }
-  claim if succeeds { divisor.roots().guess().is_empty() }
+  claim if succeeds { roots_in(divisor.resolved_pieces()).is_empty() }
+  claim if succeeds and divisor.is_resolved() { divisor.roots().guess().is_empty() }
   claim if succeeds {
     last Function.map returned reciprocal and result.has_just_the_marks_of(self, reciprocal)
   }
 
   if @interval != divisor.interval { fail :different_intervals }
-  if divisor.roots().guess().first() is some(root) { fail :division_by_zero(root.x) }
+  if roots_in(divisor.resolved_pieces()).first() is some(root) {
+    // A piece's high end belongs to the next piece, which may be unresolved.
+    is_inside = divisor.piece_at(root.x).is_resolved
+    fail :division_by_zero(if is_inside { root.x } else { root.x.nextafter(@interval.low) })
+  }
+
   reciprocal = divisor.map(y => 1.0 / y, budget, tolerance)
   quotient = @times(reciprocal)
   proof marks_pass_through(divisor.pieces, reciprocal.pieces, quotient.pieces, @interval)

@@ -28,6 +28,11 @@ internal fn Interval.overlaps(self, other: Interval) -> Bool {
   @low < other.high and other.low < @high
 }
 
+// The `others` have to be in order.
+internal fn Interval.overlaps_any(self, others: [Interval]) -> Bool {
+  others.get(others.partition_point(other => other.high <= @low)) is some(next) and @overlaps(next)
+}
+
 // Returns about the largest gap between neighboring floats in the interval.
 internal fn Interval.grain(self) -> F64 {
   F64.epsilon() * max(max(@low.abs(), @high.abs()), F64.smallest_normal())

@@ -122,7 +122,7 @@ internal spec fn are_cut_from(parts: [Piece], pieces: [Piece]) -> Bool {
     any piece in pieces {
       piece.interval.holds(part.interval)
         and part.is_resolved == piece.is_resolved
-        and not part.error < piece.error
+        and part.error >= piece.error
     }
   }
 }

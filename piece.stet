@@ -11,6 +11,7 @@ pub type Piece {
   // This is false if its coefficients failed to die away, or it comes from a piece whose did.
   pub readonly is_resolved: Bool,
 }
+  claim @error.is_finite()
 
 internal fn Piece.checked(
   interval: Interval,
@@ -30,6 +31,40 @@ internal fn Piece.checked(
   Piece { interval, series, error, is_resolved }
 }
 
+// Returns an unresolved piece, for where there isn't even a finite guess.
+internal fn Piece.blank(interval: Interval) -> Piece {
+  Piece {
+    interval,
+    series: Series { coefficients: [0.0] },
+    error: F64.max_value(),
+    is_resolved: false,
+  }
+}
+
+internal fn Piece.is_blank(self) -> Bool { not @is_resolved and @error == F64.max_value() }
+
+// Does the same as `checked`, but a guess that overflows is left blank, and isn't refused.
+internal fn Piece.checked_or_blank(
+  interval: Interval,
+  take series: Series,
+  error: F64,
+  is_resolved: Bool,
+) -> Piece fails Problem {
+  claim succeeds or is_resolved
+  claim if succeeds {
+    identical(result.interval, interval) and result.is_resolved == is_resolved
+  }
+
+  claim if succeeds and not result.is_blank() {
+    identical(result.series, old series) and result.error == error
+  }
+
+  Piece.checked(interval, series, error, is_resolved) catch problem {
+    if is_resolved { fail problem }
+    Piece.blank(interval)
+  }
+}
+
 // Makes a piece from the result of arithmetic on values as large as `size`. It drops the terms that
 // are only rounding, so that series don't grow with every step, and adds both to the error.
 internal fn Piece.computed(
@@ -43,15 +78,15 @@ internal fn Piece.computed(
     identical(result.interval, interval) and result.is_resolved == is_resolved
   }
 
-  claim if succeeds and size >= 0.0 { result.error >= error }
-  claim if succeeds {
+  claim if succeeds and not result.is_blank() and not size < 0.0 { result.error >= error }
+  claim if succeeds and not result.is_blank() {
     result.series.size() <= series.size()
       and identical(result.series.coefficients, series.coefficients[..result.series.size()])
   }
 
   rounding = F64.epsilon() * size
   (kept, dropped) = series.cut(series.size_above(rounding / 2.0))
-  Piece.checked(interval, kept, error + dropped.bound() + 4.0 * rounding, is_resolved)
+  Piece.checked_or_blank(interval, kept, error + dropped.bound() + 4.0 * rounding, is_resolved)
 }
 
 // Coefficient k multiplies T_k(t), where t runs from -1 to 1 across the piece's interval.
@@ -81,11 +116,14 @@ internal fn Piece.restricted(self, span: Interval) -> Piece fails Problem {
 }
 
 // Says that this piece is `source`, or else its series stretched over a part, less any last terms.
+// Only a guess may be left blank.
 internal spec fn Piece.is_part_of(self, source: Piece) -> Bool {
   (low, high) = (source.interval.to_unit(@interval.low), source.interval.to_unit(@interval.high))
   stretched = source.series.restricted(low, high)
   if @interval == source.interval {
     identical(self, source)
+  } else if @is_blank() {
+    not source.is_resolved and @error >= source.error
   } else {
     @is_resolved == source.is_resolved
       and @error >= source.error
@@ -146,7 +184,7 @@ internal fn Piece.derivative(self) -> Piece fails Problem {
 
   // The error is mostly in the terms just past the last, and T_n has slopes of up to n^2.
   n = F64(@series.size() + 3)
-  Piece.checked(@interval, slopes, @error * n * n / half_width, @is_resolved)
+  Piece.checked_or_blank(@interval, slopes, @error * n * n / half_width, @is_resolved)
 }
 
 internal fn Piece.integral(self) -> F64 { @series.mean() * @interval.width() }

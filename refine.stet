@@ -1,7 +1,8 @@
 // Samples a function until every piece is resolved, or the budget runs out.
 //
 // It works in rounds, in which each unresolved piece is lengthened or split once. So one hopeless
-// piece can't spend the whole budget before the others have had a turn.
+// piece can't spend the whole budget before the others have had a turn. Pieces that are made from
+// a guess can never be resolved, so they wait until all the others are settled.
 
 import ./budget { Budget, Sample, call }
 import ./corner
@@ -83,7 +84,9 @@ internal fn refine<E>(
 
     if settled_pieces(entries) is some(pieces) { return pieces }
     size = overall_size(entries, whole, guesses)
-    entries = run_round(entries, whole, tolerance, size, edit budget, f)
+    is_busy = entries.any(entry => entry is :open(_) and not entry.interval().overlaps_any(guesses))
+    waiting = if is_busy { guesses } else { [] }
+    entries = run_round(entries, whole, waiting, tolerance, size, edit budget, f)
   }
 }
 
@@ -145,6 +148,7 @@ fn settled_pieces(entries: [Entry]) -> List<Piece>? {
 fn run_round<E>(
   take entries: List<Entry>,
   whole: Interval,
+  waiting: [Interval],
   tolerance: Tolerance,
   size: F64,
   edit budget: Budget,
@@ -179,6 +183,7 @@ fn run_round<E>(
 
     match take entry {
       :settled(piece) => next.push(:settled(piece))
+      :open(draft) if draft.interval.overlaps_any(waiting) => next.push(:open(draft))
       :open(draft) => next.append(advance(draft, whole, tolerance, size, edit budget, f))
     }
   }
@@ -219,8 +224,7 @@ fn overall_size(entries: [Entry], whole: Interval, guesses: [Interval]) -> F64 {
   var cells = List<(F64, F64)>()
   for entry in entries {
     span = entry.interval()
-    next_guess = guesses.get(guesses.partition_point(guess => guess.high <= span.low))
-    if next_guess is some(guess) and guess.overlaps(span) { continue }
+    if span.overlaps_any(guesses) { continue }
     values = match entry {
       :open(draft) => draft.coarse_values()
       :settled(piece) if piece.is_resolved => piece.series.at_each(transform.points(least_degree))

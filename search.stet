@@ -7,8 +7,11 @@ part of smooth
 pub fn Function.roots(self) -> Answer<List<Root>> {
   claim result.is_resolved() == @is_resolved()
 
-  stages = @pieces.flat_map(source => Profile(source).stages_at(0.0))
-  Answer.of(roots_of(stages), @is_resolved())
+  Answer.of(roots_in(@pieces), @is_resolved())
+}
+
+fn roots_in(pieces: [Piece]) -> List<Root> {
+  roots_of(pieces.flat_map(source => Profile(source).stages_at(0.0)))
 }
 
 // Returns the highest point. At a jump, that may be the limit from the left.

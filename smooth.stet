@@ -154,6 +154,12 @@ spec fn Function.has_given(self, made: Piece, low: F64, high: F64) -> Bool {
   }
 }
 
+fn Function.resolved_pieces(self) -> List<Piece> {
+  claim if @is_resolved() { identical(result, @pieces) }
+
+  @pieces.filter(each_piece => each_piece.is_resolved)
+}
+
 fn Function.piece_at(self, x: F64) -> read Piece { @pieces[@index_at(x)] }
 
 // Returns the position of the piece that x belongs to.
