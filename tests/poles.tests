@@ -1,7 +1,7 @@
 // A pole mustn't lower the standard that the rest of the function is held to.
 
 import smooth { Function, capture, identity }
-import ./helpers { scattered, static }
+import ./helpers { expect_covered, scattered, static }
 
 type Power = Int where 1 <= it <= 8
 type Way = captured | mapped | composed
@@ -52,4 +52,19 @@ test "a resolved piece is accurate for the size that a hundredth of the function
       piece.interval.high > 1.0 or not piece.is_resolved or piece.error <= 1e-11 * size
     })
   }
+}
+
+test "a pole whose values overflow is unresolved, and the rest is usable" {
+  (low, power) = each((0.0, 5), (-1.0, 6), (0.0, 12))
+  f = capture(low, 1.0, x => 1.0 / x.powi(power))
+  expect f.at(0.5).is_resolved() and not f.at(0.0).is_resolved()
+  expect_covered(f, 0.5, (2.0).powi(power))
+  expect not f.integral().is_resolved() and not f.derivative().is_resolved()
+}
+
+test "a function that's infinite or undefined over a wide stretch is refused" {
+  expect capture(0.0, 1000.0, x => x.exp()) fails :not_finite(_)
+  expect capture(-1.0, 1.0, x => x.sqrt()) fails :not_finite(_)
+  expect capture(0.0, 1.0, x => (1.0 / x).exp()) fails :not_finite(_)
+  expect capture(-1.0, 1.0, x => x.pow(-5.5)) fails :not_finite(_)
 }
