@@ -4,7 +4,6 @@
 - How is a number "marked unresolved"? Here it comes as an `Answer`, whose `value()` fails if it's unresolved, and whose `guess()` gives it anyway.
 - Does "anything computed from it" reach the parts of a result that don't depend on the piece? Here it doesn't. A sum is unresolved only over that piece, and an antiderivative from that piece onward.
 - Should a result become unresolved when its error grows large, as after many derivatives? Here it doesn't, since the spec ties the mark to the coefficients. Only its error estimate shows it. So the derivative of √x on [0, 1] is resolved with an error of 8e13 near 0, and has a root there.
-- Should a pole that's too strong for an F64 be unresolved? Here 1 / x⁴ on [0, 1] is, but 1 / x⁵ fails with `not_finite`, since it overflows where it's sampled.
 - Should the estimate cover underflow? Here it doesn't. A result that's too small for an F64 becomes 0 with an error of 0, as a float would, so scaling it back up gives a resolved 0.
 
 ## Rules that must always hold
@@ -24,7 +23,8 @@
 - The function's size, which the tolerance is relative to, is the largest value on the piece, or else a value that's reached on a hundredth of the interval, if that's larger. Unresolved pieces don't count toward it.
 - Coefficients also count as negligible if they level off as noise below 1e-10 of the function's size, or are no more than rounding and below 1e-6 of it. The error estimate includes that.
 - A piece is sampled a few floats inside its ends, so the function needn't be defined right at an end or a break.
-- A single place where the function is NaN or infinite becomes a break. A stretch of them fails with `not_finite`, and so does a single one if the budget can't pay for the split.
+- A single place where the function is NaN or infinite becomes a break. A stretch of them fails with `not_finite`, unless it's a pole's overflow (see README.md). So does a single one or a pole, if the budget can't pay for the split.
+- Where a pole's values overflow, its unresolved piece guesses 0, with the largest F64 as its error.
 - A captured piece has at most 257 coefficients. Splitting stops at about 1,000 floats, or 1e-60 of the interval.
 - Where two pieces meet, `at` gives the value on the right, and an extreme may be the limit from the left.
 - A root changes sign if the function has opposite signs on its two sides, even if it jumps to one of them.

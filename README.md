@@ -36,6 +36,8 @@ demo/main.stet is a longer example. Build it with `stet build demo/main.stet -o 
 ## Unresolved results
 A piece whose coefficients fail to die away is *unresolved*. That happens at a pole, with noise, or when the budget runs out. Anything that's computed from that piece is unresolved too, and is never refused for what the piece guesses. So 1 / tan x on [1, 2] is unresolved around the pole, and resolved elsewhere. An `Answer` is `:resolved(v)` or `:unresolved(v)`: its `value()` fails if it's unresolved, and its `guess()` returns the number anyway.
 
+A pole is unresolved even where its values overflow, as those of 1 / x¹² do near 0. Up to a millionth of the interval on each side is then given up. A stretch of infinite or NaN values is taken for such a pole if it's under a millionth of the interval wide, and the function grows toward it at least as fast as 1 / x does. One that's over two millionths wide fails with `not_finite`, and so does a narrower one that the function doesn't grow toward.
+
 If your function is only good to a few digits, say so with a `tolerance` such as 1e-6. Otherwise the budget is spent on its noise. A loose tolerance also saves calls. The error estimate then allows for a corner between two samples, and can be some 50 times the tolerance.
 
 ## What samples can't tell you
@@ -60,7 +62,7 @@ The budgets hold even if a call fails. The rest holds of every call that succeed
 **Pieces**
 - The pieces of every function cover its interval from end to end, with no gap or overlap.
 - A sampled piece is resolved only if the last quarter of its coefficients is negligible, at your tolerance or by NOTES.md's rules for noise and rounding. The proof stops at the arithmetic that gives the coefficients, the rounding and the function's size.
-- Sampling only leaves a piece unresolved if it had to give up somewhere: fewer than 262 samples were left, or a piece was too narrow or lost in rounding. The tests for those last two aren't proved.
+- Sampling only leaves a piece unresolved if it had to give up somewhere: fewer than 262 samples were left, or a piece was too narrow, lost in rounding or at a pole that overflows. The tests for those last three aren't proved.
 
 **Marks**
 - A sum, difference, product, quotient, `map`, derivative or restriction is unresolved wherever an operand is, and `g.after(f)` is unresolved wherever f is. An antiderivative is unresolved from the first unresolved piece onward.
@@ -87,6 +89,6 @@ The budgets hold even if a call fails. The rest holds of every call that succeed
 - That a composition looks at its turns, or is unresolved if its budget can't pay for them, and that it carries the inner function's error over.
 - That a composition finds its jumps, and that its error covers them.
 - That a guess never makes a call fail, and that a refused division names a place in a resolved piece.
-- That a single place where the function isn't defined is passed over.
+- That a single place where the function isn't defined is passed over, and that a pole's overflow is told from a stretch.
 - The finding of corners, and the allowance for one on finer grids, at other places, for gentler cusps, or on top of another function.
 - All other accuracy: values, error estimates, derivatives, integrals, roots and extremes. They're compared with closed forms, and with generated formulas that are worked out in plain floats. Corners and steep zeros are also drawn at random places and tolerances.

@@ -48,9 +48,13 @@ const narrow_floats = 1e4
 // A witness that's missed by this many times the residual has seen something that the grid hasn't.
 const unseen_ratio = 100.0
 
+// A piece that overflows is only unresolved, as a pole is, if it's this many times the function's
+// overall size. Otherwise the function itself is too large.
+const pole_ratio = 1000.0
+
 internal type Draft {
   internal readonly interval: Interval,
-  on_grid: List<Sample>,
+  internal readonly on_grid: List<Sample>,
   // The probes, any landmarks, and what was sampled here before a split. A resolved piece has to
   // agree with them, so a narrow spike that has been seen once isn't lost.
   witnesses: List<Sample>,
@@ -149,16 +153,14 @@ internal fn Draft.degree(self) -> Degree { @on_grid.size - 1 }
 
 fn Draft.values(self) -> List<F64> { @on_grid.map(sample => sample.value) }
 
-// Returns a place where the function isn't finite, if it has sampled one. The interval can be split
-// there, unless that's true of both ends, which means that the trouble is more than a single point.
-// A stretch comes to that after a split or two.
-internal fn Draft.hole(self) -> F64? fails Problem {
-  (first, last) = (@on_grid[0], @on_grid[@degree()])
-  if first.x < last.x and not (first.value.is_finite() or last.value.is_finite()) {
-    fail :not_finite(first.x)
-  }
+// Returns a place where the function isn't finite, if it has sampled one.
+internal fn Draft.hole(self) -> F64? { first_hole(@on_grid) else first_hole(@witnesses) }
 
-  first_hole(@on_grid) else first_hole(@witnesses)
+// Says whether both ends are holes, which means that the trouble is more than a single point. A
+// stretch comes to that after a split or two.
+internal fn Draft.is_between_holes(self) -> Bool {
+  (first, last) = (@on_grid[0], @on_grid[@degree()])
+  first.x < last.x and not (first.value.is_finite() or last.value.is_finite())
 }
 
 // Returns the values on the grid of `least_degree`, or on its own grid if that's coarser.
@@ -228,7 +230,15 @@ internal fn Draft.fit(self, tolerance: Tolerance, overall_size: F64) -> Piece fa
 
   // A witness may be the only sample that comes within its error of a formula's corner.
   error = own_error + max(inherited, largest_size(@witnesses.map(sample => sample.error)))
-  Piece.checked(@interval, if is_resolved { kept } else { whole }, error, is_resolved)
+  Piece.checked(
+    @interval,
+    if is_resolved { kept } else { whole },
+    error,
+    is_resolved,
+  ) catch problem {
+    if own_size / pole_ratio < overall_size { fail problem }
+    Piece.blank(@interval)
+  }
 }
 
 // Says that the last quarter of the coefficients is negligible, by one of the rules in NOTES.md.

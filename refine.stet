@@ -9,6 +9,7 @@ import ./corner
 import ./draft { Draft, Tolerance, least_degree, starting_cost }
 import ./interval { Interval, covers, reaches }
 import ./piece { Piece, intervals_of }
+import ./pole
 import ./problem { Problem }
 import ./transform
 
@@ -40,10 +41,11 @@ fn Entry.interval(self) -> Interval {
 spec fn spans(entries: [Entry]) -> [Interval] { entries.map(entry => entry.interval()) }
 
 // Says that `Draft.fit` made this piece and gave it its mark. If that's unresolved, then `improve`
-// has given up.
+// has given up. The only other pieces are the blanks that are left at a pole.
 spec fn is_judged(piece: Piece) -> Bool {
-  (any Draft.fit returned fit { identical(fit, piece) })
-    and (piece.is_resolved or improve returned none)
+  ((any Draft.fit returned fit { identical(fit, piece) })
+      and (piece.is_resolved or improve returned none))
+    or (piece.is_blank() and pole.around returned some(_))
 }
 
 spec fn are_open(entries: [Entry]) -> Bool {
@@ -209,12 +211,53 @@ fn advance<E>(
 
   draft.step_off_a_hole(edit budget, f)
   if draft.hole() is some(x) {
-    return split(draft, x, least_degree, edit budget, f) else fail Problem.not_finite(x)
+    return pass_over(draft, x, whole, edit budget, f) else fail Problem.not_finite(x)
   }
 
   fit = draft.fit(tolerance, size)
   if fit.is_resolved { return [:settled(fit)] }
   improve(draft, whole, edit budget, f) else [:settled(fit)]
+}
+
+// Splits a draft at a hole that's a single point, or leaves a blank around one that's a pole's
+// overflow. Returns none if it's neither, or the budget can't pay.
+fn pass_over<E>(
+  draft: Draft,
+  hole: F64,
+  whole: Interval,
+  edit budget: Budget,
+  f: fn(F64) -> Sample fails E,
+) -> List<Entry>? {
+  claim call.calls.size <= old budget.left - budget.left
+  claim if succeeds and result is some(entries) {
+    covers(spans(entries), draft.interval.low, draft.interval.high)
+  }
+
+  claim if succeeds and result is some(entries) { are_judged(entries) }
+
+  span = draft.interval
+  if span.surrounds(hole) and not draft.is_between_holes() {
+    halves = try split(draft, hole, least_degree, edit budget, f)
+    if not halves.any(entry => entry is :open(half) and half.is_between_holes()) { return halves }
+  }
+
+  lost = try pole.around(hole, draft.on_grid, whole, edit budget, f)
+  parts = span.cut_at([lost.low, lost.high])
+  var made = List<Entry>()
+  for done, part in parts {
+    invariant call.calls.size <= old budget.left - budget.left
+    invariant identical(spans(made), parts[..done]) and are_judged(made)
+
+    if lost.holds(part) {
+      made.push(:settled(Piece.blank(part)))
+    } else {
+      var side = try Draft.start(part, least_degree, edit budget, f)
+      side.inherit(draft)
+      made.push(:open(side))
+    }
+  }
+
+  made
 }
 
 // Returns a size that the function reaches on a hundredth of the interval or more. Small pieces
