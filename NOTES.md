@@ -1,11 +1,5 @@
 # Notes
 
-## Open questions about the spec
-- How is a number "marked unresolved"? Here it comes as an `Answer`, whose `value()` fails if it's unresolved, and whose `guess()` gives it anyway.
-- Does "anything computed from it" reach the parts of a result that don't depend on the piece? Here it doesn't. A sum is unresolved only over that piece, and an antiderivative from that piece onward.
-- Should a result become unresolved when its error grows large, as after many derivatives? Here it doesn't, since the spec ties the mark to the coefficients. Only its error estimate shows it. So the derivative of √x on [0, 1] is resolved with an error of 8e13 near 0, and has a root there.
-- Should the estimate cover underflow? Here it doesn't. A result that's too small for an F64 becomes 0 with an error of 0, as a float would, so scaling it back up gives a resolved 0.
-
 ## Rules that must always hold
 1. Capturing never calls my function more often than my budget allows, or outside my interval.
 2. Nothing that I do with a captured function calls the original again.
@@ -16,6 +10,8 @@
 7. No root or extreme of a resolved function is missed. At every root that's reported, the function is within its error of zero.
 
 ## Other rules
+- Marks are local. A sum is unresolved only over an unresolved piece, and an antiderivative from that piece onward.
+- A large error doesn't make a result unresolved. So the derivative of √x on [0, 1] is resolved with an error of 8e13 near 0, and has a root there.
 - A piece needs 19 calls to be resolved. A budget under 4 calls for each starting piece is refused, and for `map` that's 16.
 - `map` also takes a sample at each turn of the function, and `after` at each turn of its result. If the budget can't pay for them all, the whole result is unresolved.
 - A piece is resolved only if it also agrees with two samples off its grid, and with those from the grids that it was split from.
