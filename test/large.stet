@@ -22,4 +22,12 @@ fn main() {
   ramp = smooth.identity(0.0, 1.0).shifted(1.0)
   check("the quotient", f.divided_by(ramp).at(1.0).value(), 0.5, 1e-9)
   check("the composition", f.after(ramp.scaled(0.5), budget: 5_000_000).at(0.0).value(), 1.0, 1e-9)
+
+  // Rounding leaves this an error of 1e-3, so each of its crossings is in doubt.
+  blurred = f.plus(smooth.constant(0.0, 1.0, 1e12).shifted(-1e12))
+  step = smooth.capture(-2.0, 2.0, y => y.sign())
+  for signs in [blurred.map(y => y.sign(), budget: 100_000_000), step.after(blurred)] {
+    in_doubt = signs.pieces.filter(piece => piece.error >= 2.0).sum(piece => piece.interval.width())
+    check("the share in doubt", in_doubt, 2.0 / pi * blurred.error().value(), 1e-9)
+  }
 }
