@@ -137,3 +137,24 @@ test "a jump is covered if its stretch is a billionth of the interval, even acro
   f = each(inner.map(y => y.sign()), capture(-1.0, 1.0, y => y.sign()).after(inner))
   expect if is_covered { f.error().value() >= 2.0 } else { f.error().value() < 1e-12 }
 }
+
+test "a jump's error doesn't swallow the stretch where a threshold is clearly passed" {
+  roots = coarse_vee(0.2).map(y => if y < 0.0 { 1.0 } else { 0.0 }).roots().value()
+  expect roots.size == 2 and roots[0].high < 0.2 and roots[1].low > 0.4
+}
+
+test "a sharp root beside a jump is kept, in whatever is computed from it" (way: Way, seed: u16) {
+  (inner, level) = (coarse_vee(0.2), 0.3 + 0.1 * scattered(seed))
+  step = match way {
+    :mapped => inner.map(y => y.sign())
+    :composed => capture(-1.0, 1.0, y => y.sign()).after(inner)
+  }
+
+  f = step.shifted(-1.0).plus(capture(0.0, 1.0, x => x - 0.5 - level))
+  line = capture(-9.0, 9.0, y => y)
+  for made in [f, f.scaled(-3.0), f.restricted(0.52, 1.0), f.map(y => y), line.after(f)] {
+    expect made.roots().value().any(root => {
+      root.low.is_near(0.5 + level, 1e-9) and root.high.is_near(0.5 + level, 1e-9)
+    })
+  }
+}
