@@ -50,7 +50,7 @@ If your function is only good to a few digits, say so with a `tolerance` such as
 - Where a formula or an outer function jumps, `map` and `after` put the jump where the inner series gets to it. It could really be anywhere that the inner function is within its error of it, so that stretch gets pieces whose error covers the jump. They stay resolved, and may count as a root. But a stretch that's narrower than a billionth of the interval isn't covered, so that an ordinary jump stays sharp. Such a jump may be that far out of place, and an antiderivative's estimate leaves that out.
 - Each derivative multiplies the error, most of all on a narrow piece. It stays resolved, so look at its `error()`. A ripple that's below the tolerance, and too fast for the samples, can put a derivative further off than that.
 - The estimate doesn't cover underflow. A result that's too small for an F64 becomes 0 with an error of 0, as a float would, so scaling it back up gives a resolved 0.
-- Two roots are reported as one if the function between them hardly leaves its error. Across a break, that's the larger of the two pieces' errors.
+- Two roots are reported as one if the function between them hardly leaves its error. Across a break, that's the larger of the two pieces' errors, but one that covers a jump doesn't count.
 - Where a function fades below its error, as a bell curve's tail does, that whole stretch is one wide root whose `changes_sign` is false.
 
 ## What's proved

@@ -195,8 +195,7 @@ fn Function.cuts_for(self, source: Piece) -> List<F64> fails Problem {
     below = @piece_nearest(fed.interval.low.nextafter(@interval.low))
     if jump_between(below, fed) is not none
         and entries.any(root => is_wide(root.high - root.low, source.interval)) {
-      // One cut for a wide root could leave a part that's clear of the jump on the wrong side of
-      // it.
+      // With one cut for a wide root, values that are clear of the jump could feed its other side.
       cuts.append(shape.crossings(fed.interval.low))
     } else if fed.is_resolved {
       cuts.append(entries.map(root => root.x))
@@ -317,7 +316,8 @@ fn Function.guesses(self) -> List<Interval> {
   @pieces.filter(source => not source.is_resolved).map(source => source.interval)
 }
 
-// Makes a function of `pieces`, which were computed from this one and so take on its marks.
+// Makes a function of `pieces`, which were computed from this one and so take on its marks and
+// its doubts.
 fn Function.lend_marks(self, take pieces: List<Piece>) -> Function {
   proved require covers(intervals_of(pieces), @interval.low, @interval.high)
   claim result.comes_from(self)
@@ -328,7 +328,8 @@ fn Function.lend_marks(self, take pieces: List<Piece>) -> Function {
     invariant marked.size == done and keeps_marks(@pieces, marked)
     invariant every i, copied in marked { @has_lent_to(pieces[i], copied) }
 
-    marked.push(made.unresolved_unless(@is_resolved_over(made.interval)))
+    doubted = made.in_doubt_if(@piece_at(made.interval.low).is_in_doubt)
+    marked.push(doubted.unresolved_unless(@is_resolved_over(made.interval)))
   }
 
   proof marks_survive(@pieces, marked, @interval)

@@ -230,12 +230,8 @@ internal fn Draft.fit(self, tolerance: Tolerance, overall_size: F64) -> Piece fa
 
   // A witness may be the only sample that comes within its error of a formula's corner.
   error = own_error + max(inherited, largest_size(@witnesses.map(sample => sample.error)))
-  Piece.checked(
-    @interval,
-    if is_resolved { kept } else { whole },
-    error,
-    is_resolved,
-  ) catch problem {
+  fitted = if is_resolved { kept } else { whole }
+  Piece.checked(@interval, fitted, error, is_resolved) catch problem {
     if own_size / pole_ratio < overall_size { fail problem }
     Piece.blank(@interval)
   }

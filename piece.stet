@@ -10,6 +10,8 @@ pub type Piece {
   pub readonly error: F64,
   // This is false if its coefficients failed to die away, or it comes from a piece whose did.
   pub readonly is_resolved: Bool,
+  // This is true if its error covers a jump that may be anywhere on it.
+  internal readonly is_in_doubt: Bool = false,
 }
   claim @error.is_finite()
 
@@ -112,7 +114,7 @@ internal fn Piece.restricted(self, span: Interval) -> Piece fails Problem {
 
   if span == @interval { return self }
   series = @series.restricted(@interval.to_unit(span.low), @interval.to_unit(span.high))
-  Piece.computed(span, series, @series.bound(), @error, @is_resolved)
+  Piece.computed(span, series, @series.bound(), @error, @is_resolved).in_doubt_if(@is_in_doubt)
 }
 
 // Says that this piece is `source`, or else its series stretched over a part, less any last terms.
@@ -136,7 +138,12 @@ internal fn Piece.unresolved_unless(self, is_sound: Bool) -> Piece {
   Piece { ..self, is_resolved: @is_resolved and is_sound }
 }
 
-// Returns the same piece with more error.
+internal fn Piece.in_doubt_if(take self, is_doubtful: Bool) -> Piece {
+  @is_in_doubt = @is_in_doubt or is_doubtful
+  self
+}
+
+// Returns the same piece, with an error that also covers a jump of size `extra`.
 internal fn Piece.blurred(self, extra: F64) -> Piece fails Problem {
   claim if succeeds {
     result.interval == @interval and result.is_resolved == @is_resolved
@@ -144,7 +151,7 @@ internal fn Piece.blurred(self, extra: F64) -> Piece fails Problem {
 
   claim if succeeds and not extra < 0.0 { result.error >= @error }
 
-  Piece.checked(@interval, @series, @error + extra, @is_resolved)
+  Piece.checked(@interval, @series, @error + extra, @is_resolved).in_doubt_if(extra > 0.0)
 }
 
 internal fn Piece.negated(self) -> Piece { Piece { ..self, series: @series.scaled(-1.0) } }
@@ -158,6 +165,7 @@ internal fn Piece.plus(self, other: Piece) -> Piece fails Problem {
   size = max(@series.bound(), other.series.bound())
   sum = @series.plus(other.series)
   Piece.computed(@interval, sum, size, @error + other.error, @is_resolved and other.is_resolved)
+    .in_doubt_if(@is_in_doubt or other.is_in_doubt)
 }
 
 internal fn Piece.times(self, other: Piece) -> Piece fails Problem {
@@ -170,6 +178,7 @@ internal fn Piece.times(self, other: Piece) -> Piece fails Problem {
   error = size * other.error + other_size * @error + @error * other.error
   product = @series.times(other.series)
   Piece.computed(@interval, product, size * other_size, error, @is_resolved and other.is_resolved)
+    .in_doubt_if(@is_in_doubt or other.is_in_doubt)
 }
 
 internal fn Piece.derivative(self) -> Piece fails Problem {
@@ -185,6 +194,7 @@ internal fn Piece.derivative(self) -> Piece fails Problem {
   // The error is mostly in the terms just past the last, and T_n has slopes of up to n^2.
   n = F64(@series.size() + 3)
   Piece.checked_or_blank(@interval, slopes, @error * n * n / half_width, @is_resolved)
+    .in_doubt_if(@is_in_doubt)
 }
 
 internal fn Piece.integral(self) -> F64 { @series.mean() * @interval.width() }

@@ -67,7 +67,7 @@ internal fn Profile.stages_at(self, level: F64, slack: F64 = 0.0) -> List<Stage>
       stages.push(:near(Stretch {
         low: min(ends[0], ends[1]),
         high: max(ends[0], ends[1]),
-        band,
+        band: if @piece.is_in_doubt { 0.0 } else { band },
         starts_at_knot: sides[i - 1] == 0,
         ends_at_knot: side == 0,
       }))

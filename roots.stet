@@ -11,7 +11,8 @@ import ./series { largest_size }
 pub data Root { x: F64, low: F64, high: F64, changes_sign: Bool }
 
 // A part of one rise or fall that's within `band` of zero. Either end may be right at a knot, which
-// is a turning point or the end of a piece.
+// is a turning point or the end of a piece. Around a jump that's in doubt, `band` is given as 0, or
+// it would join the stretch to every root nearby.
 internal data Stretch { low: F64, high: F64, band: F64, starts_at_knot: Bool, ends_at_knot: Bool }
 
 // From left to right, a function is near zero for a stretch, or has a knot whose value is clear of

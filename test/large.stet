@@ -27,6 +27,7 @@ fn main() {
   blurred = f.plus(smooth.constant(0.0, 1.0, 1e12).shifted(-1e12))
   step = smooth.capture(-2.0, 2.0, y => y.sign())
   for signs in [blurred.map(y => y.sign(), budget: 100_000_000), step.after(blurred)] {
+    check("the number of jumps", F64(signs.roots().value().size), F64(2 * waves), 0.0)
     in_doubt = signs.pieces.filter(piece => piece.error >= 2.0).sum(piece => piece.interval.width())
     check("the share in doubt", in_doubt, 2.0 / pi * blurred.error().value(), 1e-9)
   }
