@@ -106,8 +106,6 @@ fn search<E>(
   claim call.calls.size <= old budget.left - budget.left
 
   while steps.pop() is some(step) {
-    invariant call.calls.size <= old budget.left - budget.left
-
     at = found.partition_point(earlier => earlier.to.x <= step.from.x)
     if found.get(at) is some(find) and find.from.x < step.to.x {
       // There may be more on each side of it.

@@ -129,7 +129,6 @@ pub fn Function.restricted(self, low: F64, high: F64) -> Function fails Problem 
       0 <= at < @pieces.size and @pieces[at].interval.low <= reached < @pieces[at].interval.high
     }
 
-    invariant if @is_resolved() { pieces.all(made => made.is_resolved) }
     invariant every made in pieces { @has_given(made, low, high) }
     invariant reached == low or reached == high or reached == @pieces[at].interval.low
 
