@@ -2,12 +2,15 @@
 
 ## Rules that must always hold
 1. Capturing never calls my function more often than my budget allows, or outside my interval.
-2. Nothing that I do with a captured function calls the original again.
+2. Nothing that I do with a captured function calls the original again, except carrying it on.
 3. A piece whose coefficients fail to die away is marked unresolved.
 4. Anything computed from an unresolved piece is marked unresolved, and isn't refused for what that piece guesses.
 5. The pieces cover my interval from end to end, with no gap and no overlap.
 6. A resolved function is as close to the truth as its error estimate says, at whatever tolerance I chose, even beside a jump that a composition made, apart from what samples can't tell (see README.md).
 7. No root or extreme of a resolved function is missed. At every root that's reported, the function is within its error of zero.
+8. Loading what I saved gives exactly the same function, and never turns an unresolved piece into a resolved one.
+9. Carrying on never calls my function more often than its budget allows, or outside my interval, or at a remembered place apart from its check.
+10. A capture that's been carried on is as close to the truth as its error says, and is resolved only where its coefficients die away.
 
 ## Other rules
 - Marks are local. A sum is unresolved only over an unresolved piece, and an antiderivative from that piece onward.
@@ -19,7 +22,7 @@
 - The function's size, which the tolerance is relative to, is the largest value on the piece, or else a value that's reached on a hundredth of the interval, if that's larger. Unresolved pieces don't count toward it.
 - Coefficients also count as negligible if they level off as noise below 1e-10 of the function's size, or are no more than rounding and below 1e-6 of it. The error estimate includes that.
 - A piece is sampled a few floats inside its ends, so the function needn't be defined right at an end or a break.
-- A single place where the function is NaN or infinite becomes a break. A stretch of them fails with `not_finite`, unless it's a pole's overflow (see README.md). So does a single one or a pole, if the budget can't pay for the split.
+- A single place where the function is NaN or infinite becomes a break. A stretch of them fails with `not_finite`, unless it's a pole's overflow (see README.md). So does a single one or a pole, if the budget can't pay for the split, except in carrying on.
 - Where a pole's values overflow, its unresolved piece guesses 0, with the largest F64 as its error.
 - A captured piece has at most 257 coefficients. Splitting stops at about 1,000 floats, or 1e-60 of the interval.
 - Where two pieces meet, `at` gives the value on the right, and an extreme may be the limit from the left.
@@ -35,3 +38,9 @@
 - `map` looks for its formula's jumps with what's left of its budget. If that runs out, a rise that might be a jump is covered as one, over a stretch that may be twice as wide.
 - If a formula has two jumps within f's error of each other, a sample may now and then take them for a slope. Then the whole piece beside them has a jump's error.
 - A resolved result that's too large for an F64 fails with `overflow`. So may an operation on values above about 1e300, though `at` doesn't.
+- `sample_count()` counts places, so one that a capture called twice counts once. Carrying on uses the first value from there, and doesn't remember the values of its check.
+- A capture that's been carried on has the tolerance that it was last given.
+- Where carrying on runs out of budget at a bad point, or before a starting piece has its 19 samples, it guesses from a coarser grid. If it remembers none that's finite, it guesses 0.
+- A remembered sample has seen a spike if a piece that would be resolved misses it by more than its error. The piece then has to agree with it, or cover it with its error. A NaN or an infinity isn't a spike, and nor is a sample within a few floats of a split that the capture chose.
+- Anything but a capture says that it didn't run out of budget, and is refused with `not_a_capture` whatever the budget.
+- A text's checksum is looked at before its version, so a version that was changed by hand is `damaged`.
