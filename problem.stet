@@ -9,6 +9,8 @@ pub type Problem =
   | division_by_zero(F64)
   | overflow
   | unresolved
+  | damaged
+  | unknown_version(Int)
 
 Problem is Shown {
   fn text(self) -> Text {
@@ -22,6 +24,8 @@ Problem is Shown {
       :division_by_zero(x) => "the divisor can't be told from zero at {x}"
       :overflow => "the result is too large for an F64"
       :unresolved => "the answer was computed from an unresolved piece"
+      :damaged => "the text is damaged, or isn't a saved function"
+      :unknown_version(version) => "the text is of version {version}, which this package can't read"
     }
   }
 }

@@ -3,12 +3,14 @@
 
 pub module
 
-part arithmetic, calculus, composition, search
+part arithmetic, calculus, composition, saving, search
 
+import json { Json }
 import math
 import ./answer
 import ./budget { Budget, Sample, call }
 import ./draft { Draft, starting_cost }
+import ./envelope
 import ./formula { Reading, find_jumps, least_jump_share }
 import ./interval { covers, in_order, overlay, reaches }
 import ./jump { are_cut_from, cover, doubts_about, is_wide, jump_between, jumps_in }

@@ -1,4 +1,4 @@
-import smooth { Function, Problem, capture, identity }
+import smooth { Function, Problem, capture, identity, load }
 import ./helpers { static }
 
 type Calls = Int where 0 <= it <= 1200
@@ -24,6 +24,7 @@ fn high_end(low: F64, width: Width) -> F64 {
 
 // Each call may be refused, but none may panic or give a number that isn't one.
 fn try_everything(f: Function) {
+  expect load(f.save()).save() == f.save()
   for root in f.roots().guess() {
     expect f.interval.low <= root.low <= root.x <= root.high <= f.interval.high
   }
@@ -46,6 +47,7 @@ fn expect_finite(make: fn() -> Function fails Problem) {
   made = make() catch _ { return }
   expect made.error().guess().is_finite()
   expect made.pieces.all(piece => piece.coefficients().all(c => c.is_finite()))
+  expect load(made.save()).pieces == made.pieces
 }
 
 test "any interval, size and budget gives a function or a refusal" (
