@@ -30,10 +30,22 @@ internal fn first_hole(samples: [Sample]) -> F64? {
 }
 
 // Allows `left` more calls, inside `interval`.
-internal type Budget { interval: Interval, internal readonly left: Size }
+internal type Budget {
+  interval: Interval,
+  internal readonly left: Size,
+  // This is true once it has been asked for more than it had left.
+  internal readonly has_run_out: Bool = false,
+}
 
 internal fn Budget.new(interval: Interval, calls: Size) -> Budget {
   Budget { interval, left: calls }
+}
+
+// Says whether to begin a step that takes this many samples.
+internal fn Budget.allows(edit self, count: Int) -> Bool {
+  if count <= @left { return true }
+  @has_run_out = true
+  false
 }
 
 // Samples `f` at every one of `xs`. If that's too many, it makes no call and returns none.
@@ -44,7 +56,7 @@ internal fn Budget.sample<E>(edit self, xs: [F64], f: fn(F64) -> Sample fails E)
   claim if succeeds { (result is none) == (xs.size > old @left) }
   claim @left == old @left - if xs.size > old @left { 0 } else { xs.size }
 
-  if xs.size > @left { return none }
+  if not @allows(xs.size) { return none }
   @left -= xs.size
   var samples = List<Sample>()
   for done, x in xs {

@@ -361,7 +361,7 @@ fn split<E>(
   }
 
   if not parent.interval.surrounds(x) { return none }
-  if 2 * starting_cost(degree) > budget.left { return none }
+  if not budget.allows(2 * starting_cost(degree)) { return none }
   var left = try Draft.start(Interval { ..parent.interval, high: x }, degree, edit budget, f)
   var right = try Draft.start(Interval { ..parent.interval, low: x }, degree, edit budget, f)
   left.inherit(parent)

@@ -3,7 +3,7 @@
 part of smooth
 
 // These hold whatever a text says. Anyone can write a checksum, so loading checks all of it.
-data SavedFunction is Json { low: F64, high: F64, pieces: List<SavedPiece> }
+data SavedFunction is Json { low: F64, high: F64, pieces: List<SavedPiece>, capture: Memory? }
 
 data SavedPiece {
   low: F64,
@@ -25,7 +25,12 @@ pub fn load(text: Str) -> Function fails Problem {
 }
 
 fn Function.saved(self) -> SavedFunction {
-  SavedFunction { low: @interval.low, high: @interval.high, pieces: @pieces.map(saved_piece) }
+  SavedFunction {
+    low: @interval.low,
+    high: @interval.high,
+    pieces: @pieces.map(saved_piece),
+    capture: @memory,
+  }
 }
 
 fn saved_piece(source: Piece) -> SavedPiece {
@@ -49,7 +54,8 @@ fn SavedFunction.restored(self) -> Function? {
   }
 
   if reached != @high { return none }
-  Function { interval: whole, pieces }
+  if @capture is some(kept) and not kept.is_within(whole) { return none }
+  Function { interval: whole, pieces, memory: @capture }
 }
 
 fn SavedPiece.restored(self) -> Piece? {

@@ -3,7 +3,7 @@
 
 pub module
 
-part arithmetic, calculus, composition, saving, search
+part arithmetic, calculus, carrying_on, composition, saving, search
 
 import json { Json }
 import math
@@ -14,6 +14,7 @@ import ./envelope
 import ./formula { Reading, find_jumps, least_jump_share }
 import ./interval { covers, in_order, overlay, reaches }
 import ./jump { are_cut_from, cover, doubts_about, is_wide, jump_between, jumps_in }
+import ./memory { Memory }
 import ./outline { Outline }
 import ./piece {
   intervals_of, is_clear_of_marks, keeps_marks, marks_are_local, marks_pass_through, marks_survive,
@@ -36,7 +37,12 @@ pub const default_budget = 100_000
 pub const default_tolerance = 1e-14
 
 // A function on an interval. It holds only numbers, so it has no way to call the original.
-pub type Function { pub readonly interval: Interval, pub readonly pieces: List<Piece> }
+pub type Function {
+  pub readonly interval: Interval,
+  pub readonly pieces: List<Piece>,
+  // Only a capture has one.
+  memory: Memory? = none,
+}
   claim covers(intervals_of(@pieces), @interval.low, @interval.high)
 
 // Captures `f` from `low` to `high`, with at most `budget` calls. If those aren't enough, the
@@ -62,9 +68,20 @@ pub fn capture<E>(
   whole = Interval.checked(low, high)
   if breaks.first_where(x => not whole.has(x)) is some(x) { fail Problem.outside_interval(x) }
   parts = whole.cut_at(breaks)
-  var calls = Budget(whole, budget)
-  pieces = refine(whole, parts, [], [], tolerance, edit calls, x => Sample { x, value: f(x) })
-  Function { interval: whole, pieces }
+  var calls = Budget(whole, budget), samples = List<Point>()
+  pieces = refine(whole, parts, [], [], tolerance, edit calls, x => record(x, edit samples, f))
+  Function {
+    interval: whole,
+    pieces,
+    memory: Memory { breaks, tolerance, ran_out_of_budget: calls.has_run_out, samples },
+  }
+}
+
+// Samples `f` at x, and adds that to `samples`.
+fn record<E>(x: F64, edit samples: List<Point>, f: fn(F64) -> F64 fails E) -> Sample fails E {
+  value = f(x)
+  samples.push(Point { x, y: value })
+  Sample { x, value }
 }
 
 pub fn Function.is_resolved(self) -> Bool {

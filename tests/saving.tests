@@ -24,6 +24,7 @@ test "a function loads as it was saved, and saves as the same text" {
     capture(-1.0, 1.0, x => x.sin() / x),
     capture(0.0, 1.0, x => 1.0 / x.powi(12)),
     coarse_sign(),
+    spoiled_in_the_middle(),
     spoiled_in_the_middle().antiderivative(),
   ]
 
@@ -31,6 +32,8 @@ test "a function loads as it was saved, and saves as the same text" {
     loaded = load(f.save())
     expect loaded.interval == f.interval and loaded.pieces == f.pieces
     expect loaded.roots() == f.roots() and loaded.integral() == f.integral()
+    expect loaded.sample_count() == f.sample_count()
+    expect loaded.ran_out_of_budget() == f.ran_out_of_budget()
     expect loaded.save() == f.save()
     expect loaded.derivative().save() == f.derivative().save()
   }
@@ -107,4 +110,18 @@ test "pieces that make no sense are refused, even with the right checksum" {
 
   expect load(forged(text, from, to)) fails :damaged
   expect load(signed("smooth 1", `{"low":0,"high":3,"pieces":[]}`)) fails :damaged
+}
+
+test "a memory that makes no sense is refused, even with the right checksum" {
+  text = capture(0.0, 2.0, x => x, tolerance: 0.125, breaks: [1.0]).save()
+  (from, to) = each(
+    (`"breaks":[1]`, `"breaks":[3]`),
+    (`"breaks":[1]`, `"breaks":["NaN"]`),
+    (`"tolerance":0.125`, `"tolerance":1`),
+    (`"tolerance":0.125`, `"tolerance":"NaN"`),
+    (`"x":0.5,`, `"x":-0.5,`),
+    (`"x":0.5,`, `"x":"NaN",`),
+  )
+
+  expect load(forged(text, from, to)) fails :damaged
 }
