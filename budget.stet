@@ -1,6 +1,8 @@
 // Every call of the function that's being captured is made here, and is paid for first.
 
+import ./archive { Archive }
 import ./interval { Interval }
+import ./profile { Point }
 
 // The function's value at x. The other fields are for a value that's computed from a series.
 internal data Sample {
@@ -35,20 +37,28 @@ internal type Budget {
   internal readonly left: Size,
   // This is true once it has been asked for more than it had left.
   internal readonly has_run_out: Bool = false,
+  // In carrying on, the samples in this are free, and each new one is added to it.
+  archive: Archive? = none,
 }
 
 internal fn Budget.new(interval: Interval, calls: Size) -> Budget {
   Budget { interval, left: calls }
 }
 
-// Says whether to begin a step that takes this many samples.
+internal fn Budget.draw_on(edit self, take archive: Archive) { @archive = archive }
+
+internal fn Budget.is_carrying_on(self) -> Bool { @archive is not none }
+
+// Says whether to begin a step that takes this many samples. Carrying on begins every step, since
+// the next time can finish it.
 internal fn Budget.allows(edit self, count: Int) -> Bool {
-  if count <= @left { return true }
+  if count <= @left or @is_carrying_on() { return true }
   @has_run_out = true
   false
 }
 
-// Samples `f` at every one of `xs`. If that's too many, it makes no call and returns none.
+// Samples `f` at every one of `xs`. If that's too many, it returns none, and makes no call unless
+// it's carrying on.
 internal fn Budget.sample<E>(edit self, xs: [F64], f: fn(F64) -> Sample fails E) -> List<Sample>?
     fails E {
   require xs.all(x => @interval.has(x))
@@ -56,6 +66,7 @@ internal fn Budget.sample<E>(edit self, xs: [F64], f: fn(F64) -> Sample fails E)
   claim if succeeds { (result is none) == (xs.size > old @left) }
   claim @left == old @left - if xs.size > old @left { 0 } else { xs.size }
 
+  if @is_carrying_on() { return @top_up(xs, f) }
   if not @allows(xs.size) { return none }
   @left -= xs.size
   var samples = List<Sample>()
@@ -63,6 +74,27 @@ internal fn Budget.sample<E>(edit self, xs: [F64], f: fn(F64) -> Sample fails E)
     invariant call.calls.size == done
 
     samples.push(call(x, f))
+  }
+
+  samples
+}
+
+// Samples `f` at those of `xs` that aren't in the archive, for as long as there are calls left.
+fn Budget.top_up<E>(edit self, xs: [F64], f: fn(F64) -> Sample fails E) -> List<Sample>? fails E {
+  edit known = @archive else panic("it's carrying on")
+  var samples = List<Sample>()
+  for x in xs {
+    if known.value_at(x) is some(value) {
+      samples.push(Sample { x, value })
+    } else if @left > 0 {
+      @left -= 1
+      sample = call(x, f)
+      known.add(Point { x, y: sample.value })
+      samples.push(sample)
+    } else {
+      @has_run_out = true
+      return none
+    }
   }
 
   samples

@@ -11,6 +11,7 @@ pub type Problem =
   | unresolved
   | damaged
   | unknown_version(Int)
+  | not_a_capture
 
 Problem is Shown {
   fn text(self) -> Text {
@@ -26,6 +27,7 @@ Problem is Shown {
       :unresolved => "the answer was computed from an unresolved piece"
       :damaged => "the text is damaged, or isn't a saved function"
       :unknown_version(version) => "the text is of version {version}, which this package can't read"
+      :not_a_capture => "only a capture can be carried on"
     }
   }
 }

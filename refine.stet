@@ -78,7 +78,12 @@ internal fn refine<E>(
     every piece in result { is_judged(piece) }
   }
 
-  var entries = start(parts, landmarks, edit budget, f)
+  var entries = if budget.is_carrying_on() {
+    start_again(parts, tolerance, edit budget, f)
+  } else {
+    start(parts, landmarks, edit budget, f)
+  }
+
   loop {
     invariant call.calls.size <= old budget.left - budget.left
     invariant covers(spans(entries), whole.low, whole.high)
@@ -129,6 +134,42 @@ fn start<E>(
   }
 
   entries
+}
+
+// Starts each part as an ample budget would, so that carrying on takes the same steps each time.
+fn start_again<E>(
+  parts: [Interval],
+  tolerance: Tolerance,
+  edit budget: Budget,
+  f: fn(F64) -> Sample fails E,
+) -> List<Entry> {
+  var entries = List<Entry>()
+  for part in parts {
+    if Draft.start(part, least_degree, edit budget, f) is some(draft) {
+      entries.push(:open(draft))
+    } else {
+      entries.push(:settled(stopgap(part, tolerance, edit budget, f)))
+    }
+  }
+
+  entries
+}
+
+// Returns a guess for where carrying on has run out of budget, from a coarser grid that's
+// remembered.
+fn stopgap<E>(
+  span: Interval,
+  tolerance: Tolerance,
+  edit budget: Budget,
+  f: fn(F64) -> Sample fails E,
+) -> Piece {
+  for degree in [8, 4, 2, 1] {
+    if Draft.start(span, degree, edit budget, f) is some(draft) and draft.hole() is none {
+      return draft.fit(tolerance, 0.0)
+    }
+  }
+
+  Piece.blank(span)
 }
 
 // Returns the pieces, or none if some entry is still open.

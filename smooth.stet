@@ -8,6 +8,7 @@ part arithmetic, calculus, carrying_on, composition, saving, search
 import json { Json }
 import math
 import ./answer
+import ./archive { Archive }
 import ./budget { Budget, Sample, call }
 import ./draft { Draft, starting_cost }
 import ./envelope

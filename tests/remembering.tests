@@ -20,7 +20,7 @@ test "a pole is told from a short budget" {
   expect capture(0.0, 1.0, x => 1.0 / x.powi(12), budget: 100).ran_out_of_budget()
 }
 
-test "anything but a capture remembers nothing" {
+test "anything but a capture remembers nothing, and can't be carried on" {
   f = capture(0.0, 10.0, x => x.sin().abs(), budget: 800)
   for made in [
     f.derivative(),
@@ -31,5 +31,8 @@ test "anything but a capture remembers nothing" {
     constant(0.0, 10.0, 1.0),
   ] {
     expect made.sample_count() == 0 and not made.ran_out_of_budget()
+    for budget in [0, 3, 1000] {
+      expect made.carried_on(_ => panic("it was called"), budget) fails :not_a_capture
+    }
   }
 }

@@ -1,0 +1,166 @@
+import smooth { Function, Tolerance, capture, default_budget, load }
+import ./helpers { expect_close, expect_covered, scattered }
+
+type Broken {}
+type Shape = wave | corners | jump | cusp | steep_end | pole | front
+type Digits = Int where 2 <= it <= 14
+
+fn arches(x: F64) -> F64 { x.sin().abs() }
+
+fn runge(x: F64) -> F64 { 1.0 / (1.0 + 25.0 * x * x) }
+
+fn ripple(x: F64) -> F64 { 1e-8 * (1e9 * x).sin() }
+
+// Each is for x from 0 to 1, and has its feature at c.
+fn Shape.at(self, x: F64, c: F64) -> F64 {
+  match self {
+    :wave => (600.0 * c * x).sin()
+    :corners => (7.0 * (x - c)).sin().abs()
+    :jump => x.exp() + if x < c { 0.0 } else { 1.0 }
+    :cusp => (x - c).abs().sqrt()
+    :steep_end => x.pow(0.4 + c)
+    :pole => 1.0 / (x - 1.0 - 1e-6 * c)
+    :front => (300.0 * (x - c)).tanh()
+  }
+}
+
+// A capture, with the places where its function has been called, and the calls of its last step.
+data Watched { f: Function, places: Set<u64>, calls: Int }
+
+fn watch(
+  low: F64,
+  high: F64,
+  original: fn(F64) -> F64,
+  budget: Size = default_budget,
+  tolerance: Tolerance = 1e-14,
+  breaks: [F64] = [],
+) -> Watched {
+  var places = Set<u64>(), calls = 0
+  f = capture(low, high, x => {
+    places.add(x.bits())
+    calls += 1
+    original(x)
+  }, budget, tolerance, breaks)
+
+  Watched { f, places, calls }
+}
+
+// Carries the capture on, and expects the rules about its calls to hold.
+fn Watched.carry_on(
+  edit self,
+  original: fn(F64) -> F64,
+  budget: Size = default_budget,
+  tolerance: Tolerance? = none,
+) {
+  var called = List<F64>()
+  @f = @f.carried_on(x => {
+    called.push(x)
+    original(x)
+  }, budget, tolerance)
+
+  @calls = called.size
+  expect if @f.ran_out_of_budget() { @calls == budget } else { @calls <= budget }
+  for x in called {
+    expect @f.interval.has(x) and not @places.has(x.bits())
+    @places.add(x.bits())
+  }
+
+  expect @f.sample_count() == @places.size
+}
+
+test "a capture that's saved and loaded only pays for what it lacks" {
+  var run = watch(0.0, 10.0, arches, 800)
+  expect not run.f.is_resolved() and run.f.ran_out_of_budget()
+  run.f = load(run.f.save())
+  run.carry_on(arches)
+  fresh = capture(0.0, 10.0, arches)
+  expect run.calls <= 295 and run.f.pieces == fresh.pieces and fresh.pieces.size == 4
+  expect run.f.integral().value().to_fixed(12) == "6.160928470924"
+  run.carry_on(arches)
+  expect run.calls <= 3 and run.f.pieces == fresh.pieces and not run.f.ran_out_of_budget()
+}
+
+fn fading(x: F64) -> F64 { x.sin() * (-x / 50.0).exp() }
+
+test "the smallest capture can be carried on ten calls at a time" {
+  var run = watch(0.0, 100.0, fading, 4)
+  for _ in 0..19 { run.carry_on(fading, 10) }
+  expect run.f.sample_count() == 131
+  expect run.f.integral().value().to_fixed(10) == "0.8843146881"
+}
+
+test "a budget of 4 makes headway, however many breaks there are" {
+  breaks = [1.0, 2.0, 3.0, 4.0]
+  var run = watch(0.0, 5.0, x => x.floor(), 20, breaks: breaks)
+  expect run.f.carried_on(_ => panic("it was called"), each(0..4)) fails :budget_too_small(4)
+  while run.f.ran_out_of_budget() {
+    count = run.f.sample_count()
+    run.carry_on(x => x.floor(), 4)
+    expect run.f.sample_count() > count and run.f.at(4.5).guess() == 4.0
+  }
+
+  expect run.f.pieces == capture(0.0, 5.0, x => x.floor(), breaks: breaks).pieces
+}
+
+test "a tighter tolerance is unresolved until it's met, and is then kept" {
+  var run = watch(-1.0, 1.0, runge, tolerance: 1e-2)
+  expect run.calls == 67
+  short = run.f.carried_on(runge, 20, 1e-14)
+  expect not short.is_resolved() and short.ran_out_of_budget()
+  run.carry_on(runge, tolerance: 1e-14)
+  expect run.calls <= 216 and run.f.pieces == capture(-1.0, 1.0, runge).pieces
+  expect load(short.save()).carried_on(runge).pieces == run.f.pieces
+}
+
+fn noisy(x: F64) -> F64 { x.exp() + ripple(x) }
+
+test "a looser tolerance resolves noise from what's remembered" {
+  var run = watch(0.0, 1.0, noisy, 1000)
+  expect not run.f.is_resolved()
+  run.carry_on(noisy, tolerance: 1e-6)
+  expect run.calls <= 3 and run.f.pieces == capture(0.0, 1.0, noisy, tolerance: 1e-6).pieces
+  expect_close(run.f, noisy, 1e-6)
+}
+
+test "the function's failure is passed on, and the old capture is unchanged" {
+  f = capture(0.0, 10.0, arches, 800)
+  (text, allowed) = (f.save(), each(0, 2, 50))
+  var calls = 0
+  expect f.carried_on(x => {
+    calls += 1
+    if calls > allowed { fail Broken {} }
+    arches(x)
+  }) fails Broken {}
+
+  expect f.save() == text
+}
+
+test "budgets of any size add up to a fresh capture, from any tolerance to any other" (
+  shape: Shape,
+  from: Digits,
+  to: Digits,
+  has_break: Bool,
+  seed: u16,
+) {
+  set_time_limit(120s)
+  draws = List.filled_by(3, i => scattered(3 * u32(seed) + u32(i)))
+  (c, tolerance) = (0.1 + 0.8 * draws[0], (0.1).powi(to))
+  breaks = [if has_break { draws[1] } else { 0.0 }]
+  first_budget = 8 + (3000.0).pow(draws[2]).to_int_clamped()
+  var run = watch(0.0, 1.0, x => shape.at(x, c), first_budget, (0.1).powi(from), breaks)
+  var budget = 4 + Int(seed) % 20
+  loop {
+    run.carry_on(x => shape.at(x, c), budget, tolerance)
+    for piece in run.f.pieces {
+      x = piece.interval.low + 0.37 * piece.interval.width()
+      expect_covered(run.f, x, shape.at(x, c))
+    }
+
+    if not run.f.ran_out_of_budget() { break }
+    expect not run.f.is_resolved()
+    budget *= 2
+  }
+
+  fresh = capture(0.0, 1.0, x => shape.at(x, c), tolerance: tolerance, breaks: breaks)
+  expect run.f.pieces == fresh.pieces
+}
