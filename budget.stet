@@ -49,6 +49,10 @@ internal fn Budget.draw_on(edit self, take archive: Archive) { @archive = archiv
 
 internal fn Budget.is_carrying_on(self) -> Bool { @archive is not none }
 
+// Says whether carrying on has run out of calls. From then on, it may stray from what an ample
+// budget would do, so nothing that it finds is a reason to fail.
+internal fn Budget.is_paused(self) -> Bool { @is_carrying_on() and @has_run_out }
+
 // Says whether to begin a step that takes this many samples. Carrying on begins every step, since
 // the next time can finish it.
 internal fn Budget.allows(edit self, count: Int) -> Bool {

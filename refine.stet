@@ -252,10 +252,16 @@ fn advance<E>(
 
   draft.step_off_a_hole(edit budget, f)
   if draft.hole() is some(x) {
-    return pass_over(draft, x, whole, edit budget, f) else fail Problem.not_finite(x)
+    if pass_over(draft, x, whole, edit budget, f) is some(entries) { return entries }
+    if not budget.is_paused() { fail Problem.not_finite(x) }
+    return [:settled(stopgap(draft.interval, tolerance, edit budget, f))]
   }
 
-  fit = draft.fit(tolerance, size)
+  fit = draft.fit(tolerance, size) catch problem {
+    if not budget.is_paused() { fail problem }
+    return [:settled(Piece.blank(draft.interval))]
+  }
+
   if fit.is_resolved { return [:settled(fit)] }
   improve(draft, whole, edit budget, f) else [:settled(fit)]
 }

@@ -112,6 +112,54 @@ test "a tighter tolerance is unresolved until it's met, and is then kept" {
   expect load(short.save()).carried_on(runge).pieces == run.f.pieces
 }
 
+test "a pole can be carried on a hundred calls at a time" {
+  var run = watch(0.0, 1.0, x => 1.0 / x.powi(12), 100)
+  for _ in 0..27 { run.carry_on(x => 1.0 / x.powi(12), 100) }
+  expect run.f.pieces == capture(0.0, 1.0, x => 1.0 / x.powi(12)).pieces
+  expect run.f.pieces.size == 7 and run.f.pieces.count(piece => not piece.is_resolved) == 1
+  expect not run.f.ran_out_of_budget()
+}
+
+type Trouble = bad_point | pole | bad_stretch | too_large
+
+fn Trouble.at(self, x: F64) -> F64 {
+  match self {
+    :bad_point => (x - 0.5).sin() / (x - 0.5)
+    :pole => 1e120 / x.powi(12)
+    :bad_stretch => if 0.45 < x < 0.55 { F64.nan() } else { x }
+    :too_large => 1.7e308 * (50.0 * x).sin() * (4.0 * x * (1.0 - x)).powi(12)
+  }
+}
+
+fn carry_on_slowly(edit run: Watched, trouble: Trouble) {
+  while run.f.ran_out_of_budget() {
+    expect not run.f.is_resolved()
+    run.f = load(run.f.save())
+    run.carry_on(x => trouble.at(x), 4)
+  }
+}
+
+test "the budget can run out anywhere around a bad point or a pole" {
+  set_time_limit(120s)
+  trouble = each(Trouble.bad_point, :pole)
+  var run = watch(0.0, 1.0, x => trouble.at(x), 4)
+  carry_on_slowly(edit run, trouble)
+  expect run.f.pieces == capture(0.0, 1.0, x => trouble.at(x)).pieces
+}
+
+test "what a fresh capture refuses is refused in the same way, once it's known" {
+  trouble = each(Trouble.bad_stretch, :too_large)
+  var run = watch(0.0, 1.0, x => trouble.at(x), 4)
+  _ = capture(0.0, 1.0, x => trouble.at(x)) catch expected {
+    carry_on_slowly(edit run, trouble) catch problem {
+      expect problem == expected
+      return
+    }
+  }
+
+  panic("both should fail")
+}
+
 fn noisy(x: F64) -> F64 { x.exp() + ripple(x) }
 
 test "a looser tolerance resolves noise from what's remembered" {
