@@ -18,3 +18,5 @@ internal fn Archive.add(edit self, sample: Point) {
 }
 
 internal fn Archive.value_at(self, x: F64) -> F64? { @by_place.get(key_of(x))?.y }
+
+internal fn Archive.in_order(self) -> List<Point> { @by_place.values() }

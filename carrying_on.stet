@@ -6,7 +6,8 @@
 
 part of smooth
 
-const least_budget = 4
+// This leaves one call after the check, so that there's always headway.
+const least_budget = most_checkpoints + 1
 
 // Returns at how many places this function remembers a sample. That's 0 unless it's a capture.
 pub fn Function.sample_count(self) -> Size { @memory?.place_count() else 0 }
@@ -15,8 +16,9 @@ pub fn Function.sample_count(self) -> Size { @memory?.place_count() else 0 }
 // calls won't help it.
 pub fn Function.ran_out_of_budget(self) -> Bool { @memory?.ran_out_of_budget else false }
 
-// Returns this capture, carried on with at most `budget` new calls of `f`, which has to be the
-// function that was captured. It keeps its tolerance unless it's given another.
+// Returns this capture, carried on with at most `budget` new calls of `f`, and at its own
+// tolerance unless it's given another. Up to three of those calls check that `f` hasn't changed. A
+// failure of `f` is passed on.
 pub fn Function.carried_on<E>(
   self,
   f: fn(F64) -> F64 fails E,
@@ -28,7 +30,11 @@ pub fn Function.carried_on<E>(
   wanted = tolerance else before.tolerance
   parts = @interval.cut_at(before.breaks)
   var calls = Budget(@interval, budget), samples = before.samples
-  calls.draw_on(Archive(samples))
+  known = Archive(samples)
+  checkpoints =
+    checkpoint.choose(known.in_order(), @pieces, @interval, max(wanted, before.tolerance))
+  check_unchanged(checkpoints, edit calls, f)
+  calls.draw_on(known)
   pieces = refine(@interval, parts, [], [], wanted, edit calls, x => record(x, edit samples, f))
   Function {
     interval: @interval,
@@ -39,5 +45,14 @@ pub fn Function.carried_on<E>(
       ran_out_of_budget: calls.has_run_out,
       samples,
     },
+  }
+}
+
+// Calls may be slow, so this stops at the first change.
+fn check_unchanged<E>(checkpoints: [Checkpoint], edit calls: Budget, f: fn(F64) -> F64 fails E)
+    fails Problem | E {
+  for point in checkpoints {
+    found = calls.sample([point.x], x => Sample { x, value: f(x) }) else panic("it was affordable")
+    if not point.accepts(found[0].value) { fail Problem.function_changed(point.x) }
   }
 }

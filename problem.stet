@@ -12,6 +12,7 @@ pub type Problem =
   | damaged
   | unknown_version(Int)
   | not_a_capture
+  | function_changed(F64)
 
 Problem is Shown {
   fn text(self) -> Text {
@@ -28,6 +29,7 @@ Problem is Shown {
       :damaged => "the text is damaged, or isn't a saved function"
       :unknown_version(version) => "the text is of version {version}, which this package can't read"
       :not_a_capture => "only a capture can be carried on"
+      :function_changed(x) => "the function's value at {x} has changed since it was captured"
     }
   }
 }

@@ -329,6 +329,11 @@ fn overall_size(entries: [Entry], whole: Interval, guesses: [Interval]) -> F64 {
     }
   }
 
+  size_reached(cells, whole)
+}
+
+// Returns the size that a hundredth of `whole` reaches, given the size and width of some `cells`.
+internal fn size_reached(take cells: List<(F64, F64)>, whole: Interval) -> F64 {
   cells.sort_by(((size, _)) => -size)
   var covered = 0.0
   for (size, width) in cells {

@@ -10,6 +10,7 @@ import math
 import ./answer
 import ./archive { Archive }
 import ./budget { Budget, Sample, call }
+import ./checkpoint { Checkpoint, most_checkpoints }
 import ./draft { Draft, starting_cost }
 import ./envelope
 import ./formula { Reading, find_jumps, least_jump_share }

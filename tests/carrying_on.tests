@@ -60,7 +60,13 @@ fn Watched.carry_on(
 
   @calls = called.size
   expect if @f.ran_out_of_budget() { @calls == budget } else { @calls <= budget }
-  for x in called {
+  checked = called.first_items(3).filter(x => @places.has(x.bits())).sorted()
+  expect checked.size >= 2
+  for i in 1..checked.size {
+    expect checked[i] - checked[i - 1] > 0.29 * @f.interval.width()
+  }
+
+  for x in called[checked.size..] {
     expect @f.interval.has(x) and not @places.has(x.bits())
     @places.add(x.bits())
   }
