@@ -2,6 +2,7 @@
 
 import ./archive { Archive }
 import ./interval { Interval }
+import ./piece { Piece }
 import ./profile { Point }
 
 // The function's value at x. The other fields are for a value that's computed from a series.
@@ -52,6 +53,12 @@ internal fn Budget.is_carrying_on(self) -> Bool { @archive is not none }
 // Says whether carrying on has run out of calls. From then on, it may stray from what an ample
 // budget would do, so nothing that it finds is a reason to fail.
 internal fn Budget.is_paused(self) -> Bool { @is_carrying_on() and @has_run_out }
+
+// In carrying on, returns a remembered sample that has seen something which `piece` lacks.
+internal fn Budget.spike_missed_by(self, piece: Piece) -> Sample? {
+  found = try @archive?.first_missed_by(piece)
+  Sample { x: found.x, value: found.y }
+}
 
 // Says whether to begin a step that takes this many samples. Carrying on begins every step, since
 // the next time can finish it.

@@ -30,7 +30,7 @@ pub fn Function.carried_on<E>(
   wanted = tolerance else before.tolerance
   parts = @interval.cut_at(before.breaks)
   var calls = Budget(@interval, budget), samples = before.samples
-  known = Archive(samples)
+  known = Archive(samples, before.breaks + [@interval.low, @interval.high])
   checkpoints =
     checkpoint.choose(known.in_order(), @pieces, @interval, max(wanted, before.tolerance))
   check_unchanged(checkpoints, edit calls, f)

@@ -124,6 +124,12 @@ internal fn Draft.look_at<E>(
   @witnesses.append(budget.sample(inside, f) else panic("they were affordable"))
 }
 
+internal fn Draft.add_witness(edit self, sample: Sample) {
+  claim identical(@interval, old @interval)
+
+  @witnesses.push(sample)
+}
+
 // Keeps this draft from being resolved, along with any that are split from it.
 internal fn Draft.skip_landmarks(edit self) {
   claim identical(@interval, old @interval)

@@ -257,13 +257,24 @@ fn advance<E>(
     return [:settled(stopgap(draft.interval, tolerance, edit budget, f))]
   }
 
-  fit = draft.fit(tolerance, size) catch problem {
+  fit = fit_with_spikes(edit draft, tolerance, size, budget) catch problem {
     if not budget.is_paused() { fail problem }
     return [:settled(Piece.blank(draft.interval))]
   }
 
   if fit.is_resolved { return [:settled(fit)] }
   improve(draft, whole, edit budget, f) else [:settled(fit)]
+}
+
+// Fits a draft, with a witness for any spike that a remembered sample has seen. The other samples
+// are left out, or the error wouldn't be the same as a fresh capture's.
+fn fit_with_spikes(edit draft: Draft, tolerance: Tolerance, size: F64, budget: Budget) -> Piece {
+  // Each witness at least doubles the error, so it soon covers the rest or the fit is unresolved.
+  loop {
+    fit = draft.fit(tolerance, size)
+    if not fit.is_resolved { return fit }
+    draft.add_witness(budget.spike_missed_by(fit) else return fit)
+  }
 }
 
 // Splits a draft at a hole that's a single point, or leaves a blank around one that's a pole's

@@ -176,6 +176,44 @@ test "a looser tolerance resolves noise from what's remembered" {
   expect_close(run.f, noisy, 1e-6)
 }
 
+fn spiked(x: F64) -> F64 { 1.0 + (-(150.0 * (x - 0.55)).powi(2)).exp() + ripple(x) }
+
+test "a spike that a sample has seen isn't lost at a looser tolerance" {
+  expect capture(0.0, 1.0, spiked, tolerance: 1e-6).maximum().value().y < 1.1
+  var run = watch(0.0, 1.0, spiked, 1000)
+  run.carry_on(spiked, tolerance: 1e-6)
+  expect run.f.maximum().value().y.is_near(2.0, 1e-4)
+  expect_close(run.f, spiked, 1e-4)
+}
+
+test "a spike that was seen from very near an end isn't lost" {
+  var run = watch(0.0, 1.0, x => x.sqrt() + (-1e17 * x).exp())
+  run.carry_on(x => x.sqrt() + (-1e17 * x).exp(), tolerance: 1e-2)
+  expect run.f.at(1e-20).value().is_near(1.0, 0.1)
+}
+
+fn with_bump(x: F64, c: F64, width: F64, height: F64) -> F64 {
+  x.exp() + ripple(x) + height * (-((x - c) / width).powi(2)).exp()
+}
+
+test "a spike at any sample is kept, and small budgets give the same as a large one" (seed: u16) {
+  set_time_limit(120s)
+  draws = List.filled_by(3, i => scattered(3 * u32(seed) + u32(i)))
+  places = watch(0.0, 1.0, noisy, 131).places.keys()
+  c = F64.from_bits(places[(131.0 * draws[0]).to_int_clamped(0, 130)])
+  (width, height) = (0.01 * (1e-6).pow(draws[1]), (1e-7).pow(draws[2]))
+  var run = watch(0.0, 1.0, x => with_bump(x, c, width, height), 131 + Int(seed) % 500)
+  at_once = run.f.carried_on(x => with_bump(x, c, width, height), tolerance: 1e-6)
+  while run.f.ran_out_of_budget() {
+    run.carry_on(x => with_bump(x, c, width, height), 100, 1e-6)
+    expect_covered(run.f, c, with_bump(c, c, width, height))
+  }
+
+  expect run.f.is_resolved() and run.f.save() == at_once.save()
+  run.carry_on(x => with_bump(x, c, width, height))
+  expect run.f.save() == at_once.save()
+}
+
 test "the function's failure is passed on, and the old capture is unchanged" {
   f = capture(0.0, 10.0, arches, 800)
   (text, allowed) = (f.save(), each(0, 2, 50))
