@@ -28,9 +28,9 @@ internal fn Archive.in_order(self) -> List<Point> {
   @by_place.iter().map((_, taken) => taken.sample)
 }
 
-// Returns a finite sample that's further from `piece` than its error. It's the oldest one, so that
+// Returns a finite sample that's further from `piece` than `limit`. It's the oldest one, so that
 // later samples don't change the steps that carrying on takes.
-internal fn Archive.first_missed_by(self, piece: Piece) -> Point? {
+internal fn Archive.first_missed_by(self, piece: Piece, limit: F64) -> Point? {
   // The search for a jump leaves samples from its other side in a piece's margin.
   span = piece.interval
   ends = [span.low, span.high].map(end => {
@@ -39,7 +39,7 @@ internal fn Archive.first_missed_by(self, piece: Piece) -> Point? {
 
   missed = @by_place.iter().greater_than(ends[0]).less_than(ends[1]).filter_map((_, taken) => {
     Point { x, y } = taken.sample
-    if y.is_finite() and (piece.at(x) - y).abs() > piece.error { taken } else { none }
+    if y.is_finite() and (piece.at(x) - y).abs() > limit { taken } else { none }
   })
 
   missed.min_by(taken => taken.number)?.sample

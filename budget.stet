@@ -54,9 +54,9 @@ internal fn Budget.is_carrying_on(self) -> Bool { @archive is not none }
 // budget would do, so nothing that it finds is a reason to fail.
 internal fn Budget.is_paused(self) -> Bool { @is_carrying_on() and @has_run_out }
 
-// In carrying on, returns a remembered sample that has seen something which `piece` lacks.
-internal fn Budget.spike_missed_by(self, piece: Piece) -> Sample? {
-  found = try @archive?.first_missed_by(piece)
+// In carrying on, returns a remembered sample that `piece` misses by more than `limit`.
+internal fn Budget.spike_missed_by(self, piece: Piece, limit: F64) -> Sample? {
+  found = try @archive?.first_missed_by(piece, limit)
   Sample { x: found.x, value: found.y }
 }
 

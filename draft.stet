@@ -52,6 +52,13 @@ const unseen_ratio = 100.0
 // overall size. Otherwise the function itself is too large.
 const pole_ratio = 1000.0
 
+// The samples that crowd around a corner or a pole can be a little further off than the error, by
+// rounding alone. Up to this many times the error is put down to that, if it's also within this
+// many times the rounding, or this share of the function's size.
+const stray_errors = 4.0
+const stray_roundings = 16.0
+const stray_share = 1e-12
+
 internal type Draft {
   internal readonly interval: Interval,
   internal readonly on_grid: List<Sample>,
@@ -260,6 +267,13 @@ spec fn Draft.size_beside(self, overall_size: F64) -> F64 {
     max(largest_size(@values()), overall_size),
     largest_size(@on_grid.map(sample => sample.scale)),
   )
+}
+
+// Returns how far a sample has to be from this draft's `fit`, to have seen a spike.
+internal fn Draft.least_spike(self, fit: Piece, overall_size: F64) -> F64 {
+  size = max(largest_size(@values()), overall_size)
+  rounding = max(stray_roundings * @rounding(), stray_share * size)
+  max(fit.error, min(stray_errors * fit.error, rounding))
 }
 
 // Returns where a corner is most likely to be. That's the few cells of the grid where the last

@@ -272,8 +272,8 @@ fn fit_with_spikes(edit draft: Draft, tolerance: Tolerance, size: F64, budget: B
   // Each witness at least doubles the error, so it soon covers the rest or the fit is unresolved.
   loop {
     fit = draft.fit(tolerance, size)
-    if not fit.is_resolved { return fit }
-    draft.add_witness(budget.spike_missed_by(fit) else return fit)
+    if not (fit.is_resolved and budget.is_carrying_on()) { return fit }
+    draft.add_witness(budget.spike_missed_by(fit, draft.least_spike(fit, size)) else return fit)
   }
 }
 

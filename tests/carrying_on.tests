@@ -192,6 +192,12 @@ test "a spike that was seen from very near an end isn't lost" {
   expect run.f.at(1e-20).value().is_near(1.0, 0.1)
 }
 
+test "rounding at a corner isn't taken for a spike" {
+  speed = each(11.0, 29.0)
+  f = capture(0.0, 1.0, x => arches(speed * (x - 0.7)))
+  expect f.carried_on(x => arches(speed * (x - 0.7))).pieces == f.pieces
+}
+
 fn with_bump(x: F64, c: F64, width: F64, height: F64) -> F64 {
   x.exp() + ripple(x) + height * (-((x - c) / width).powi(2)).exp()
 }
