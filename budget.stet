@@ -38,32 +38,37 @@ internal type Budget {
   internal readonly left: Size,
   // This is true once it has been asked for more than it had left.
   internal readonly has_run_out: Bool = false,
+  internal readonly is_carrying_on: Bool,
   // In carrying on, the samples in this are free, and each new one is added to it.
-  archive: Archive? = none,
+  archive: Archive,
 }
 
 internal fn Budget.new(interval: Interval, calls: Size) -> Budget {
-  Budget { interval, left: calls }
+  Budget { interval, left: calls, is_carrying_on: false, archive: Archive([], []) }
 }
 
-internal fn Budget.draw_on(edit self, take archive: Archive) { @archive = archive }
-
-internal fn Budget.is_carrying_on(self) -> Bool { @archive is not none }
+internal fn Budget.for_carrying_on(
+  interval: Interval,
+  calls: Size,
+  take archive: Archive,
+) -> Budget {
+  Budget { interval, left: calls, is_carrying_on: true, archive }
+}
 
 // Says whether carrying on has run out of calls. From then on, it may stray from what an ample
 // budget would do, so nothing that it finds is a reason to fail.
-internal fn Budget.is_paused(self) -> Bool { @is_carrying_on() and @has_run_out }
+internal fn Budget.is_paused(self) -> Bool { @is_carrying_on and @has_run_out and @left == 0 }
 
 // In carrying on, returns a remembered sample that `piece` misses by more than `limit`.
 internal fn Budget.spike_missed_by(self, piece: Piece, limit: F64) -> Sample? {
-  found = try @archive?.first_missed_by(piece, limit)
+  found = try @archive.first_missed_by(piece, limit)
   Sample { x: found.x, value: found.y }
 }
 
 // Says whether to begin a step that takes this many samples. Carrying on begins every step, since
 // the next time can finish it.
 internal fn Budget.allows(edit self, count: Int) -> Bool {
-  if count <= @left or @is_carrying_on() { return true }
+  if count <= @left or @is_carrying_on { return true }
   @has_run_out = true
   false
 }
@@ -74,10 +79,14 @@ internal fn Budget.sample<E>(edit self, xs: [F64], f: fn(F64) -> Sample fails E)
     fails E {
   require xs.all(x => @interval.has(x))
   claim call.calls.size <= old @left - @left
-  claim if succeeds { (result is none) == (xs.size > old @left) }
-  claim @left == old @left - if xs.size > old @left { 0 } else { xs.size }
+  claim if succeeds and result is none { xs.size > old @left and @has_run_out }
+  claim @left >= old @left - xs.size
+  claim if succeeds and not @is_carrying_on { (result is none) == (xs.size > old @left) }
+  claim if not @is_carrying_on {
+    @left == old @left - if xs.size > old @left { 0 } else { xs.size }
+  }
 
-  if @is_carrying_on() { return @top_up(xs, f) }
+  if @is_carrying_on { return @top_up(xs, f) }
   if not @allows(xs.size) { return none }
   @left -= xs.size
   var samples = List<Sample>()
@@ -92,15 +101,24 @@ internal fn Budget.sample<E>(edit self, xs: [F64], f: fn(F64) -> Sample fails E)
 
 // Samples `f` at those of `xs` that aren't in the archive, for as long as there are calls left.
 fn Budget.top_up<E>(edit self, xs: [F64], f: fn(F64) -> Sample fails E) -> List<Sample>? fails E {
-  edit known = @archive else panic("it's carrying on")
+  claim call.calls.size <= old @left - @left
+  claim call.calls.size <= old @left
+  claim @left >= old @left - xs.size
+  claim if succeeds and result is none { xs.size > old @left and @has_run_out }
+
+  // It only calls where the archive has no sample.
+  claim before call(place, _) { last Archive.value_at(x: place) returned none }
+
   var samples = List<Sample>()
-  for x in xs {
-    if known.value_at(x) is some(value) {
+  for done, x in xs {
+    invariant call.calls.size == old @left - @left and call.calls.size <= done
+
+    if @archive.value_at(x) is some(value) {
       samples.push(Sample { x, value })
     } else if @left > 0 {
       @left -= 1
       sample = call(x, f)
-      known.add(Point { x, y: sample.value })
+      @archive.add(Point { x, y: sample.value })
       samples.push(sample)
     } else {
       @has_run_out = true

@@ -25,22 +25,37 @@ pub fn Function.carried_on<E>(
   budget: Size = default_budget,
   tolerance: Tolerance? = none,
 ) -> Function fails Problem | E {
-  before = @memory else fail Problem.not_a_capture
+  claim call.calls.size <= budget
+  claim if @memory is none or budget < 4 { fails and call never called }
+  claim if succeeds { result.interval == @interval and result.memory is not none }
+  claim if succeeds {
+    last refine returned sampled and identical(result.pieces, sampled)
+  }
+
+  // Apart from the check, it only calls where the archive has no sample.
+  claim before record(place, _, _) { last Archive.value_at(x: place) returned none }
+  claim before refine { check_unchanged returned _ }
+  claim before Draft.fit(_, used, _) {
+    @memory is some(kept) and used == (tolerance else kept.tolerance)
+  }
+
+  earlier = @memory else fail Problem.not_a_capture
   if budget < least_budget { fail Problem.budget_too_small(least_budget) }
-  wanted = tolerance else before.tolerance
-  parts = @interval.cut_at(before.breaks)
-  var calls = Budget(@interval, budget), samples = before.samples
-  known = Archive(samples, before.breaks + [@interval.low, @interval.high])
-  checkpoints =
-    checkpoint.choose(known.in_order(), @pieces, @interval, max(wanted, before.tolerance))
-  check_unchanged(checkpoints, edit calls, f)
-  calls.draw_on(known)
+  wanted = tolerance else earlier.tolerance
+  parts = @interval.cut_at(earlier.breaks)
+  known = Archive(earlier.samples, earlier.breaks + [@interval.low, @interval.high])
+  looser = max(wanted, earlier.tolerance)
+  checkpoints = checkpoint.choose(known.in_order(), @pieces, @interval, looser)
+  check_unchanged(checkpoints, @interval, f)
+
+  var calls = Budget.for_carrying_on(@interval, budget - checkpoints.size, known)
+  var samples = earlier.samples
   pieces = refine(@interval, parts, [], [], wanted, edit calls, x => record(x, edit samples, f))
   Function {
     interval: @interval,
     pieces,
     memory: Memory {
-      breaks: before.breaks,
+      breaks: earlier.breaks,
       tolerance: wanted,
       ran_out_of_budget: calls.has_run_out,
       samples,
@@ -49,9 +64,14 @@ pub fn Function.carried_on<E>(
 }
 
 // Calls may be slow, so this stops at the first change.
-fn check_unchanged<E>(checkpoints: [Checkpoint], edit calls: Budget, f: fn(F64) -> F64 fails E)
+fn check_unchanged<E>(checkpoints: [Checkpoint], whole: Interval, f: fn(F64) -> F64 fails E)
     fails Problem | E {
+  claim call.calls.size <= checkpoints.size
+
+  var calls = Budget(whole, checkpoints.size)
   for point in checkpoints {
+    invariant call.calls.size <= checkpoints.size - calls.left
+
     found = calls.sample([point.x], x => Sample { x, value: f(x) }) else panic("it was affordable")
     if not point.accepts(found[0].value) { fail Problem.function_changed(point.x) }
   }

@@ -81,11 +81,15 @@ internal fn Draft.start<E>(
 ) -> Draft? fails E {
   claim call.calls.size <= old budget.left - budget.left
   claim if succeeds and result is some(draft) { identical(draft.interval, interval) }
-  claim if succeeds {
+  claim if succeeds and result is none {
+    starting_cost(degree) > old budget.left and budget.has_run_out
+  }
+
+  claim if succeeds and not budget.is_carrying_on {
     (result is none) == (starting_cost(degree) > old budget.left)
   }
 
-  claim budget.left >= old budget.left - starting_cost(degree)
+  claim old budget.left - starting_cost(degree) <= budget.left <= old budget.left
 
   var on_grid = try budget.sample(places(interval, transform.points(degree) + probes), f)
   witnesses = on_grid.split_off(degree + 1)
@@ -98,7 +102,7 @@ internal fn Draft.double<E>(edit self, edit budget: Budget, f: fn(F64) -> Sample
     fails E {
   claim call.calls.size <= old budget.left - budget.left
   claim identical(@interval, old @interval)
-  claim if succeeds and not result { budget.left < (old self).degree() }
+  claim if succeeds and not result { budget.left < (old self).degree() and budget.has_run_out }
 
   finer = transform.points(2 * @degree())
   new_places = places(@interval, List.filled_by(@degree(), j => finer[2 * j + 1]))

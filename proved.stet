@@ -38,6 +38,14 @@ export fn capture_original(
   smooth.capture(low, high, x => Original.value_at(x), budget, tolerance, breaks)
 }
 
+export fn carry_on_original(f: Function, budget: Size, tolerance: Tolerance?) -> Function
+    fails Problem | Broken {
+  claim call.calls.size <= budget
+  claim before Original.value_at(x) { f.interval.has(x) }
+
+  f.carried_on(x => Original.value_at(x), budget, tolerance)
+}
+
 export fn map_formula(f: Function, budget: Size, tolerance: Tolerance) -> Function
     fails Problem | Broken {
   claim 4 * call.calls.size <= budget

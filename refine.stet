@@ -41,11 +41,13 @@ fn Entry.interval(self) -> Interval {
 spec fn spans(entries: [Entry]) -> [Interval] { entries.map(entry => entry.interval()) }
 
 // Says that `Draft.fit` made this piece and gave it its mark. If that's unresolved, then `improve`
-// has given up. The only other pieces are the blanks that are left at a pole.
+// has given up. The only other pieces are the blanks that are left at a pole, and the unresolved
+// stopgaps for where carrying on has run out.
 spec fn is_judged(piece: Piece) -> Bool {
   ((any Draft.fit returned fit { identical(fit, piece) })
       and (piece.is_resolved or improve returned none))
     or (piece.is_blank() and pole.around returned some(_))
+    or (not piece.is_resolved and stopgap returned _)
 }
 
 spec fn are_open(entries: [Entry]) -> Bool {
@@ -78,7 +80,7 @@ internal fn refine<E>(
     every piece in result { is_judged(piece) }
   }
 
-  var entries = if budget.is_carrying_on() {
+  var entries = if budget.is_carrying_on {
     start_again(parts, tolerance, edit budget, f)
   } else {
     start(parts, landmarks, edit budget, f)
@@ -143,8 +145,14 @@ fn start_again<E>(
   edit budget: Budget,
   f: fn(F64) -> Sample fails E,
 ) -> List<Entry> {
+  claim call.calls.size <= old budget.left - budget.left
+  claim if succeeds { identical(spans(result), parts) and are_judged(result) }
+
   var entries = List<Entry>()
-  for part in parts {
+  for done, part in parts {
+    invariant call.calls.size <= old budget.left - budget.left
+    invariant identical(spans(entries), parts[..done]) and are_judged(entries)
+
     if Draft.start(part, least_degree, edit budget, f) is some(draft) {
       entries.push(:open(draft))
     } else {
@@ -163,7 +171,13 @@ fn stopgap<E>(
   edit budget: Budget,
   f: fn(F64) -> Sample fails E,
 ) -> Piece {
+  proved require budget.left < starting_cost(least_degree)
+  claim call.calls.size <= old budget.left - budget.left
+  claim if succeeds { identical(result.interval, span) and not result.is_resolved }
+
   for degree in [8, 4, 2, 1] {
+    invariant call.calls.size <= old budget.left - budget.left
+
     if Draft.start(span, degree, edit budget, f) is some(draft) and draft.hole() is none {
       return draft.fit(tolerance, 0.0)
     }
@@ -259,7 +273,7 @@ fn advance<E>(
 
   fit = fit_with_spikes(edit draft, tolerance, size, budget) catch problem {
     if not budget.is_paused() { fail problem }
-    return [:settled(Piece.blank(draft.interval))]
+    return [:settled(stopgap(draft.interval, tolerance, edit budget, f))]
   }
 
   if fit.is_resolved { return [:settled(fit)] }
@@ -269,10 +283,14 @@ fn advance<E>(
 // Fits a draft, with a witness for any spike that a remembered sample has seen. The other samples
 // are left out, or the error wouldn't be the same as a fresh capture's.
 fn fit_with_spikes(edit draft: Draft, tolerance: Tolerance, size: F64, budget: Budget) -> Piece {
+  claim identical(draft.interval, old draft.interval)
+  claim if succeeds { identical(result.interval, draft.interval) }
+  claim if succeeds { last Draft.fit returned made and identical(made, result) }
+
   // Each witness at least doubles the error, so it soon covers the rest or the fit is unresolved.
   loop {
     fit = draft.fit(tolerance, size)
-    if not (fit.is_resolved and budget.is_carrying_on()) { return fit }
+    if not (fit.is_resolved and budget.is_carrying_on) { return fit }
     draft.add_witness(budget.spike_missed_by(fit, draft.least_spike(fit, size)) else return fit)
   }
 }
@@ -372,7 +390,7 @@ fn improve<E>(
 
   // It only gives up if the budget can't pay for its dearest step, or the floats have run out.
   claim if succeeds and result is none {
-    budget.left < 262
+    (budget.left < 262 and budget.has_run_out)
       or is_too_narrow((old draft).interval, whole)
       or (old draft).is_lost_in_rounding()
       or not (old draft).interval.surrounds((old draft).interval.from_unit(0.0))
@@ -420,7 +438,7 @@ fn split<E>(
   claim if succeeds and result is some(entries) { are_open(entries) }
 
   claim if succeeds and result is none {
-    budget.left < 2 * (degree + 3) or not parent.interval.surrounds(x)
+    (budget.left < 2 * (degree + 3) and budget.has_run_out) or not parent.interval.surrounds(x)
   }
 
   if not parent.interval.surrounds(x) { return none }

@@ -15,16 +15,26 @@ data SavedPiece {
 }
 
 // Returns a text from which `load` makes exactly this function.
-pub fn Function.save(self) -> Text { envelope.wrap(json.encode(@saved())) }
+pub fn Function.save(self) -> Text { envelope.wrap(@encode()) }
 
 // Fails if the text is damaged, or is of an unknown version.
-pub fn load(text: Str) -> Function fails Problem {
-  body = envelope.unwrap(text)
+pub fn load(text: Str) -> Function fails Problem { decode(envelope.unwrap(text)) }
+
+// Every bit of a function comes back from the body of its text.
+pub proof fn body_reads_back(f: Function) {
+  claim if decode(f.encode()) returns loaded { identical(loaded, f) }
+}
+
+fn Function.encode(self) -> Text { json.encode(@saved()) }
+
+fn decode(body: Str) -> Function fails Problem {
   saved = json.decode_saved<SavedFunction>(body) catch _ { fail Problem.damaged }
   saved.restored() else fail :damaged
 }
 
 fn Function.saved(self) -> SavedFunction {
+  claim result.describes(self)
+
   SavedFunction {
     low: @interval.low,
     high: @interval.high,
@@ -45,9 +55,14 @@ fn saved_piece(source: Piece) -> SavedPiece {
 }
 
 fn SavedFunction.restored(self) -> Function? {
+  claim if result is some(made) { @describes(made) }
+
   whole = Interval.checked(@low, @high) catch _ { return none }
   var pieces = List<Piece>(), reached = @low
-  for saved in @pieces {
+  for done, saved in @pieces {
+    invariant reaches(intervals_of(pieces), @low, reached)
+    invariant pieces.size == done and every i, made in pieces { @pieces[i].describes(made) }
+
     if saved.low != reached { return none }
     pieces.push(try saved.restored())
     reached = saved.high
@@ -59,8 +74,23 @@ fn SavedFunction.restored(self) -> Function? {
 }
 
 fn SavedPiece.restored(self) -> Piece? {
+  claim if result is some(made) { @describes(made) }
+
   if not @low < @high or @coefficients.is_empty() or @error < 0.0 { return none }
   (span, terms) = (Interval { low: @low, high: @high }, Series { coefficients: @coefficients })
   made = Piece.checked(span, terms, @error, @is_resolved) catch _ { return none }
   made.in_doubt_if(@is_in_doubt)
+}
+
+spec fn SavedFunction.describes(self, f: Function) -> Bool {
+  identical((@low, @high), (f.interval.low, f.interval.high))
+    and identical(@capture, f.memory)
+    and @pieces.size == f.pieces.size
+    and every i, source in f.pieces { @pieces[i].describes(source) }
+}
+
+spec fn SavedPiece.describes(self, source: Piece) -> Bool {
+  identical((@low, @high, @error), (source.interval.low, source.interval.high, source.error))
+    and (@is_resolved, @is_in_doubt) == (source.is_resolved, source.is_in_doubt)
+    and identical(@coefficients, source.series.coefficients)
 }
