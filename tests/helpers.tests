@@ -1,3 +1,4 @@
+import crc
 import smooth { Function, Piece, capture }
 
 // Expects a resolved function that's as near to `truth` as it says, and an estimate that's at most
@@ -58,4 +59,10 @@ pub fn expect_unresolved_between(f: Function, low: F64, high: F64) {
   for piece in f.pieces {
     expect piece.is_resolved == (piece.interval.high <= low or piece.interval.low >= high)
   }
+}
+
+// Gives any text a checksum that's right, in the way that README.md describes.
+pub fn signed(heading: Str, body: Str) -> Text {
+  lines = "{heading}\n{body}\n"
+  "{lines}crc32 {crc.crc32(0, lines).hex(8)}\n"
 }

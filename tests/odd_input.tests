@@ -1,5 +1,6 @@
+import json
 import smooth { Function, Problem, capture, identity, load }
-import ./helpers { static }
+import ./helpers { scattered, signed, static }
 
 type Calls = Int where 0 <= it <= 1200
 type Shape = line | wave | step | pole | noise
@@ -71,4 +72,78 @@ test "any interval, size and budget gives a function or a refusal" (
 
   expect calls <= budget
   try_everything(f)
+}
+
+type Numbers = List<F64> where it.size <= 6
+data ForgedPiece { width: Width, is_resolved: Bool, error: F64, coefficients: Numbers }
+
+fn ForgedPiece.text_from(self, low: F64) -> Text {
+  json.object()
+    .put("low", low)
+    .put("high", high_end(low, @width))
+    .put("is_resolved", @is_resolved)
+    .put("is_in_doubt", false)
+    .put("error", @error.abs())
+    .put("coefficients", @coefficients + [1.0])
+    .finish()
+}
+
+test "a forged text is refused, or gives a function that's safe to use" (
+  low: F64,
+  left: ForgedPiece,
+  right: ForgedPiece,
+  values: Numbers,
+  budget: Calls,
+) {
+  set_time_limit(120s)
+  middle = high_end(low, left.width)
+  high = high_end(middle, right.width)
+  places = List.filled_by(values.size, i => low + scattered(u32(i)) * (high - low))
+  samples =
+    List.filled_by(values.size, i => json.object().put("x", places[i]).put("y", values[i]).finish())
+  body = `{"low":`
+    + json.encode(low)
+    + `,"high":`
+    + json.encode(high)
+    + `,"pieces":[`
+    + "{left.text_from(low)},{right.text_from(middle)}"
+    + `],"capture":{"breaks":[],"tolerance":0,"ran_out_of_budget":true,"samples":[`
+    + samples.join(",")
+    + `]}}`
+  f = load(signed("smooth 1", body)) catch :damaged { return }
+  try_everything(f)
+  expect_finite(
+    () => f.carried_on(x => if places.find(x) is some(i) { values[i] } else { 1.0 }, budget)
+  )
+}
+
+test "any capture can be carried on, or is refused as a fresh one is" (
+  low: F64,
+  width: Width,
+  size: F64,
+  shape: Shape,
+  budgets: (Calls, Calls),
+) {
+  set_time_limit(120s)
+  high = high_end(low, width)
+  f = capture(low, high, x => size * shape.at((x - low) / (high - low)), budgets.0) catch _ {
+    return
+  }
+
+  var calls = 0
+  further = f.carried_on(x => {
+    expect low <= x <= high
+    calls += 1
+    size * shape.at((x - low) / (high - low))
+  }, 4 + budgets.1) catch problem {
+    _ = capture(low, high, x => size * shape.at((x - low) / (high - low))) catch expected {
+      expect problem == expected
+      return
+    }
+
+    fail problem
+  }
+
+  expect calls <= 4 + budgets.1 and calls <= 3 + further.sample_count() - f.sample_count()
+  try_everything(further)
 }

@@ -1,15 +1,8 @@
-import crc
 import smooth { Function, capture, constant, identity, load }
-import ./helpers { spoiled_in_the_middle }
+import ./helpers { signed, spoiled_in_the_middle }
 
 fn coarse_sign() -> Function {
   capture(0.0, 1.0, x => (x - 0.3).abs() - 0.2, tolerance: 1e-2).map(y => y.sign())
-}
-
-// Gives any text a checksum that's right, in the way that README.md describes.
-fn signed(heading: Str, body: Str) -> Text {
-  lines = "{heading}\n{body}\n"
-  "{lines}crc32 {crc.crc32(0, lines).hex(8)}\n"
 }
 
 fn forged(text: Str, from: Str, to: Str) -> Text {
@@ -124,4 +117,19 @@ test "a memory that makes no sense is refused, even with the right checksum" {
   )
 
   expect load(forged(text, from, to)) fails :damaged
+}
+
+test "a text that the first release wrote loads, and can be carried on" {
+  text = "smooth 1\n"
+    + `{"low":0,"high":2,"pieces":[{"low":0,"high":2,"is_resolved":false,"is_in_doubt":false,`
+    + `"error":7.999999999999986,"coefficients":[1,0.9999999999999982]}],`
+    + `"capture":{"breaks":[],"tolerance":1e-14,"ran_out_of_budget":true,"samples":[`
+    + `{"x":1.7763568394002505e-15,"y":1.7763568394002505e-15},`
+    + `{"x":1.9999999999999982,"y":1.9999999999999982},`
+    + `{"x":0.642001081040334,"y":0.642001081040334},`
+    + `{"x":1.736785641195074,"y":1.736785641195074}]}}`
+    + "\ncrc32 e5e913dc\n"
+  expect load(text).save() == text
+  line = load(text).carried_on(x => x)
+  expect line.is_resolved() and line.sample_count() == 19
 }
