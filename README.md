@@ -30,6 +30,9 @@ demo/main.stet is a longer example. Build it with `stet build demo/main.stet -o 
 | `f.maximum()`, `f.minimum()` | An `Answer` with a point's `x` and `y` |
 | `f.roots()` | An `Answer` with a list. Each root has its `x`, the range from `low` to `high` in which f is within its error of zero, and `changes_sign`. |
 | `f.is_resolved()`, `f.interval`, `f.pieces` | Each piece has an `interval`, `coefficients()`, an `error` and `is_resolved`. |
+| `f.save()`, `load(text)` | Any function as text, and exactly that function again |
+| `f.carried_on(original, budget, tolerance)` | A capture that's taken further. The last two are optional, and are by default 100,000 new calls and f's own tolerance. |
+| `f.sample_count()`, `f.ran_out_of_budget()` | At how many places a capture remembers a sample, and whether it stopped for lack of budget |
 
 `map`, `after` and `divided_by` sample the series, and take a `budget` (1,000,000 by default) and a `tolerance` of their own. A call that's refused fails with a `Problem` that says why.
 
@@ -39,6 +42,53 @@ A piece whose coefficients fail to die away is *unresolved*. That happens at a p
 A pole is unresolved even where its values overflow, as those of 1 / x¹² do near 0. Up to a millionth of the interval on each side is then given up. A stretch of infinite or NaN values is taken for such a pole if it's under a millionth of the interval wide, and the function grows toward it at least as fast as 1 / x does. One that's over two millionths wide fails with `not_finite`, and so does a narrower one that the function doesn't grow toward.
 
 If your function is only good to a few digits, say so with a `tolerance` such as 1e-6. Otherwise the budget is spent on its noise. A loose tolerance also saves calls. The error estimate then allows for a corner between two samples, and can be some 50 times the tolerance.
+
+## Saving and carrying on
+A capture remembers its breaks, its tolerance and every sample, also through saving. Each run of this program makes at most 400 calls, and the third one finishes the job.
+
+```stet
+import io
+import local/smooth
+
+fn slow(x: F64) -> F64 { x.sin().abs() }
+
+fn main() {
+  f = if io.exists("slow.txt") {
+    smooth.load(io.read_text("slow.txt")).carried_on(slow, budget: 400)
+  } else {
+    smooth.capture(0.0, 10.0, slow, budget: 400)
+  }
+
+  io.save("slow.txt", f.save())
+  if f.ran_out_of_budget() {
+    Console.print("{f.sample_count()} samples so far. Run this again.")
+  } else {
+    Console.print(f.integral().value().to_fixed(12))  // 6.160928470924
+  }
+}
+```
+- `carried_on` gives a new capture, and leaves the old one as it was. If it fails, its new samples are lost, so use small budgets if your function may fail. Anything but a capture, even a restriction of one, is refused with `not_a_capture`.
+- Small budgets add up. Any budget of 4 or more makes headway, and in the end you have exactly the pieces that one capture gives with an ample budget. The exception is that a spike which a remembered sample has seen is kept, even at a looser tolerance. That's any sample that a piece would miss by more than its error and rounding.
+- Running out of budget never makes it fail. What isn't settled yet is unresolved. If a capture is unresolved and `ran_out_of_budget()` is false, as at a pole, more calls won't help.
+
+**The check.** `carried_on` first calls your function again at up to three remembered places, out of the same budget. They had finite values, are at least three tenths of the interval apart, and are where a change would show best. It calls at no other remembered place, so **a change elsewhere goes unseen.**
+
+It fails with `function_changed`, which names the place, if a value has changed by more than **4 times the looser of the two tolerances, or 1e-12 if that's more, of the function's size.** On top of that, it allows what moving x by 9e-16 of the interval's larger end would do, going by the samples nearby. The size is the largest of three: the value itself, the largest on its piece if that's resolved, and a value that the samples reach on a hundredth of the interval.
+
+### The text
+It has three lines. This is `identity(0.0, 2.0).save()`:
+```text
+smooth 1
+{"low":0,"high":2,"pieces":[{"low":0,"high":2,"is_resolved":true,"is_in_doubt":false,"error":8.881784197001252e-16,"coefficients":[1,1]}]}
+crc32 8169d1f1
+```
+1. The first names the version. Any other is refused with `unknown_version`.
+2. The second is JSON, with the interval's `low` and `high`, and its `pieces` from left to right. A piece's value at x is the sum of `coefficients[k]` × cos(k acos t) for k from 0, where t = (2x − `low` − `high`) / (`high` − `low`), with the piece's own ends. The first coefficient isn't halved. `is_in_doubt` says that the piece's `error` covers a jump. Each number reads back as exactly the same F64.
+3. The third has gzip's CRC-32 of the first two lines, each with one line feed after it, as eight lowercase hex digits.
+
+A capture's JSON also has a `capture`, with its `breaks`, `tolerance`, `ran_out_of_budget` and `samples`. Those are in the order they were taken, and each has an `x` and a `y`, which may be `"NaN"`, `"Infinity"` or `"-Infinity"`.
+
+A text that's been cut short or changed is refused with `damaged`. Windows line ends and white space at the end do no harm. The checksum is against accidents: someone who works it out again can change the numbers and the marks.
 
 ## What samples can't tell you
 - A spike that's so narrow that no sample lands on it is missed. If you know where it is, put a break there.
@@ -54,16 +104,21 @@ If your function is only good to a few digits, say so with a `tolerance` such as
 - Where a function fades below its error, as a bell curve's tail does, that whole stretch is one wide root whose `changes_sign` is false.
 
 ## What's proved
-The budgets hold even if a call fails. The rest holds of every call that succeeds. The prover checks `capture` and `map` for the functions that this package passes to them, and not for each function that you could.
+The budgets hold even if a call fails. The rest holds of every call that succeeds. The prover checks `capture`, `carried_on` and `map` for the functions that this package passes to them, and not for each function that you could.
 
 **Budgets**
-- `capture` calls your function no more often than its budget allows, and `map` does the same for your formula. That's two claims: the samples are within the budget, and your function is never called outside a sample, or more than once in one (four times for a formula). proved.stet has the second. Both take it that your function doesn't itself capture or compose.
+- `capture` and `carried_on` call your function no more often than their budgets allow, and `map` does the same for your formula. That's two claims: the samples are within the budget, and your function is never called outside a sample, or more than once in one (four times for a formula). proved.stet has the second. Both take it that your function doesn't itself capture or compose.
 - `after` and `divided_by` take no more samples than their budgets.
 
 **Pieces**
-- The pieces of every function cover its interval from end to end, with no gap or overlap.
+- The pieces of every function, even one that's loaded from a forged text, cover its interval from end to end, with no gap or overlap.
 - A sampled piece is resolved only if the last quarter of its coefficients is negligible, at your tolerance or by NOTES.md's rules for noise and rounding. The proof stops at the arithmetic that gives the coefficients, the rounding and the function's size.
 - Sampling only leaves a piece unresolved if it had to give up somewhere: fewer than 262 samples were left, or a piece was too narrow, lost in rounding or at a pole that overflows. The tests for those last three aren't proved.
+
+**Saving and carrying on**
+- If the JSON that `save` writes is read back, it gives exactly the same function, with its marks and its memory. That it's accepted, and the lines around it, are only tested.
+- `carried_on` refuses a budget under 4, or a function with no memory, without a call. It only takes new samples once its check has passed, which has at most three places.
+- Apart from that check, it only calls your function at a place that it has just looked up among its samples, and not found. That lookup finds every sample that it has been given. That it's given them all is only tested.
 
 **Marks**
 - A sum, difference, product, quotient, `map`, derivative or restriction is unresolved wherever an operand is, and `g.after(f)` is unresolved wherever f is. An antiderivative is unresolved from the first unresolved piece onward.
@@ -80,7 +135,7 @@ The budgets hold even if a call fails. The rest holds of every call that succeed
 - A quotient is refused if the search that `roots()` makes finds a root in the divisor's resolved pieces.
 
 ## What's checked in other ways
-- Later operations can't call the original, since a `Function` holds only numbers.
+- Later operations can't call the original, since a `Function` holds only numbers. `carried_on` has to be given it again.
 - That your function isn't called outside the interval is checked on every call.
 - The allowance for a corner or a cusp between two samples is worked out in worst_case.stet, and `stet prove` fails if it's under 1.1 times the worst case. That covers a lone corner or cube root's cusp, with any steepness on each side, on the two coarsest grids. It's a calculation in floats, at 100 places in each cell for a corner and 16 for a cusp, and not a proof for every place.
 
@@ -91,5 +146,9 @@ The budgets hold even if a call fails. The rest holds of every call that succeed
 - That a composition finds its jumps, and that its error covers them.
 - That a guess never makes a call fail, and that a refused division names a place in a resolved piece.
 - That a single place where the function isn't defined is passed over, and that a pole's overflow is told from a stretch.
+- That a damaged text is refused, and that no text causes a crash.
+- That a capture remembers every sample, that nothing else remembers any, and that `ran_out_of_budget()` is right.
+- That small budgets add up to a fresh capture's pieces, that a spike is kept, and that running out never makes carrying on fail.
+- Where the check looks, and its limit.
 - The finding of corners, and the allowance for one on finer grids, at other places, for gentler cusps, or on top of another function.
 - All other accuracy: values, error estimates, derivatives, integrals, roots and extremes. They're compared with closed forms, and with generated formulas that are worked out in plain floats. Corners and steep zeros are also drawn at random places and tolerances.
