@@ -34,6 +34,7 @@ pub fn Function.carried_on<E>(
 
   // Apart from the check, it only calls where the archive has no sample.
   claim before record(place, _, _) { last Archive.value_at(x: place) returned none }
+  claim before check_unchanged(points, _, _) { points.size <= 3 and not check_unchanged called }
   claim before refine { check_unchanged returned _ }
   claim before Draft.fit(_, used, _) {
     @memory is some(kept) and used == (tolerance else kept.tolerance)
@@ -66,6 +67,7 @@ pub fn Function.carried_on<E>(
 // Calls may be slow, so this stops at the first change.
 fn check_unchanged<E>(checkpoints: [Checkpoint], whole: Interval, f: fn(F64) -> F64 fails E)
     fails Problem | E {
+  proved require checkpoints.size <= 3
   claim call.calls.size <= checkpoints.size
 
   var calls = Budget(whole, checkpoints.size)

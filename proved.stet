@@ -23,6 +23,11 @@ pub port Formula {
 claim before Original.value_at(_) inside call { not Original.value_at called }
 claim before Formula.value_at(_) inside call { Formula.value_at.calls.size < 4 }
 
+// Each call of the original is recorded, unless it's part of the check that carrying on makes.
+claim before Original.value_at(_) inside smooth.record, smooth.check_unchanged {
+  Original.value_at.calls.size < 3
+}
+
 export fn capture_original(
   low: F64,
   high: F64,
