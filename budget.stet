@@ -80,7 +80,7 @@ internal fn Budget.sample<E>(edit self, xs: [F64], f: fn(F64) -> Sample fails E)
   require xs.all(x => @interval.has(x))
   claim call.calls.size <= old @left - @left
   claim if succeeds and result is none { xs.size > old @left and @has_run_out }
-  claim @left >= old @left - xs.size
+  claim old @left - xs.size <= @left <= old @left
   claim if succeeds and not @is_carrying_on { (result is none) == (xs.size > old @left) }
   claim if not @is_carrying_on {
     @left == old @left - if xs.size > old @left { 0 } else { xs.size }
@@ -103,7 +103,7 @@ internal fn Budget.sample<E>(edit self, xs: [F64], f: fn(F64) -> Sample fails E)
 fn Budget.top_up<E>(edit self, xs: [F64], f: fn(F64) -> Sample fails E) -> List<Sample>? fails E {
   claim call.calls.size <= old @left - @left
   claim call.calls.size <= old @left
-  claim @left >= old @left - xs.size
+  claim old @left - xs.size <= @left <= old @left
   claim if succeeds and result is none { xs.size > old @left and @has_run_out }
 
   // It only calls where the archive has no sample.
