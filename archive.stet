@@ -16,11 +16,7 @@ internal fn Archive.new(samples: [Point], edges: [F64]) -> Archive {
   claim every sample in samples { result.knows(sample.x) }
 
   var archive = Archive { by_place: SortedMap.new(), edges: Set.of(edges.map(key_of)) }
-  for done, sample in samples {
-    invariant every i in 0..done { archive.knows(samples[i].x) }
-
-    archive.add(sample)
-  }
+  for sample in samples { archive.add(sample) }
 
   archive
 }

@@ -59,9 +59,8 @@ fn SavedFunction.restored(self) -> Function? {
 
   whole = Interval.checked(@low, @high) catch _ { return none }
   var pieces = List<Piece>(), reached = @low
-  for done, saved in @pieces {
+  for saved in @pieces {
     invariant reaches(intervals_of(pieces), @low, reached)
-    invariant pieces.size == done and every i, made in pieces { @pieces[i].describes(made) }
 
     if saved.low != reached { return none }
     pieces.push(try saved.restored())
