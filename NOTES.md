@@ -11,6 +11,8 @@
 8. Loading what I saved gives exactly the same function, and never turns an unresolved piece into a resolved one.
 9. Carrying on never calls my function more often than its budget allows, or outside my interval, or at a remembered place apart from its check.
 10. A capture that's been carried on is as close to the truth as its error says, and is resolved only where its coefficients die away.
+11. Moving never calls my original function, and leaves the old function as it was.
+12. A moved function's interval has exactly the ends that I gave.
 
 ## Other rules
 - Marks are local. A sum is unresolved only over an unresolved piece, and an antiderivative from that piece onward.
@@ -45,3 +47,5 @@
 - Now and then a fresh capture's error is a little too small at a cusp, or in noise. If a remembered sample shows that, it counts as a spike, so the pieces differ from a fresh capture's. Rule 10 comes first.
 - Anything but a capture says that it didn't run out of budget, and is refused with `not_a_capture` whatever the budget.
 - A text's checksum is looked at before its version, so a version that was changed by hand is `damaged`.
+- Moving is only refused for ends that a capture would refuse. A function that's moved to its own ends keeps exactly its pieces.
+- A moved function's error includes what rounding to the new floats can do. A piece that's too narrow for them still leaves its mark, its roots and its extremes.
