@@ -134,6 +134,12 @@ internal spec fn Piece.is_part_of(self, source: Piece) -> Bool {
   }
 }
 
+// Returns a piece with this one's marks. Moving is never refused, so one that overflows is blank.
+internal fn Piece.placed(self, span: Interval, take series: Series, error: F64) -> Piece {
+  made = Piece.checked(span, series, error, @is_resolved) catch _ { return Piece.blank(span) }
+  made.in_doubt_if(@is_in_doubt)
+}
+
 internal fn Piece.unresolved_unless(self, is_sound: Bool) -> Piece {
   Piece { ..self, is_resolved: @is_resolved and is_sound }
 }

@@ -34,6 +34,12 @@ internal fn Profile.points(self) -> List<Point> {
 // Returns the same without the ends.
 internal fn Profile.turns(self) -> List<Point> { copy @points()[1..@knots.size - 1] }
 
+// Returns the values at the knots between two places, which are from -1 to 1.
+internal fn Profile.turning_values(self, low: F64, high: F64) -> List<F64> {
+  first = @knots.partition_point(t => t <= low)
+  copy @values[first..first + @knots[first..].partition_point(t => t < high)]
+}
+
 // Returns, in order, the places where the series passes from one side of `level` to the other.
 internal fn Profile.crossings(self, level: F64) -> List<F64> {
   var places = List<F64>()

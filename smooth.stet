@@ -3,17 +3,19 @@
 
 pub module
 
-part arithmetic, calculus, carrying_on, composition, saving, search
+part arithmetic, calculus, carrying_on, composition, moving, saving, search
 
 import json { Json }
 import math
 import ./answer
 import ./archive { Archive }
+import ./blend { blend }
 import ./budget { Budget, Sample, call }
 import ./checkpoint { Checkpoint, most_checkpoints }
 import ./draft { Draft, starting_cost }
 import ./envelope
 import ./formula { Reading, find_jumps, least_jump_share }
+import ./image { Image }
 import ./interval { covers, in_order, overlay, reaches }
 import ./jump { are_cut_from, cover, doubts_about, is_wide, jump_between, jumps_in }
 import ./memory { Memory }
@@ -25,6 +27,7 @@ import ./problem
 import ./profile { Profile }
 import ./refine { refine }
 import ./roots { roots_of }
+import ./ruler { Ruler }
 import ./series { Series }
 
 pub type Answer<T: Owned> = answer.Answer<T>
