@@ -5,8 +5,18 @@ import ./piece { Piece }
 import ./profile { Profile }
 import ./ruler { Ruler }
 
-// `reach` is where the piece lands, rounded outward to floats.
-internal data Image { source: read Piece, shape: Profile, ruler: Ruler, reach: Interval }
+internal type Image {
+  internal readonly source: read Piece,
+  internal readonly ruler: Ruler,
+  // Where the piece lands. Each end is rounded outward, unless it has been pinned.
+  internal readonly reach: Interval,
+  // The most that a value changes if the ends are pinned, and its x is rounded.
+  internal readonly drift: F64,
+  shape: Profile,
+  // How much the error can grow without giving the piece its first root.
+  room: F64,
+  added_error: F64,
+}
 
 internal fn Image.new(source: Piece, ruler: Ruler) -> Image {
   (low, high) = (ruler.landing(source.interval.low), ruler.landing(source.interval.high))
@@ -14,7 +24,27 @@ internal fn Image.new(source: Piece, ruler: Ruler) -> Image {
   // Even a piece that's narrow enough to underflow has to reach somewhere.
   start = min(low.below, ruler.to.high.nextafter(ruler.to.low))
   reach = Interval { low: start, high: max(high.above, start.nextafter(ruler.to.high)) }
-  Image { source, shape: Profile(source), ruler, reach }
+  shape = Profile(source)
+  (lowest, highest) = shape.range()
+  drift = min(shape.rise_over(4.0 * reach.grain() / reach.width()), highest - lowest)
+  clearance = max(lowest, -highest) - source.error
+  room = if source.is_resolved and clearance > 0.0 { clearance / 2.0 } else { F64.infinity() }
+
+  // As a capture's does, the error allows for rounding x, or no float might be within it of a root.
+  Image { source, ruler, reach, drift, shape, room, added_error: min(drift, room) }
+}
+
+// Says whether it can be pinned, and take on an error of `spill` as well.
+internal fn Image.has_room_for(self, spill: F64) -> Bool { @drift + spill <= @room }
+
+internal fn Image.start_at(edit self, x: F64, spill: F64) {
+  @reach = Interval { ..@reach, low: x }
+  @added_error = max(@added_error, @drift + spill)
+}
+
+internal fn Image.end_at(edit self, x: F64, spill: F64) {
+  @reach = Interval { ..@reach, high: x }
+  @added_error = max(@added_error, @drift + spill)
 }
 
 // Returns where x is on the piece, from -1 to 1.
@@ -34,10 +64,7 @@ internal fn Image.values_on(self, span: Interval) -> List<F64> {
 // Returns the new piece for a `span` that no other image reaches.
 internal fn Image.piece_on(self, span: Interval) -> Piece {
   (low, high) = (@to_unit(span.low), @to_unit(span.high))
-  if (low, high) == (-1.0, 1.0) { return @source.placed(span, @source.series, @source.error) }
-  @source.placed(
-    span,
-    @source.series.restricted(low, high),
-    @source.error + 2.0 * @source.rounding(),
-  )
+  error = @source.error + @added_error
+  if (low, high) == (-1.0, 1.0) { return @source.placed(span, @source.series, error) }
+  @source.placed(span, @source.series.restricted(low, high), error + 2.0 * @source.rounding())
 }

@@ -8,7 +8,8 @@ pub fn Function.moved_to(self, low: F64, high: F64) -> Function fails Problem {
   whole = Interval.checked(low, high)
   if whole == @interval { return Function { interval: whole, pieces: @pieces } }
   ruler = Ruler { from: @interval, to: whole }
-  images = @pieces.map(source => Image(source, ruler))
+  var images = @pieces.map(source => Image(source, ruler))
+  pin_breaks(edit images)
   Function { interval: whole, pieces: lay_out(images, whole) }
 }
 

@@ -29,12 +29,11 @@ internal fn Outline.spread_between(self, low: F64, high: F64) -> F64 {
   spread_of(@piece, @turns[first..end], from, to)
 }
 
-// Returns how much the piece's error can add to that. Over a short way the true function can't
-// stray much further from the series, even at a cube root's cusp.
+// Returns how much the piece's error can add to that.
 internal fn Outline.error_between(self, low: F64, high: F64) -> F64 {
   span = @piece.interval
   share = (low.clamp(span.low, span.high) - high.clamp(span.low, span.high)).abs() / span.width()
-  2.0 * @piece.error * share.cbrt()
+  @piece.error_over(share)
 }
 
 fn spread_of(piece: Piece, turns: [Point], from: F64, to: F64) -> F64 {

@@ -104,6 +104,10 @@ internal fn Piece.share_of_rounding(self) -> F64 {
   if @rounding() < @error { @rounding() / @error } else { 1.0 }
 }
 
+// Returns how much the error can change over a `share` of the piece. Over a short way the true
+// function can't stray much further from the series, even at a cube root's cusp.
+internal fn Piece.error_over(self, share: F64) -> F64 { 2.0 * @error * share.cbrt() }
+
 // Returns the piece on a part of its interval.
 internal fn Piece.restricted(self, span: Interval) -> Piece fails Problem {
   claim if succeeds {

@@ -3,7 +3,7 @@
 import ./crossings { solve, turning_points }
 import ./piece { Piece }
 import ./roots { Stage, Stretch }
-import ./series { Series }
+import ./series { Series, range_of }
 
 pub data Point { x: F64, y: F64 }
 
@@ -33,6 +33,14 @@ internal fn Profile.points(self) -> List<Point> {
 
 // Returns the same without the ends.
 internal fn Profile.turns(self) -> List<Point> { copy @points()[1..@knots.size - 1] }
+
+// Returns the lowest value and the highest.
+internal fn Profile.range(self) -> (F64, F64) { range_of(@values) }
+
+// Returns about the most that the piece rises or falls over a `step`, where its whole width is 2.
+internal fn Profile.rise_over(self, step: F64) -> F64 {
+  @series.derivative().peak() * step * @scale
+}
 
 // Returns the values at the knots between two places, which are from -1 to 1.
 internal fn Profile.turning_values(self, low: F64, high: F64) -> List<F64> {

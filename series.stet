@@ -161,3 +161,12 @@ internal fn largest_size(xs: [F64]) -> F64 {
   for x in xs { largest = max(largest, x.abs()) }
   largest
 }
+
+// Returns the least of `xs` and the greatest.
+internal fn range_of(xs: [F64]) -> (F64, F64) {
+  require not xs.is_empty()
+
+  var least = xs[0], greatest = xs[0]
+  for x in xs { (least, greatest) = (min(least, x), max(greatest, x)) }
+  (least, greatest)
+}

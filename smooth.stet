@@ -28,6 +28,7 @@ import ./profile { Profile }
 import ./refine { refine }
 import ./roots { roots_of }
 import ./ruler { Ruler }
+import ./seam { pin_breaks }
 import ./series { Series }
 
 pub type Answer<T: Owned> = answer.Answer<T>

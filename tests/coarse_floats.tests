@@ -1,0 +1,63 @@
+// Moves to intervals where a break lands between two floats, or whole pieces do.
+
+import math { pi }
+import smooth { Function, capture, constant }
+import ./helpers {
+  breaks_of, expect_close, expect_covered, expect_unresolved_between, spoiled_in_the_middle,
+}
+
+// A time in seconds. The floats here are 2.4e-7 apart.
+const epoch = 1.7e9
+
+// Returns x, and the three floats on each side of it.
+fn floats_around(x: F64) -> List<F64> {
+  List.filled_by(7, i => F64.from_ordered_bits(x.ordered_bits() + u64(i) - 3))
+}
+
+test "an ordinary move keeps every series, with each break at the nearest float" {
+  f = capture(0.0, 100.0, x => (x - 37.0).abs())
+  moved = f.moved_to(32.0, 212.0)
+  expect breaks_of(moved) == [98.6]
+  for i, piece in moved.pieces { expect piece.coefficients() == f.pieces[i].coefficients() }
+  expect moved.derivative().roots().value().is_empty()
+}
+
+test "the error covers a corner that's pinned, on both of its sides" {
+  (corner, slope) = (each(0.3, 0.7), each(-1.0, -0.2, 0.0))
+  f = capture(0.0, 1.0, x => max(x - corner, slope * (x - corner))).moved_to(epoch, epoch + 1.0)
+  expect f.pieces.size == 2 and f.roots().value().size == 1
+  for x in floats_around(epoch + corner) {
+    expect_covered(f, x, max(x - epoch - corner, slope * (x - epoch - corner)))
+  }
+
+  expect_close(f.moved_to(0.0, 1.0), x => max(x - corner, slope * (x - corner)), 2e-6)
+}
+
+test "a moved function is within its error of zero at a root that's rounded" {
+  f = capture(0.0, 1.0, x => (10.0 * x).cos()).moved_to(epoch, epoch + 1.0)
+  expect f.roots().value().size == 3
+  for i, root in f.roots().value() {
+    expect root.low - epoch <= (F64(i) + 0.5) * pi / 10.0 <= root.high - epoch
+    expect f.at(root.x).value().abs() <= f.error().value() < 1e-5
+  }
+}
+
+test "a near miss at a corner doesn't become a wide root" {
+  f = capture(0.0, 1.0, x => 1e-9 + max(x - 0.3, 0.0)).moved_to(epoch, epoch + 1.0)
+  expect f.roots().value().all(root => root.high - root.low < 3e-7)
+}
+
+test "a steep piece's error doesn't spill onto a gentle one" {
+  corner = each(0.3, 0.7)
+  f = capture(0.0, 1.0, x => x - 0.1 + 1e9 * max(x - corner, 0.0), breaks: [corner])
+  expect f.moved_to(epoch, epoch + 1.0).pieces[0].error < 1e-6
+}
+
+test "a mark is rounded outward" {
+  width = each(1.0, 2.0, 5.0)
+  f = spoiled_in_the_middle().moved_to(epoch, epoch + width)
+  [low, high] = breaks_of(f) else panic("there were three pieces")
+  expect width / 3.0 - 3e-7 < low - epoch <= width / 3.0
+  expect width / 1.5 <= high - epoch < width / 1.5 + 3e-7
+  expect_unresolved_between(f, low, high)
+}
