@@ -1,7 +1,7 @@
 // A cell is the stretch from one float to the next. When several moved pieces reach the same cell,
 // one piece has to stand for them all, and its error covers every value that they have there.
 
-import ./image { Image }
+import ./image { Image, are_resolved }
 import ./interval { Interval }
 import ./piece { Piece }
 import ./series { Series, largest_size }
@@ -13,7 +13,7 @@ internal fn blend(images: [Image], cell: Interval) -> Piece {
   error = distance(series, images, cell)
   is_in_doubt = images.any(image => image.source.is_in_doubt) or error > 2.0 * error_of(images)
   images[0].source.placed(cell, series, error)
-    .unresolved_unless(images.all(image => image.source.is_resolved))
+    .unresolved_unless(are_resolved(images))
     .in_doubt_if(is_in_doubt)
 }
 

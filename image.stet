@@ -38,12 +38,12 @@ internal fn Image.new(source: Piece, ruler: Ruler) -> Image {
 internal fn Image.has_room_for(self, spill: F64) -> Bool { @drift + spill <= @room }
 
 internal fn Image.start_at(edit self, x: F64, spill: F64) {
-  @reach = Interval { ..@reach, low: x }
+  @reach = Interval { low: x, high: max(@reach.high, x.nextafter(@ruler.to.high)) }
   @added_error = max(@added_error, @drift + spill)
 }
 
 internal fn Image.end_at(edit self, x: F64, spill: F64) {
-  @reach = Interval { ..@reach, high: x }
+  @reach = Interval { low: min(@reach.low, x.nextafter(@ruler.to.low)), high: x }
   @added_error = max(@added_error, @drift + spill)
 }
 
@@ -68,3 +68,5 @@ internal fn Image.piece_on(self, span: Interval) -> Piece {
   if (low, high) == (-1.0, 1.0) { return @source.placed(span, @source.series, error) }
   @source.placed(span, @source.series.restricted(low, high), error + 2.0 * @source.rounding())
 }
+
+internal fn are_resolved(images: [Image]) -> Bool { images.all(image => image.source.is_resolved) }

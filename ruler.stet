@@ -17,6 +17,8 @@ internal data Landing { below: F64, nearest: F64, above: F64 }
 
 fn right_on(x: F64) -> Landing { Landing { below: x, nearest: x, above: x } }
 
+internal fn Landing.gap(self) -> F64 { @above - @below }
+
 // Returns where an old place is in the new interval.
 internal fn Ruler.landing(self, old_x: F64) -> Landing {
   // An end has to be right even if it underflows.

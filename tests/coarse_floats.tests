@@ -61,3 +61,36 @@ test "a mark is rounded outward" {
   expect width / 1.5 <= high - epoch < width / 1.5 + 3e-7
   expect_unresolved_between(f, low, high)
 }
+
+test "an ordinary move keeps a jump sharp, even between steep sides" {
+  (place, steepness) = (each(0.0, 0.3), each(0.0, 1.0))
+  (low, high) = each((0.1, 0.7), (32.0, 212.0), (1000.1, 1000.7))
+  f = capture(-1.0, 2.0, x => (x - place).sign() * (0.001 + steepness * (x - place).abs().sqrt()))
+  moved = f.moved_to(low, high)
+  expect moved.roots().value().is_empty() and moved.error().value() < 1e-5
+}
+
+test "a jump that could be far out of place is covered, and stays so when it's moved back" {
+  place = each(0.3, 0.7)
+  f = capture(0.0, 1.0, x => (x - place).sign()).moved_to(1e15, 1e15 + 1.0)
+  for x in floats_around(1e15 + 0.5) { expect_covered(f, x, (x - 1e15 - place).sign()) }
+  expect f.pieces.map(piece => piece.error > 1e-14) == [false, true, false]
+  expect_close(f.moved_to(0.0, 1.0), x => (x - place).sign(), 2.1)
+}
+
+test "the stretch that covers a composition's jump is rounded outward" {
+  // Rounding leaves this an error of 1e-3.
+  blur = constant(0.0, 1.0, 1e12).shifted(-1e12)
+  f = capture(0.0, 1.0, x => (10.0 * x).cos()).plus(blur).map(y => y.sign())
+  moved = f.moved_to(epoch, epoch + 1.0)
+  doubts = f.pieces.filter(piece => piece.error >= 2.0)
+  expect not doubts.is_empty() and moved.pieces[0].error < 1e-6
+  for doubt in doubts {
+    for piece in moved.pieces {
+      if doubt.interval.low < piece.interval.high - epoch
+          and piece.interval.low - epoch < doubt.interval.high {
+        expect piece.error >= 2.0
+      }
+    }
+  }
+}
