@@ -61,6 +61,15 @@ internal fn Image.values_on(self, span: Interval) -> List<F64> {
   @shape.turning_values(@to_unit(span.low), @to_unit(span.high)) + [@at(span.low), @at(span.high)]
 }
 
+internal fn Image.mean_on(self, span: Interval) -> F64 {
+  @source.series.restricted(@to_unit(span.low), @to_unit(span.high)).mean()
+}
+
+// Returns how wide its part on `span` was before the move.
+internal fn Image.old_width_on(self, span: Interval) -> F64 {
+  (@to_unit(span.high) - @to_unit(span.low)) / 2.0 * @source.interval.width()
+}
+
 // Returns the new piece for a `span` that no other image reaches.
 internal fn Image.piece_on(self, span: Interval) -> Piece {
   (low, high) = (@to_unit(span.low), @to_unit(span.high))

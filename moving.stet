@@ -22,7 +22,12 @@ fn lay_out(images: [Image], whole: Interval) -> List<Piece> {
     while end < images.size and images[end].reach.low < span.high { end += 1 }
     under = images[first..end]
     first = if images[end - 1].reach.high > span.high { end - 1 } else { end }
-    pieces.push(if under is [only] { only.piece_on(span) } else { blend(under, span) })
+    if under is [only] {
+      pieces.push(only.piece_on(span))
+    } else {
+      beside = [pieces.last()?.at(span.low), images.get(first)?.at(span.high)].filter_map(y => y)
+      pieces.push(blend(under, span, beside))
+    }
   }
 
   pieces

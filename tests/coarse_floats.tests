@@ -94,3 +94,61 @@ test "the stretch that covers a composition's jump is rounded outward" {
     }
   }
 }
+
+test "a steep zero is still a root and the minimum, when its pieces are lost between floats" {
+  (start, end) = each((0.0, 1.0), (-1.0, 0.0), (-1.0, 1.0), (-1.0, 6.0))
+  f = capture(start, end, x => x.abs().sqrt())
+  moved = f.moved_to(32.0, 212.0)
+  zero = 32.0 - 180.0 * start / (end - start)
+  [root] = moved.roots().value() else panic("it has one root")
+  expect root.low <= zero <= root.high and root.high - root.low < 1e-12 and not root.changes_sign
+  expect moved.minimum().value().y == f.minimum().value().y
+  expect moved.minimum().value().x.is_near(zero, 1e-13)
+  expect moved.integral().value().is_near(f.integral().value() * 180.0 / (end - start), 1e-12)
+  expect moved.error().value() < 1e-7
+  expect moved.pieces.all(piece => piece.interval.width() < 1.0 or piece.error < 1e-11)
+}
+
+// Returns 2, with a bump that's 1e-30 wide at 0.
+fn with_a_sliver(bump: fn(F64) -> F64) -> Function {
+  capture(-1.0, 2.0, x => 2.0 + if 0.0 < x < 1e-30 { bump(x * 1e30) } else { 0.0 }, breaks: [
+    0.0, 1e-30,
+  ])
+}
+
+test "a peak between two floats is still the maximum, and makes no root" {
+  is_flat = each(true, false)
+  f = with_a_sliver(t => 9.0 * if is_flat { 1.0 } else { (pi * t).sin() })
+    .moved_to(1.0, each(2.0, 4.0))
+  expect f.maximum().value().y.is_near(11.0, 1e-13)
+  expect f.maximum().value().x.is_near(1.0 + f.interval.width() / 3.0, 1e-15)
+  expect f.roots().value().is_empty()
+  expect f.pieces[0].error < 1e-14
+}
+
+test "a peak and a dip between the same two floats are both kept, and so is their root" {
+  f = with_a_sliver(t => 9.0 * (2.0 * pi * t).sin()).moved_to(1.0, each(2.0, 4.0))
+  expect f.maximum().value().y.is_near(11.0, 1e-13) and f.minimum().value().y.is_near(-7.0, 1e-13)
+  expect f.roots().value().size == 1
+}
+
+test "a covered jump that stays clear of zero makes no root" {
+  (before, after) = each((1.0, 5.0), (5.0, 1.0), (-1.0, -5.0))
+  f = capture(0.0, 1.0, x => if x < 0.3 { before } else { after }).moved_to(epoch, epoch + 1.0)
+  expect f.error().value() >= 4.0 and f.roots().value().is_empty()
+}
+
+test "a staircase with more steps than floats keeps its ends, and no series gets longer" {
+  f = capture(0.0, 50.0, x => x.floor(), breaks: List.filled_by(50, i => F64(i)))
+    .moved_to(1e15, 1e15 + 1.0)
+  expect f.minimum().value().y == 0.0 and f.maximum().value().y == 49.0
+  expect f.pieces.all(piece => piece.coefficients().size == 1)
+}
+
+test "a pole that's lost between floats keeps its guessed area, and makes no root" {
+  f = capture(0.0, 1.0, x => 1.0 / x.sqrt()).moved_to(1.0, 2.0)
+  expect not f.is_resolved() and f.integral().guess().is_near(2.0, 1e-7)
+  power = each(1, 2, 4)
+  expect capture(0.0, 1.0, x => 1.0 / x.powi(power)).moved_to(32.0, 212.0).roots()
+    == :unresolved([])
+}
