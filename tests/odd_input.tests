@@ -34,6 +34,12 @@ fn try_everything(f: Function) {
     expect f.interval.has(point.x) and point.y.is_finite()
   }
 
+  for (low, high) in [(0.1, 0.7), (1e15, 1e15 + 1.0), (0.0, 2e-323), (-8e307, 9e307)] {
+    moved = f.moved_to(low, high)
+    expect load(moved.save()).pieces == moved.pieces
+    expect f.is_resolved() or not moved.is_resolved()
+  }
+
   x = identity(f.interval.low, f.interval.high)
   expect_finite(() => f.plus(x))
   expect_finite(() => f.times(f))
@@ -146,4 +152,47 @@ test "any capture can be carried on, or is refused as a fresh one is" (
 
   expect calls <= 4 + budgets.1 and calls <= 3 + further.sample_count() - f.sample_count()
   try_everything(further)
+}
+
+test "any capture can be moved to any ends that a capture accepts" (
+  from: (F64, Width),
+  to: (F64, Width),
+  size: F64,
+  shape: Shape,
+  budget: Calls,
+) {
+  set_time_limit(120s)
+  (start, end) = (from.0, high_end(from.0, from.1))
+  f = capture(start, end, x => size * shape.at((x - start) / (end - start)), budget) catch _ {
+    capture(0.0, 1.0, x => shape.at(x), 1200)
+  }
+
+  (low, high) = (to.0, high_end(to.0, to.1))
+  _ = capture(low, high, _ => 1.0) catch expected {
+    _ = f.moved_to(low, high) catch problem {
+      expect "{problem}" == "{expected}"
+      return
+    }
+
+    panic("the move wasn't refused")
+  }
+
+  moved = f.moved_to(low, high)
+  expect moved.interval.low.bits() == low.bits() and moved.interval.high.bits() == high.bits()
+  if size.abs() < 1e300 { expect moved.is_resolved() == f.is_resolved() }
+  try_everything(moved)
+}
+
+test "a piece that's too narrow to measure keeps its peak in a move" {
+  side = each(-1.0, 1.0)
+  (far, edge) = (side * 1e300, side * 1e-300)
+  f = capture(min(far, 0.0), max(far, 0.0), x => if x.abs() < 1e-300 { 5.0 } else { 1.0 }, breaks: [
+    edge,
+  ])
+  expect f.moved_to(1.0, 2.0).maximum().value().y == 5.0
+}
+
+test "a move leaves a blank where an error would overflow" {
+  f = capture(0.0, 1.0, x => (x - 0.3).sign() * 1e308, breaks: [0.3]).moved_to(1e15, 1e15 + 1.0)
+  expect f.pieces.map(piece => piece.is_resolved) == [true, false, true]
 }
