@@ -7,12 +7,12 @@ import ./ruler { Ruler }
 
 internal type Image {
   internal readonly source: read Piece,
-  internal readonly ruler: Ruler,
   // Where the piece lands. Each end is rounded outward, unless it has been pinned.
   internal readonly reach: Interval,
   // The most that a value changes if the ends are pinned, and its x is rounded.
   internal readonly drift: F64,
   shape: Profile,
+  ruler: Ruler,
   // How much the error can grow without giving the piece its first root.
   room: F64,
   added_error: F64,

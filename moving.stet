@@ -9,7 +9,7 @@ pub fn Function.moved_to(self, low: F64, high: F64) -> Function fails Problem {
   if whole == @interval { return Function { interval: whole, pieces: @pieces } }
   ruler = Ruler { from: @interval, to: whole }
   var images = @pieces.map(source => Image(source, ruler))
-  pin_breaks(edit images, whole)
+  pin_breaks(edit images, ruler)
   Function { interval: whole, pieces: lay_out(images, whole) }
 }
 

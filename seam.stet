@@ -4,7 +4,7 @@
 import ./image { Image, are_resolved }
 import ./interval { Interval }
 import ./jump { is_wide, jump_between }
-import ./ruler { Landing }
+import ./ruler { Landing, Ruler }
 
 // Pinning would distort a piece that's fewer floats wide than this.
 const fewest_floats = 1024.0
@@ -12,18 +12,27 @@ const fewest_floats = 1024.0
 // A piece doesn't take on an error from its neighbor that's over this many times its own.
 const spill_ratio = 10.0
 
-internal fn pin_breaks(edit images: [Image], whole: Interval) {
-  // This is the last float that a jump was pinned to, or that a break landed right on.
-  var taken = whole.low
-  for i in 1..images.size {
-    landing = images[i].ruler.landing(images[i].source.interval.low)
-    if landing.below == landing.above {
-      taken = landing.nearest
-    } else if jump_between(images[i - 1].source, images[i].source) is none {
-      pin_join(edit images[i - 1], edit images[i], landing)
-    } else if taken < landing.nearest < whole.high and not is_wide(landing.gap(), whole) {
-      pin_jump(edit images[..i], edit images[i..], landing)
-      taken = landing.nearest
+// The break at the low end of image number `at`.
+data Seam { at: Size, landing: Landing }
+
+internal fn pin_breaks(edit images: [Image], ruler: Ruler) {
+  var jumps = List<Seam>()
+  for at in 1..images.size {
+    landing = ruler.landing(images[at].source.interval.low)
+    if jump_between(images[at - 1].source, images[at].source) is not none {
+      jumps.push(Seam { at, landing })
+    } else if landing.gap() > 0.0 {
+      pin_join(edit images[at - 1], edit images[at], landing)
+    }
+  }
+
+  edges = [ruler.to.low] + jumps.map(jump => jump.landing.nearest) + [ruler.to.high]
+  for i, jump in jumps {
+    // Pinning the sides of a narrow pulse would change its area, with no error to show for it.
+    clearance = min(edges[i + 1] - edges[i], edges[i + 2] - edges[i + 1])
+    gap = jump.landing.gap()
+    if 0.0 < fewest_floats * gap <= clearance and not is_wide(gap, ruler.to) {
+      pin_jump(edit images[..jump.at], edit images[jump.at..], jump.landing)
     }
   }
 }

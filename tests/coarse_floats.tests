@@ -152,3 +152,9 @@ test "a pole that's lost between floats keeps its guessed area, and makes no roo
   expect capture(0.0, 1.0, x => 1.0 / x.powi(power)).moved_to(32.0, 212.0).roots()
     == :unresolved([])
 }
+
+test "the error covers a pulse whose sides are nearest to different floats" {
+  pulse = capture(-1.0, 1.0, x => if x.abs() < 1e-20 { 5e19 } else { 0.0 }, breaks: [-1e-20, 1e-20])
+  areas = pulse.moved_to(1.0, 1.7).antiderivative()
+  expect areas.at(1.7).value().is_near(0.35, areas.error().value())
+}
