@@ -10,6 +10,8 @@ import ./series { Series, largest_size, range_of }
 // The pieces on each side of the cell have the values that are `beside` it.
 internal fn blend(images: [Image], cell: Interval, beside: [F64]) -> Piece {
   require not images.is_empty()
+  claim result.interval == cell
+  claim result.is_resolved == are_resolved(images) or result.is_blank()
 
   series = Series {
     coefficients: if are_resolved(images) {

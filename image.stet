@@ -19,6 +19,8 @@ internal type Image {
 }
 
 internal fn Image.new(source: Piece, ruler: Ruler) -> Image {
+  claim identical(result.source, source)
+
   (low, high) = (ruler.landing(source.interval.low), ruler.landing(source.interval.high))
 
   // Even a piece that's narrow enough to underflow has to reach somewhere.
@@ -72,6 +74,9 @@ internal fn Image.old_width_on(self, span: Interval) -> F64 {
 
 // Returns the new piece for a `span` that no other image reaches.
 internal fn Image.piece_on(self, span: Interval) -> Piece {
+  claim result.interval == span
+  claim result.is_resolved == @source.is_resolved or result.is_blank()
+
   (low, high) = (@to_unit(span.low), @to_unit(span.high))
   error = @source.error + @added_error
   if (low, high) == (-1.0, 1.0) { return @source.placed(span, @source.series, error) }

@@ -16,6 +16,8 @@ const spill_ratio = 10.0
 data Seam { at: Size, landing: Landing }
 
 internal fn pin_breaks(edit images: [Image], ruler: Ruler) {
+  claim have_the_same_sources(images, old images)
+
   var jumps = List<Seam>()
   for at in 1..images.size {
     landing = ruler.landing(images[at].source.interval.low)
@@ -40,6 +42,8 @@ internal fn pin_breaks(edit images: [Image], ruler: Ruler) {
 // Keeps a jump sharp, as a composition does. Any pieces that share its cell stay on their own side
 // of it, but a mark is never pushed out of its place.
 fn pin_jump(edit before: [Image], edit after: [Image], landing: Landing) {
+  claim have_the_same_sources(before, old before) and have_the_same_sources(after, old after)
+
   first = before.partition_point(image => image.reach.high <= landing.below)
   end = after.partition_point(image => image.reach.low < landing.above)
   if are_resolved(before[first..]) and are_resolved(after[..end]) {
@@ -80,4 +84,9 @@ fn needs_the_cell(image: Image, other: Image, cell: F64) -> Bool {
 fn spill(image: Image, cell: F64) -> F64 {
   if not image.source.is_resolved { return 0.0 }
   image.drift + image.source.error_over(cell / image.reach.width())
+}
+
+spec fn have_the_same_sources(images: [Image], others: [Image]) -> Bool {
+  images.size == others.size
+    and every i, image in images { identical(image.source, others[i].source) }
 }

@@ -15,7 +15,7 @@ import ./checkpoint { Checkpoint, most_checkpoints }
 import ./draft { Draft, starting_cost }
 import ./envelope
 import ./formula { Reading, find_jumps, least_jump_share }
-import ./image { Image }
+import ./image { Image, are_resolved }
 import ./interval { covers, in_order, overlay, reaches }
 import ./jump { are_cut_from, cover, doubts_about, is_wide, jump_between, jumps_in }
 import ./memory { Memory }
