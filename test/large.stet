@@ -19,6 +19,11 @@ fn main() {
   check("the round trip", f.antiderivative().derivative().minus(f).at(0.3).value(), 0.0, 1e-9)
   check("the mapped square", f.map(y => y * y, budget: 20_000_000).integral().value(), 0.5, 1e-10)
 
+  moved = f.moved_to(0.1, 0.7)
+  check("the number of moved pieces", F64(moved.pieces.size), F64(f.pieces.size), 0.0)
+  check("the number of moved roots", F64(moved.roots().value().size), F64(2 * waves), 0.0)
+  check("the minimum on eight floats", f.moved_to(1e15, 1e15 + 1.0).minimum().value().y, -1.0, 1e-8)
+
   ramp = smooth.identity(0.0, 1.0).shifted(1.0)
   check("the quotient", f.divided_by(ramp).at(1.0).value(), 0.5, 1e-9)
   check("the composition", f.after(ramp.scaled(0.5), budget: 5_000_000).at(0.0).value(), 1.0, 1e-9)
