@@ -1,5 +1,8 @@
 # Notes
 
+## Open questions about the spec
+- When a move makes a resolved peak narrower than a float, should it keep its height or its area? It can't keep both. Here it keeps its height, by rule 7, and stays resolved with an error as large as the peak. So 1 / √(x + 1e-40) on [0, 1] has an integral of 2, but on [32, 33] it has 7e5, with an error of 1e20.
+
 ## Rules that must always hold
 1. Capturing never calls my function more often than my budget allows, or outside my interval.
 2. Nothing that I do with a captured function calls the original again, except carrying it on.
@@ -49,3 +52,8 @@
 - A text's checksum is looked at before its version, so a version that was changed by hand is `damaged`.
 - Moving is only refused for ends that a capture would refuse. A function that's moved to its own ends keeps exactly its pieces.
 - A moved function's error includes what rounding to the new floats can do. A piece that's too narrow for them still leaves its mark, its roots and its extremes.
+- A moved break goes to the nearest float. It's rounded outward instead from a piece that's unresolved, covers a jump, or is far less certain than its neighbor.
+- A break that lands between two floats gets a piece of its own if a piece beside it is under about 1,000 floats wide, or would otherwise gain a root. A jump goes by README.md's rule instead.
+- Unresolved pieces that land between two floats guess their mean.
+- Constant pieces that land between two floats become a line if they hold both a peak and a dip. Rule 7 comes before "no series gets longer".
+- Moving never fails with `overflow`. A piece whose values and error become too large for an F64 is unresolved, and guesses 0.

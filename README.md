@@ -26,6 +26,7 @@ demo/main.stet is a longer example. Build it with `stet build demo/main.stet -o 
 | `f.scaled(c)`, `f.shifted(c)` | c × f, and f + c |
 | `f.map(y => y.exp())`, `g.after(f)` | A formula of f, and g(f(x)) |
 | `f.derivative()`, `f.antiderivative()`, `f.restricted(low, high)` | Another `Function` |
+| `f.moved_to(low, high)` | The same curve, slid and stretched evenly to fit another interval |
 | `f.at(x)`, `f.integral()`, `f.error()` | An `Answer` with a number. The error is an estimate of the largest distance from the true function. |
 | `f.maximum()`, `f.minimum()` | An `Answer` with a point's `x` and `y` |
 | `f.roots()` | An `Answer` with a list. Each root has its `x`, the range from `low` to `high` in which f is within its error of zero, and `changes_sign`. |
@@ -42,6 +43,28 @@ A piece whose coefficients fail to die away is *unresolved*. That happens at a p
 A pole is unresolved even where its values overflow, as those of 1 / x¹² do near 0. Up to a millionth of the interval on each side is then given up. A stretch of infinite or NaN values is taken for such a pole if it's under a millionth of the interval wide, and the function grows toward it at least as fast as 1 / x does. One that's over two millionths wide fails with `not_finite`, and so does a narrower one that the function doesn't grow toward.
 
 If your function is only good to a few digits, say so with a `tolerance` such as 1e-6. Otherwise the budget is spent on its noise. A loose tolerance also saves calls. The error estimate then allows for a corner between two samples, and can be some 50 times the tolerance.
+
+## Moving to another interval
+```stet
+import local/smooth
+
+fn main() {
+  celsius = smooth.capture(0.0, 100.0, t => (t - 37.0).abs())
+  fahrenheit = celsius.moved_to(32.0, 212.0)
+
+  Console.print(fahrenheit.roots().value()[0].x.to_fixed(1))            // 98.6
+  Console.print(fahrenheit.at(212.0).value().to_fixed(1))               // 63.0
+  Console.print(fahrenheit.derivative().at(200.0).value().to_fixed(4))  // 0.5556
+}
+```
+At any share of the way along the new interval, the result has the value that the old function has at that share of its own. Any function can be moved, without a call of the original. The result is never a capture, so it can't be carried on. Ends that `capture` would refuse fail with `bad_interval`, so a move can't mirror a curve.
+
+Usually each piece keeps its coefficients and its mark, and its error grows by what rounding x can do. But **the new interval's floats may be too far apart** for a piece. √x on [0, 1] has pieces under 1e-20 wide, and the floats near 32 are 7e-15 apart.
+- Pieces that land between two floats become one piece, a float wide. It's unresolved if any of them is, and its error covers all their values. So √x on [32, 212] has an `error()` of 6e-9, though its other pieces are far closer. Moving back doesn't bring the detail back.
+- That piece keeps their roots, and a resolved one keeps their peak or dip. It's a constant, or a line if it has to keep both. Its error may make a dip count as a root, and its derivative says nothing about theirs.
+- A peak that's kept is now a whole float wide, so **the integral can be off by its height times that width.** `error()` shows that, and so does the antiderivative's.
+- A jump stays sharp, and may be half a float out of place. But if a float is a billionth of the interval or more, or the jump is within about 1,000 floats of another or of an end, it gets such a piece too, and may count as a root.
+- Whatever the old floats left uncertain, such as the place of a jump, is stretched with the curve.
 
 ## Saving and carrying on
 A capture remembers its breaks, its tolerance and every sample, also through saving. Each run of this program makes at most 400 calls, and the third one finishes the job.
@@ -120,6 +143,10 @@ The budgets hold even if a call fails. The rest holds of every call that succeed
 - `carried_on` refuses a budget under 4, or a function with no memory, without a call. It only takes new samples once its check has passed, which has at most three places.
 - Apart from that check, it only calls your function at a place that it has just looked up among its samples, and not found. That lookup finds every sample that it has been given. That it's given them all is only tested.
 
+**Moving**
+- `moved_to` is refused just when the ends have no finite, positive width, and then with `bad_interval`. The result has exactly the ends that you gave, and no memory. On the same interval, it has exactly the same pieces.
+- An unresolved function stays unresolved. A resolved one stays resolved, apart from any blank pieces. That those only come of overflow, and that each mark lands in the right place, are only tested.
+
 **Marks**
 - A sum, difference, product, quotient, `map`, derivative or restriction is unresolved wherever an operand is, and `g.after(f)` is unresolved wherever f is. An antiderivative is unresolved from the first unresolved piece onward.
 - `g.after(f)` cuts f into parts, and takes each part's values from one piece of g. It's unresolved over a part if that piece is, or if any piece of g between f's values at the part's two ends is. That f doesn't stray into another piece in the middle of a part is only tested.
@@ -136,6 +163,7 @@ The budgets hold even if a call fails. The rest holds of every call that succeed
 
 ## What's checked in other ways
 - Later operations can't call the original, since a `Function` holds only numbers. `carried_on` has to be given it again.
+- Moving leaves the old function as it was, since the compiler only lets it read that function.
 - That your function isn't called outside the interval is checked on every call.
 - The allowance for a corner or a cusp between two samples is worked out in worst_case.stet, and `stet prove` fails if it's under 1.1 times the worst case. That covers a lone corner or cube root's cusp, with any steepness on each side, on the two coarsest grids. It's a calculation in floats, at 100 places in each cell for a corner and 16 for a cusp, and not a proof for every place.
 
@@ -149,6 +177,7 @@ The budgets hold even if a call fails. The rest holds of every call that succeed
 - That a damaged text is refused, and that no text causes a crash.
 - That a capture remembers every sample, that nothing else remembers any, and that `ran_out_of_budget()` is right.
 - That small budgets add up to a fresh capture's pieces, that a spike is kept, and that running out never makes carrying on fail.
+- That a moved function has the old one's values, roots and extremes, that its error covers the move, and that no series gets longer.
 - Where the check looks, and its limit.
 - The finding of corners, and the allowance for one on finer grids, at other places, for gentler cusps, or on top of another function.
 - All other accuracy: values, error estimates, derivatives, integrals, roots and extremes. They're compared with closed forms, and with generated formulas that are worked out in plain floats. Corners and steep zeros are also drawn at random places and tolerances.
