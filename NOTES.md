@@ -50,8 +50,6 @@
 - Now and then a fresh capture's error is a little too small at a cusp, or in noise. If a remembered sample shows that, it counts as a spike, so the pieces differ from a fresh capture's. Rule 10 comes first.
 - Anything but a capture says that it didn't run out of budget, and is refused with `not_a_capture` whatever the budget.
 - A text's checksum is looked at before its version, so a version that was changed by hand is `damaged`.
-- Moving is only refused for ends that a capture would refuse. A function that's moved to its own ends keeps exactly its pieces.
-- A moved function's error includes what rounding to the new floats can do. A piece that's too narrow for them still leaves its mark, its roots and its extremes.
 - A moved break goes to the nearest float. It's rounded outward instead from a piece that's unresolved, covers a jump, or is far less certain than its neighbor.
 - A break that lands between two floats gets a piece of its own if a piece beside it is under about 1,000 floats wide, or would otherwise gain a root. A jump goes by README.md's rule instead.
 - Unresolved pieces that land between two floats guess their mean.
