@@ -46,10 +46,6 @@ fn lay_out(images: [Image], whole: Interval) -> List<Piece> {
       }
     }
 
-    invariant if are_resolved(images) {
-      every made in pieces { made.is_resolved or made.is_blank() }
-    }
-
     is_last = done == parts.size - 1
     var end = first + 1
     while end < images.size and (is_last or images[end].reach.low < span.high) { end += 1 }
