@@ -46,6 +46,18 @@ fn Curve.is_at_a_sharp_jump(self, f: Function, x: F64, gap: F64) -> Bool {
   })
 }
 
+// Returns the values that a moved piece's error has to cover, given the capture `f`.
+fn Curve.expected_at(self, f: Function, x: F64, gap: F64) -> List<F64> {
+  if @is_at_a_sharp_jump(f, x, gap) { return [] }
+  (truth, captured) = (@at(x), f.at(x).guess())
+
+  // The capture itself may have put a break a few floats out.
+  if not captured.is_near(truth, piece_at(f, x).error) { return [captured] }
+
+  // At a pinned break, the piece that takes over may be nearer to the truth than the old one.
+  if breaks_of(f).any(place => 0.0 < (x - place).abs() < gap) { [truth] } else { [truth, captured] }
+}
+
 fn start_for(distance: u16) -> F64 {
   (1.0).ldexp((53.0 * scattered(distance)).to_int_clamped(0, 52))
 }
@@ -63,14 +75,7 @@ test "a moved function has the old one's values, marks and area" (curve: Curve, 
   for x in beside_breaks + List.filled_by(101, i => start + F64(i) / 100.0) {
     old_x = curve.low() + (x - start)
     if not f.at(old_x).is_resolved() { expect not moved.at(x).is_resolved() }
-
-    if curve.is_at_a_sharp_jump(f, old_x, gap) { continue }
-    expect_covered(moved, x, f.at(old_x).guess())
-
-    // The capture itself may have put a break a few floats out.
-    if f.at(old_x).guess().is_near(curve.at(old_x), piece_at(f, old_x).error) {
-      expect_covered(moved, x, curve.at(old_x))
-    }
+    for y in curve.expected_at(f, old_x, gap) { expect_covered(moved, x, y) }
   }
 
   if not f.is_resolved() { return }
@@ -115,9 +120,7 @@ test "moving back shows that the error holds between the floats too" (curve: Cur
     for share in [1e-7, 0.01, 0.3, 0.5, 0.99, 1.0 - 1e-7] {
       x = piece.interval.low + share * piece.interval.width()
       if not f.at(x).is_resolved() { expect not back.at(x).is_resolved() }
-      if not curve.is_at_a_sharp_jump(f, x, start * F64.epsilon()) {
-        expect_covered(back, x, f.at(x).guess())
-      }
+      for y in curve.expected_at(f, x, start * F64.epsilon()) { expect_covered(back, x, y) }
     }
   }
 }
