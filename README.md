@@ -127,7 +127,7 @@ A text that's been cut short or changed is refused with `damaged`. Windows line 
 - Where a function fades below its error, as a bell curve's tail does, that whole stretch is one wide root whose `changes_sign` is false.
 
 ## What's proved
-The budgets hold even if a call fails. The rest holds of every call that succeeds. The prover checks `capture`, `carried_on` and `map` for the functions that this package passes to them, and not for each function that you could.
+The budgets hold even if a call fails. A rule about a result holds whenever the call gives one. No proof says that a captured function's values, errors or roots are right. The prover checks `capture`, `carried_on` and `map` for the functions that this package passes to them, and not for each function that you could.
 
 **Budgets**
 - `capture` and `carried_on` call your function no more often than their budgets allow, and `map` does the same for your formula. That's two claims: the samples are within the budget, and your function is never called outside a sample, or more than once in one (four times for a formula). proved.stet has the second. Both take it that your function doesn't itself capture or compose.
@@ -136,18 +136,19 @@ The budgets hold even if a call fails. The rest holds of every call that succeed
 **Pieces**
 - The pieces of every function, even one that's loaded from a forged text, cover its interval from end to end, with no gap or overlap.
 - A sampled piece is resolved only if the last quarter of its coefficients is negligible, at your tolerance or by NOTES.md's rules for noise and rounding. The proof stops at the arithmetic that gives the coefficients, the rounding and the function's size.
-- Sampling only leaves a piece unresolved if it had to give up somewhere: fewer than 262 samples were left, or a piece was too narrow, lost in rounding or at a pole that overflows. The tests for those last three aren't proved.
+- Sampling only leaves a piece unresolved if it had to give up, there or elsewhere. It gives up when fewer than 262 samples are left, or when it judges a piece to be too narrow, lost in rounding or at a pole that overflows. That it judges rightly is only tested.
 
 **Saving and carrying on**
 - If the JSON that `save` writes is read back, it gives exactly the same function, with its marks and its memory. That it's accepted, and the lines around it, are only tested.
-- `carried_on` refuses a budget under 4, or a function with no memory, without a call. It only takes new samples once its check has passed, which has at most three places.
+- `carried_on` refuses a budget under 4, or a function with no memory, without a call. It only takes new samples once its check has passed, and that check makes at most three calls. That the check notices a changed function is only tested.
 - Apart from that check, it only calls your function at a place that it has just looked up among its samples, and not found. That lookup finds every sample that it has been given. That it's given them all is only tested.
 
 **Moving**
 - `moved_to` is refused just when the ends have no finite, positive width, and then with `bad_interval`. The result has exactly the ends that you gave, and no memory. On the same interval, it has exactly the same pieces.
-- An unresolved function stays unresolved. A resolved one stays resolved, apart from any blank pieces. That those only come of overflow, and that each mark lands in the right place, are only tested.
+- An unresolved function stays unresolved. That the unresolved parts land in the right places is only tested.
+- A resolved function stays resolved, apart from any piece that's given up, with the largest F64 as its error. That only a piece which overflows is given up is only tested.
 
-**Marks**
+**Marks** (a piece's mark says that it's unresolved)
 - A sum, difference, product, quotient, `map`, derivative or restriction is unresolved wherever an operand is, and `g.after(f)` is unresolved wherever f is. An antiderivative is unresolved from the first unresolved piece onward.
 - `g.after(f)` cuts f into parts, and takes each part's values from one piece of g. It's unresolved over a part if that piece is, or if any piece of g between f's values at the part's two ends is. That f doesn't stray into another piece in the middle of a part is only tested.
 - A sum, difference or product is unresolved only over an operand's unresolved piece. `map` has no marks but f's and those that sampling gave, and a quotient has no marks but the dividend's and those of the divisor's `map` to 1 / y. `g.after(f)` adds no mark to those that sampling gave, if f and g are resolved.
@@ -155,7 +156,7 @@ The budgets hold even if a call fails. The rest holds of every call that succeed
 - A value inside an unresolved piece is unresolved. The integral, roots, extremes and error are unresolved exactly when some piece is, and `value()` fails exactly when its answer is unresolved.
 
 **Values**
-- `at` gives the number from the series of the piece that x belongs to. It fails only outside the interval, or on overflow.
+- `at` takes its number from the piece that x belongs to. Outside the interval it's refused, and inside it can only fail with `overflow`. That it sums the series rightly, and that an ordinary value doesn't overflow, are only tested.
 - `constant` accepts any finite value and interval, and is exactly that value everywhere.
 - `identity` is within 1e-14 of x, relative to the interval's larger end. That's for an interval between -1e6 and 1e6 that's at least 1e-6 wide.
 - `restricted` keeps whole pieces unchanged. A piece that it cuts has at least that piece's error, and if it's resolved, is made from that piece's series. How close it is to the uncut piece is only tested.
@@ -168,7 +169,8 @@ The budgets hold even if a call fails. The rest holds of every call that succeed
 - The allowance for a corner or a cusp between two samples is worked out in worst_case.stet, and `stet prove` fails if it's under 1.1 times the worst case. That covers a lone corner or cube root's cusp, with any steepness on each side, on the two coarsest grids. It's a calculation in floats, at 100 places in each cell for a corner and 16 for a cusp, and not a proof for every place.
 
 ## What's only tested
-- That good input succeeds, apart from `constant` and `at`, and that a smooth function's coefficients are found to have died away.
+- That good input succeeds, which is only proved for `constant` and `moved_to`.
+- That a smooth function's coefficients are found to have died away.
 - That the function's size, which the tolerance is relative to, isn't inflated by a pole.
 - That a composition looks at its turns, or is unresolved if its budget can't pay for them, and that it carries the inner function's error over.
 - That a composition finds its jumps, and that its error covers them.
