@@ -1,6 +1,11 @@
 // What any sample has seen is kept, whichever step took it.
 
 import smooth { Function, capture, constant, identity }
+import ./helpers { piece_at, scattered }
+
+type Shape = hump | corner | jump | steep_end | front | bad_point
+type Way = captured | mapped
+type Digits = Int where 6 <= it <= 14
 
 fn dipped(x: F64) -> F64 {
   1.0 / (1.0 + 100.0 * (x - 0.5).powi(2)) - 2.0 * (-((x - 0.491) / 0.0005).powi(2)).exp()
@@ -44,4 +49,82 @@ test "keeping every sample costs an ordinary capture no calls" {
   expect calls_for(-1.0, 1.0, x => x.exp()) <= 35
   expect calls_for(0.0, 10.0, x => x.sin().abs()) <= 1092
   expect calls_for(0.0, 1.0, x => x.sqrt()) <= 3483
+}
+
+// Each is for x from 0 to 1, and most have their feature at c.
+fn Shape.at(self, x: F64, c: F64) -> F64 {
+  match self {
+    :hump => 1.0 / (1.0 + 100.0 * (x - c) * (x - c))
+    :corner => (x - c).abs()
+    :jump => x.exp() + if x < c { 0.0 } else { 1.0 }
+    :steep_end => x.pow(1.0 + c)
+    :front => (100.0 * (x - c)).tanh()
+    :bad_point => (x - 0.5).sin() / (x - 0.5)
+  }
+}
+
+// A function, and the places where it was sampled.
+data Watched { f: Function, places: List<F64> }
+
+fn Way.watch(self, original: fn(F64) -> F64, budget: Size, digits: Digits) -> Watched {
+  var places = List<F64>()
+  tolerance = (0.1).powi(digits)
+  f = match self {
+    :captured => capture(0.0, 1.0, x => noted(x, edit places, original), budget, tolerance)
+
+    // A formula's other calls are within rounding of a sample.
+    :mapped => identity(0.0, 1.0).map(x => noted(x, edit places, original), 4 * budget, tolerance)
+  }
+
+  Watched { f, places: places.filter(x => f.interval.has(x)) }
+}
+
+fn noted(x: F64, edit places: List<F64>, original: fn(F64) -> F64) -> F64 {
+  places.push(x)
+  original(x)
+}
+
+// NOTES.md excuses a sample that isn't finite, is a few floats from a split, or is off by rounding.
+fn Watched.expect_no_miss(self, original: fn(F64) -> F64) {
+  for x in @places {
+    (piece, y) = (piece_at(@f, x), original(x))
+    is_inside = piece.interval.low + 2e-15 < x < piece.interval.high - 2e-15
+    if piece.is_resolved and y.is_finite() and is_inside {
+      expect @f.at(x).value().is_near(y, piece.error + 1e-12 * max(y.abs(), 1.0))
+    }
+  }
+}
+
+fn bump(x: F64, place: F64, width: F64) -> F64 { (-((x - place) / width).powi(2)).exp() }
+
+test "a resolved piece misses no sample, whichever one has a spike on it" (
+  shape: Shape,
+  way: Way,
+  digits: Digits,
+  seed: u16,
+) {
+  set_time_limit(120s)
+  draws = List.filled_by(5, i => scattered(5 * u32(seed) + u32(i)))
+  (c, width, height) = (0.1 + 0.8 * draws[0], 1e-3 * (1e-4).pow(draws[1]), 4.0 * draws[2] - 2.0)
+  places = way.watch(x => shape.at(x, c), 10_000, digits).places
+  spike = places[(F64(places.size) * draws[3]).to_int_clamped(0, places.size - 1)]
+  budget = (200.0 * (50.0).pow(draws[4])).to_int_clamped()
+  way
+    .watch(x => shape.at(x, c) + height * bump(x, spike, width), budget, digits)
+    .expect_no_miss(x => shape.at(x, c) + height * bump(x, spike, width))
+}
+
+// It overflows just right of 0.
+fn pole_with_a_spike(x: F64, spike: F64) -> F64 { (1.0 + bump(x, spike, 1e-11)) / x.powi(6) }
+
+test "a piece that's already settled doesn't miss a sample that's taken around a pole" {
+  spike = each(1e-6, 2e-6)
+  ample = Way.captured.watch(x => pole_with_a_spike(x, spike), 100_000, 14)
+  ample.expect_no_miss(x => pole_with_a_spike(x, spike))
+  expect ample.f.at(spike).is_resolved()
+
+  // These budgets end soon after that sample.
+  calls = ample.places.find(spike) else panic("it wasn't sampled")
+  short = Way.captured.watch(x => pole_with_a_spike(x, spike), calls + each(25, 60, 300), 14)
+  expect not short.f.at(spike).is_resolved() and short.f.ran_out_of_budget()
 }
