@@ -16,6 +16,7 @@
 10. A capture that's been carried on is as close to the truth as its error says, and is resolved only where its coefficients die away.
 11. Moving never calls my original function, and leaves the old function as it was.
 12. A moved function's interval has exactly the ends that I gave.
+13. A resolved piece never misses a sample that was taken on it by more than its error and rounding, apart from those that aren't spikes (see below).
 
 ## Other rules
 - Marks are local. A sum is unresolved only over an unresolved piece, and an antiderivative from that piece onward.
@@ -46,8 +47,8 @@
 - `sample_count()` counts places, so one that a capture called twice counts once. Carrying on uses the first value from there, and doesn't remember the values of its check.
 - A capture that's been carried on has the tolerance that it was last given.
 - Where carrying on runs out of budget at a bad point, or before a starting piece has its 19 samples, it guesses from a coarser grid. If it remembers none that's finite, it guesses 0.
-- A remembered sample has seen a spike if a piece that would be resolved misses it by more than its error. The piece then has to agree with it, or cover it with its error. A NaN or an infinity isn't a spike, and nor is a sample within a few floats of a split that the capture chose, or one that only rounding puts up to 4 times the error off.
-- Now and then a fresh capture's error is a little too small at a cusp, or in noise. If a remembered sample shows that, it counts as a spike, so the pieces differ from a fresh capture's. Rule 10 comes first.
+- In a capture, a composition or a quotient, a sample has seen a spike if a piece that would be resolved misses it by more than its error. The piece then has to agree with it, or cover it with its error. A NaN or an infinity isn't a spike, and nor is a sample within a few floats of a split that the capture chose, or one that only rounding puts up to 4 times the error off. Where f is within its error of a jump of `map`'s formula, rounding decides the side, so the piece may agree with either.
+- Now and then a fresh capture's error is a little too small at a cusp, or in noise. If a sample that only an earlier capture took shows that, it counts as a spike, so the pieces differ from a fresh capture's. Rule 10 comes first.
 - Anything but a capture says that it didn't run out of budget, and is refused with `not_a_capture` whatever the budget.
 - A text's checksum is looked at before its version, so a version that was changed by hand is `damaged`.
 - A moved break goes to the nearest float. It's rounded outward instead from a piece that's unresolved, covers a jump, or is far less certain than its neighbor.

@@ -114,7 +114,7 @@ A capture's JSON also has a `capture`, with its `breaks`, `tolerance`, `ran_out_
 A text that's been cut short or changed is refused with `damaged`. Windows line ends and white space at the end do no harm. The checksum is against accidents: someone who works it out again can change the numbers and the marks.
 
 ## What samples can't tell you
-- A spike that's so narrow that no sample lands on it is missed. If you know where it is, put a break there.
+- A spike that's so narrow that no sample lands on it is missed. If you know where it is, put a break there. One that any sample lands on is kept, in a capture, a composition or a quotient. If the budget can't pay for that, the result is unresolved there.
 - The error is an estimate and not a bound. The few floats next to an end or a break aren't sampled, so a jump may be that far out of place, and an antiderivative's estimate doesn't cover that. A root's `x` and range are rounded to the nearest floats.
 - A steep zero looks just like a very near miss, or a very small jump. The rule is that the function is taken to carry on through those last floats as a power of the distance, as a square root does. The error includes at least twice that rise, and whatever is within the error of zero is a root. For √|x − c| with c near 1, a miss or a jump of 1e-8 counts as a root, one of 1e-5 doesn't, and one in between may go either way. For a cube root, those limits are 1e-6 and 1e-3. They grow with the function, with the spacing of the floats at c, and with a loose tolerance.
 - A zero that's steeper than a cube root's may be missed, though at the default tolerance it's usually unresolved. Likewise, a logarithm's infinity can pass for a cusp and be resolved at a tolerance of 1e-3 or looser, and so can a pole at 1e-1. That goes for one that `map` makes from so coarse a function too.
@@ -172,6 +172,7 @@ The budgets hold even if a call fails. A rule about a result holds whenever the 
 - That good input succeeds, which is only proved for `constant` and `moved_to`.
 - That a smooth function's coefficients are found to have died away.
 - That the function's size, which the tolerance is relative to, isn't inflated by a pole.
+- That a resolved piece misses none of the samples that were taken on it.
 - That a composition looks at its turns, or is unresolved if its budget can't pay for them, and that it carries the inner function's error over.
 - That a composition finds its jumps, and that its error covers them.
 - That a guess never makes a call fail, and that a refused division names a place in a resolved piece.

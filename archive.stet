@@ -1,6 +1,7 @@
 // The samples that have been paid for, by place.
 
 import sorted { SortedMap }
+import ./budget { Sample }
 import ./memory { key_of }
 import ./piece { Piece }
 import ./profile { Point }
@@ -9,26 +10,34 @@ import ./profile { Point }
 internal type Archive { by_place: SortedMap<u64, Taken>, edges: Set<u64> }
   claim @by_place.is_valid()
 
-// A sample, and how many were taken before it.
-data Taken { sample: Point, number: Size }
+// A sample, the jump that it may be beyond, and how many were taken before it.
+data Taken { sample: Point, jump: F64, number: Size }
+
+// Within its error of a jump, rounding may put a series on either side, from one float to the next.
+fn Taken.is_missed_by(self, value: F64, limit: F64) -> Bool {
+  miss = value - @sample.y
+  @sample.y.is_finite() and miss.abs() > limit and (miss - @jump).abs() > limit
+}
 
 internal fn Archive.new(samples: [Point], edges: [F64]) -> Archive {
   claim every sample in samples { result.knows(sample.x) }
 
   var archive = Archive { by_place: SortedMap.new(), edges: Set.of(edges.map(key_of)) }
-  for sample in samples { archive.add(sample) }
+  for sample in samples { archive.add(Sample { x: sample.x, value: sample.y }) }
 
   archive
 }
 
 // A place keeps its first value.
-internal fn Archive.add(edit self, sample: Point) {
+internal fn Archive.add(edit self, sample: Sample) {
   claim @knows(sample.x)
   claim every key: u64 {
     if (old @by_place).has(key) { @by_place.has(key) }
   }
 
-  _ = @by_place.get_or_insert(key_of(sample.x), Taken { sample, number: @by_place.size })
+  point = Point { x: sample.x, y: sample.value }
+  taken = Taken { sample: point, jump: sample.jump, number: @by_place.size }
+  _ = @by_place.get_or_insert(key_of(sample.x), taken)
 }
 
 internal spec fn Archive.knows(self, x: F64) -> Bool { @by_place.has(key_of(x)) }
@@ -52,10 +61,11 @@ internal fn Archive.first_missed_by(self, piece: Piece, limit: F64) -> Point? {
     key_of(if @edges.has(key_of(end)) { end } else { span.off_the_ends(end) })
   })
 
-  missed = @by_place.iter().greater_than(ends[0]).less_than(ends[1]).filter_map((_, taken) => {
-    Point { x, y } = taken.sample
-    if y.is_finite() and (piece.at(x) - y).abs() > limit { taken } else { none }
-  })
+  inside = @by_place.iter().greater_than(ends[0]).less_than(ends[1]).map((_, taken) => taken)
+  var missed = List<Taken>()
+  for i, value in piece.at_each(inside.map(taken => taken.sample.x)) {
+    if inside[i].is_missed_by(value, limit) { missed.push(inside[i]) }
+  }
 
   missed.min_by(taken => taken.number)?.sample
 }

@@ -3,7 +3,6 @@
 import ./archive { Archive }
 import ./interval { Interval }
 import ./piece { Piece }
-import ./profile { Point }
 
 // The function's value at x. The other fields are for a value that's computed from a series.
 internal data Sample {
@@ -16,6 +15,8 @@ internal data Sample {
   jitter: F64 = 0.0,
   // The size of the series that gave the value. Next to that, a small value's digits mean little.
   scale: F64 = 0.0,
+  // What the value changes by, across a jump that the series is within its error of.
+  jump: F64 = 0.0,
 }
 
 // Above this, fitting a series to the samples may overflow.
@@ -39,7 +40,7 @@ internal type Budget {
   // This is true once it has been asked for more than it had left.
   internal readonly has_run_out: Bool = false,
   internal readonly is_carrying_on: Bool,
-  // In carrying on, the samples in this are free, and each new one is added to it.
+  // Each sample is added to this, so that none is lost. In carrying on, those in it are free.
   archive: Archive,
 }
 
@@ -59,7 +60,7 @@ internal fn Budget.for_carrying_on(
 // budget would do, so nothing that it finds is a reason to fail.
 internal fn Budget.is_paused(self) -> Bool { @is_carrying_on and @has_run_out and @left == 0 }
 
-// In carrying on, returns a remembered sample that `piece` misses by more than `limit`.
+// Returns a sample, from whichever step took it, that `piece` misses by more than `limit`.
 internal fn Budget.spike_missed_by(self, piece: Piece, limit: F64) -> Sample? {
   found = try @archive.first_missed_by(piece, limit)
   Sample { x: found.x, value: found.y }
@@ -96,6 +97,8 @@ internal fn Budget.sample<E>(edit self, xs: [F64], f: fn(F64) -> Sample fails E)
     samples.push(call(x, f))
   }
 
+  for sample in samples { @archive.add(sample) }
+
   samples
 }
 
@@ -118,7 +121,7 @@ fn Budget.top_up<E>(edit self, xs: [F64], f: fn(F64) -> Sample fails E) -> List<
     } else if @left > 0 {
       @left -= 1
       sample = call(x, f)
-      @archive.add(Point { x, y: sample.value })
+      @archive.add(sample)
       samples.push(sample)
     } else {
       @has_run_out = true

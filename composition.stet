@@ -298,6 +298,11 @@ fn carry_error<E>(reading: Reading, source: Piece, outer: fn(F64) -> F64 fails E
 
   gentle = Sample { x, value, error, jitter: error * source.share_of_rounding() }
 
+  // A formula may be undefined right at its jump.
+  if not middle.is_finite() and below.is_finite() {
+    return Sample { ..gentle, jump: below - value }
+  }
+
   // The steeper side counts too, as far as `outer` carries on beyond it. It does past a corner, as
   // in max(y, 0), and doesn't past a jump. If the error is far above rounding, that's judged over
   // a short way, so that a second jump isn't taken for carrying on.
@@ -308,7 +313,11 @@ fn carry_error<E>(reading: Reading, source: Piece, outer: fn(F64) -> F64 fails E
   rise = (near - middle).abs()
   if not (middle.is_finite() and rise.is_finite() and rise > error) { return gentle }
   onward = (outer(far) - near).abs() / share
-  Sample { ..gentle, error: error.max_ignoring_nan(min(rise, 4.0 * onward)) }
+  Sample {
+    ..gentle,
+    error: error.max_ignoring_nan(min(rise, 4.0 * onward)),
+    jump: if rise > 4.0 * onward { near - middle } else { 0.0 },
+  }
 }
 
 // Returns where this function is unresolved.

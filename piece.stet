@@ -96,6 +96,10 @@ pub fn Piece.coefficients(self) -> [F64] { @series.coefficients }
 
 internal fn Piece.at(self, x: F64) -> F64 { @series.at_any_size(@interval.to_unit(x)) }
 
+internal fn Piece.at_each(self, xs: [F64]) -> List<F64> {
+  @series.at_each_of_any_size(xs.map(x => @interval.to_unit(x)))
+}
+
 // Returns about how much rounding there is in a value.
 internal fn Piece.rounding(self) -> F64 { 2.0 * F64.epsilon() * @series.bound() }
 

@@ -29,12 +29,15 @@ const fewest_floats = 1024.0
 // That's narrow enough to resolve a cube root, and it keeps a pole from using up the budget.
 const least_share = 1e-60
 
-type Entry = open(Draft) | settled(Piece)
+// A settled piece that's resolved is opened again if it misses a sample by more than this number.
+type Entry = open(Draft) | settled(Piece, F64)
+
+fn given_up(take piece: Piece) -> Entry { :settled(piece, F64.infinity()) }
 
 fn Entry.interval(self) -> Interval {
   match self {
     :open(draft) => draft.interval
-    :settled(piece) => piece.interval
+    :settled(piece, _) => piece.interval
   }
 }
 
@@ -42,7 +45,7 @@ spec fn spans(entries: [Entry]) -> [Interval] { entries.map(entry => entry.inter
 
 // Says that `Draft.fit` made this piece and gave it its mark. If that's unresolved, then `improve`
 // has given up. The only other pieces are the blanks that are left at a pole, and the unresolved
-// stopgaps for where carrying on has run out.
+// stopgaps for where the budget has run out.
 spec fn is_judged(piece: Piece) -> Bool {
   ((any Draft.fit returned fit { identical(fit, piece) })
       and (piece.is_resolved or improve returned none))
@@ -56,7 +59,15 @@ spec fn are_open(entries: [Entry]) -> Bool {
 
 spec fn are_judged(entries: [Entry]) -> Bool {
   every entry in entries {
-    if entry is :settled(piece) { is_judged(piece) }
+    if entry is :settled(piece, _) { is_judged(piece) }
+  }
+}
+
+spec fn are_judged_or_in(entries: [Entry], earlier: [Entry]) -> Bool {
+  every entry in entries {
+    if entry is :settled(piece, _) {
+      is_judged(piece) or any kept in earlier { identical(kept, entry) }
+    }
   }
 }
 
@@ -90,6 +101,10 @@ internal fn refine<E>(
     invariant call.calls.size <= old budget.left - budget.left
     invariant covers(spans(entries), whole.low, whole.high)
     invariant are_judged(entries)
+
+    if entries.all(entry => entry is :settled(_, _)) {
+      reopen_missed(edit entries, tolerance, edit budget, f)
+    }
 
     if settled_pieces(entries) is some(pieces) { return pieces }
     size = overall_size(entries, whole, guesses)
@@ -153,18 +168,55 @@ fn start_again<E>(
     invariant call.calls.size <= old budget.left - budget.left
     invariant identical(spans(entries), parts[..done]) and are_judged(entries)
 
-    if Draft.start(part, least_degree, edit budget, f) is some(draft) {
-      entries.push(:open(draft))
-    } else {
-      entries.push(:settled(stopgap(part, tolerance, edit budget, f)))
-    }
+    entries.push(restart(part, tolerance, edit budget, f))
   }
 
   entries
 }
 
-// Returns a guess for where carrying on has run out of budget, from a coarser grid that's
-// remembered.
+// The look around a pole can land on pieces that are already settled. This starts any piece again
+// that misses such a sample.
+fn reopen_missed<E>(
+  edit entries: [Entry],
+  tolerance: Tolerance,
+  edit budget: Budget,
+  f: fn(F64) -> Sample fails E,
+) {
+  claim call.calls.size <= old budget.left - budget.left
+  claim if succeeds {
+    identical(spans(entries), spans(old entries)) and are_judged_or_in(entries, old entries)
+  }
+
+  // If every piece is resolved, there was no pole.
+  if entries.all(entry => entry is :settled(piece, _) and piece.is_resolved) { return }
+  for i in 0..entries.size {
+    invariant call.calls.size <= old budget.left - budget.left
+    invariant identical(spans(entries), spans(old entries))
+      and are_judged_or_in(entries, old entries)
+
+    :settled(piece, least_spike) = entries[i] else continue
+    if piece.is_resolved and budget.spike_missed_by(piece, least_spike) is not none {
+      entries[i] = restart(piece.interval, tolerance, edit budget, f)
+    }
+  }
+}
+
+fn restart<E>(
+  span: Interval,
+  tolerance: Tolerance,
+  edit budget: Budget,
+  f: fn(F64) -> Sample fails E,
+) -> Entry {
+  claim call.calls.size <= old budget.left - budget.left
+  claim if succeeds { identical(result.interval(), span) }
+  claim if succeeds and result is :settled(piece, _) { is_judged(piece) }
+
+  if Draft.start(span, least_degree, edit budget, f) is some(draft) { return :open(draft) }
+  given_up(stopgap(span, tolerance, edit budget, f))
+}
+
+// Returns a guess for where the budget has run out, from a coarser grid that's remembered or can
+// still be paid for.
 fn stopgap<E>(
   span: Interval,
   tolerance: Tolerance,
@@ -190,12 +242,12 @@ fn stopgap<E>(
 fn settled_pieces(entries: [Entry]) -> List<Piece>? {
   claim if result is some(pieces) { identical(intervals_of(pieces), spans(entries)) }
   claim if result is some(pieces) {
-    every i, piece in pieces { entries[i] is :settled(kept) and identical(kept, piece) }
+    every i, piece in pieces { entries[i] is :settled(kept, _) and identical(kept, piece) }
   }
 
   var pieces = List<Piece>()
   for entry in entries {
-    :settled(piece) = entry else return none
+    :settled(piece, _) = entry else return none
     pieces.push(piece)
   }
 
@@ -214,24 +266,13 @@ fn run_round<E>(
   proved require covers(spans(entries), whole.low, whole.high)
   claim call.calls.size <= old budget.left - budget.left
   claim if succeeds { covers(spans(result), whole.low, whole.high) }
-  claim if succeeds {
-    every entry in result {
-      if entry is :settled(piece) {
-        is_judged(piece) or any kept in old entries { identical(kept, entry) }
-      }
-    }
-  }
+  claim if succeeds { are_judged_or_in(result, old entries) }
 
   var next = List<Entry>()
   for done, entry in take entries {
     invariant call.calls.size <= old budget.left - budget.left
     invariant next.size >= done
-    invariant every made in next {
-      if made is :settled(piece) {
-        is_judged(piece) or any kept in old entries { identical(kept, made) }
-      }
-    }
-
+    invariant are_judged_or_in(next, old entries)
     invariant reaches(
       spans(next),
       whole.low,
@@ -239,7 +280,7 @@ fn run_round<E>(
     )
 
     match take entry {
-      :settled(piece) => next.push(:settled(piece))
+      :settled(piece, least_spike) => next.push(:settled(piece, least_spike))
       :open(draft) if draft.interval.overlaps_any(waiting) => next.push(:open(draft))
       :open(draft) => next.append(advance(draft, whole, tolerance, size, edit budget, f))
     }
@@ -268,20 +309,20 @@ fn advance<E>(
   if draft.hole() is some(x) {
     if pass_over(draft, x, whole, edit budget, f) is some(entries) { return entries }
     if not budget.is_paused() { fail Problem.not_finite(x) }
-    return [:settled(stopgap(draft.interval, tolerance, edit budget, f))]
+    return [given_up(stopgap(draft.interval, tolerance, edit budget, f))]
   }
 
   fit = fit_with_spikes(edit draft, tolerance, size, budget) catch problem {
     if not budget.is_paused() { fail problem }
-    return [:settled(stopgap(draft.interval, tolerance, edit budget, f))]
+    return [given_up(stopgap(draft.interval, tolerance, edit budget, f))]
   }
 
-  if fit.is_resolved { return [:settled(fit)] }
-  improve(draft, whole, edit budget, f) else [:settled(fit)]
+  if fit.is_resolved { return [:settled(fit, draft.least_spike(fit, size))] }
+  improve(draft, whole, edit budget, f) else [given_up(fit)]
 }
 
-// Fits a draft, with a witness for any spike that a remembered sample has seen. The other samples
-// are left out, or the error wouldn't be the same as a fresh capture's.
+// Fits a draft, with a witness for any spike that a sample has seen. The other samples are left
+// out, or carrying on wouldn't give the same error as a fresh capture.
 fn fit_with_spikes(edit draft: Draft, tolerance: Tolerance, size: F64, budget: Budget) -> Piece {
   claim identical(draft.interval, old draft.interval)
   claim if succeeds { identical(result.interval, draft.interval) }
@@ -290,7 +331,7 @@ fn fit_with_spikes(edit draft: Draft, tolerance: Tolerance, size: F64, budget: B
   // Each witness at least doubles the error, so it soon covers the rest or the fit is unresolved.
   loop {
     fit = draft.fit(tolerance, size)
-    if not (fit.is_resolved and budget.is_carrying_on) { return fit }
+    if not fit.is_resolved { return fit }
     draft.add_witness(budget.spike_missed_by(fit, draft.least_spike(fit, size)) else return fit)
   }
 }
@@ -325,7 +366,7 @@ fn pass_over<E>(
     invariant identical(spans(made), parts[..done]) and are_judged(made)
 
     if lost.holds(part) {
-      made.push(:settled(Piece.blank(part)))
+      made.push(given_up(Piece.blank(part)))
     } else {
       var side = try Draft.start(part, least_degree, edit budget, f)
       side.inherit(draft)
@@ -346,8 +387,9 @@ fn overall_size(entries: [Entry], whole: Interval, guesses: [Interval]) -> F64 {
     if span.overlaps_any(guesses) { continue }
     values = match entry {
       :open(draft) => draft.coarse_values()
-      :settled(piece) if piece.is_resolved => piece.series.at_each(transform.points(least_degree))
-      :settled(_) => continue
+      :settled(piece, _) if piece.is_resolved =>
+        piece.series.at_each(transform.points(least_degree))
+      :settled(_, _) => continue
     }
 
     // A cell of the grid counts for the smaller of its two ends.

@@ -57,6 +57,11 @@ internal simd fn Series.at_each(self, ts: [F64]) -> List<F64> {
   List.filled_by(ts.size, j => @coefficients[0] - after_next[j] + ts[j] * next[j])
 }
 
+internal fn Series.at_each_of_any_size(self, ts: [F64]) -> List<F64> {
+  values = @at_each(ts)
+  if values.all(value => value.is_finite()) { values } else { ts.map(t => @at_any_size(t)) }
+}
+
 internal fn Series.on_grid(self, degree: Degree) -> List<F64> {
   transform.to_values(@coefficients, degree)
 }
@@ -108,9 +113,7 @@ internal fn Series.times(self, other: Series) -> Series {
 internal fn Series.restricted(self, low: F64, high: F64) -> Series {
   ts = transform.points(transform.degree_for(@size()))
     .map(t => low + (1.0 + t) / 2.0 * (high - low))
-  var values = @at_each(ts)
-  if not values.all(value => value.is_finite()) { values = ts.map(t => @at_any_size(t)) }
-  Series.through(values).cut(@size()).0
+  Series.through(@at_each_of_any_size(ts)).cut(@size()).0
 }
 
 internal fn Series.derivative(self) -> Series {
