@@ -26,6 +26,20 @@ pub fn expect_covered(f: Function, x: F64, truth: F64) {
   if piece.is_resolved { expect f.at(x).value().is_near(truth, piece.error) }
 }
 
+// Expects the function to hardly leave its error of zero in any root's range, going by each piece's
+// own error. A range's ends are rounded, so they're left out.
+pub fn expect_tight_ranges(f: Function) {
+  for root in f.roots().value() {
+    for piece in f.pieces {
+      (low, high) = (max(root.low, piece.interval.low), min(root.high, piece.interval.high))
+      for share in [0.001, 0.25, 0.5, 0.75, 0.999] {
+        x = low + share * (high - low)
+        if low < x < high { expect f.at(x).value().abs() <= 1.5 * piece.error }
+      }
+    }
+  }
+}
+
 pub fn piece_at(f: Function, x: F64) -> read Piece {
   f.pieces.last_where(piece => piece.interval.low <= x) else panic("a gap")
 }

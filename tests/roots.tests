@@ -1,6 +1,6 @@
 import math { pi }
 import smooth { Function, capture, identity }
-import ./helpers { scattered, spoiled_in_the_middle }
+import ./helpers { expect_tight_ranges, scattered, spoiled_in_the_middle }
 
 type Eighths = Int where 0 <= it <= 8
 type Factors = List<Eighths> where it.size <= 6
@@ -20,6 +20,7 @@ fn Side.at(self, distance: F64) -> F64 {
 fn expect_roots(f: Function, places: [F64], tolerance: F64) {
   roots = f.roots().value()
   expect roots.size == places.size
+  expect_tight_ranges(f)
   for i, root in roots {
     expect root.x.is_near(places[i], tolerance)
     expect root.low <= places[i] <= root.high and root.low <= root.x <= root.high

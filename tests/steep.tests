@@ -2,7 +2,7 @@
 
 import math { pi }
 import smooth { Function, capture, constant }
-import ./helpers { scattered }
+import ./helpers { expect_tight_ranges, scattered }
 
 type Power = square_root | cube_root
 type Shape = crossing | touching | lopsided | straight_on_the_left
@@ -91,6 +91,7 @@ test "any steep zero is reported once, or else is unresolved" (
 
   roots = f.roots().value()
   expect roots.size == 1 and roots[0].low <= zero <= roots[0].high
+  expect_tight_ranges(f)
   expect roots[0].changes_sign == (shape is not :touching and place is :inside | :at_a_break)
   expect f.at(zero).value().abs() <= f.error().value()
   expect f.divided_by(f) fails :division_by_zero(_)

@@ -1,6 +1,10 @@
 // Roots of functions whose pieces have very different errors, as a derivative's do.
 
+import math { pi }
 import smooth { Function, capture }
+import ./helpers { expect_tight_ranges, piece_at, scattered }
+
+type Wave = crossing | touching | sawtooth
 
 // Expects a sharp crossing at each of `places`. Any other root has to be right at one of `cusps`.
 fn expect_turns(f: Function, places: [F64], cusps: [F64]) {
@@ -36,4 +40,39 @@ test "the slivers between two runs' corners don't hide their peaks" {
     [0.157080, 0.471239, 0.785398],
     [0.31415927, 0.62831853, 0.94247780],
   )
+}
+
+// Each is zero at every whole number. The sawtooth also jumps across zero midway between them.
+fn Wave.at(self, t: F64) -> F64 {
+  match self {
+    :crossing => (pi * t).sin()
+    :touching => (pi * t).sin().powi(2)
+    :sawtooth => t - t.round()
+  }
+}
+
+// Returns zero from 0 to 1, with about this error from `low` to `high`.
+fn blur_between(low: F64, high: F64, error: F64) -> Function {
+  large = error / F64.epsilon() / 16.0
+  step = capture(0.0, 1.0, x => if low <= x < high { large } else { 0.0 }, breaks: [low, high])
+  step.minus(step)
+}
+
+test "an error of any size, on any stretch, hides no root and widens none elsewhere" (
+  wave: Wave,
+  seed: u16,
+) {
+  draws = List.filled_by(5, i => scattered(5 * u32(seed) + u32(i)))
+  (phase, low) = (draws[0], 0.7 * draws[1])
+  blur = blur_between(low, low + 0.3 * (1e-12).pow(draws[2].powi(3)), 1e-3 * (1e6).pow(draws[3]))
+  f = capture(0.0, 1.0, x => wave.at(4.0 * x - phase)).plus(blur)
+  expect_tight_ranges(f)
+  for k in 0..4 {
+    zero = (F64(k) + phase) / 4.0
+    [root] = f.roots().value().filter(found => found.low <= zero <= found.high)
+      else panic("the root at {zero} should be reported once")
+    if [zero - 1e-6, zero + 1e-6].all(x => piece_at(f, x).error < 1e-12) {
+      expect root.high - root.low < 1e-6 and root.changes_sign == (wave is not :touching)
+    }
+  }
 }
