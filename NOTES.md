@@ -17,6 +17,8 @@
 11. Moving never calls my original function, and leaves the old function as it was.
 12. A moved function's interval has exactly the ends that I gave.
 13. A resolved piece never misses a sample that was taken on it by more than its error and rounding, apart from those that aren't spikes (see below).
+14. A root's range never spans a stretch where the function is clearly outside its error of zero.
+15. A large error on one piece never hides or displaces a clear root on another.
 
 ## Other rules
 - Marks are local. A sum is unresolved only over an unresolved piece, and an antiderivative from that piece onward.

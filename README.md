@@ -123,7 +123,8 @@ A text that's been cut short or changed is refused with `damaged`. Windows line 
 - Where a formula or an outer function jumps, `map` and `after` put the jump where the inner series gets to it. It could really be anywhere that the inner function is within its error of it, so that stretch gets pieces whose error covers the jump. They stay resolved, and may count as a root. But a stretch that's narrower than a billionth of the interval isn't covered, so that an ordinary jump stays sharp. Such a jump may be that far out of place, and an antiderivative's estimate leaves that out.
 - Each derivative multiplies the error, most of all on a narrow piece. It stays resolved, so look at its `error()`. A ripple that's below the tolerance, and too fast for the samples, can put a derivative further off than that.
 - The estimate doesn't cover underflow. A result that's too small for an F64 becomes 0 with an error of 0, as a float would, so scaling it back up gives a resolved 0.
-- Two roots are reported as one if the function between them hardly leaves its error. Across a break, that's the larger of the two pieces' errors, but one that covers a jump doesn't count.
+- Two roots are reported as one only if the function hardly leaves its error anywhere between them, going by the error at each place. The same goes for a root's range. Only a gap of a few floats goes by the larger error beside it. A narrow piece with a large error may count as an extra root.
+- Just past a root, the function may be within the next piece's larger error. That's no second root if it heads steadily away from zero, from the root until it's clear of that error too. Otherwise it counts as one, so a very flat root with a break close by may be reported twice.
 - Where a function fades below its error, as a bell curve's tail does, that whole stretch is one wide root whose `changes_sign` is false.
 
 ## What's proved
@@ -173,6 +174,7 @@ The budgets hold even if a call fails. A rule about a result holds whenever the 
 - That a smooth function's coefficients are found to have died away.
 - That the function's size, which the tolerance is relative to, isn't inflated by a pole.
 - That a resolved piece misses none of the samples that were taken on it.
+- That a large error on one piece doesn't hide, move or widen a root on another.
 - That a composition looks at its turns, or is unresolved if its budget can't pay for them, and that it carries the inner function's error over.
 - That a composition finds its jumps, and that its error covers them.
 - That a guess never makes a call fail, and that a refused division names a place in a resolved piece.

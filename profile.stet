@@ -2,7 +2,7 @@
 
 import ./crossings { solve, turning_points }
 import ./piece { Piece }
-import ./roots { Stage, Stretch }
+import ./roots { Knot, Stage, Stretch }
 import ./series { Series, range_of }
 
 pub data Point { x: F64, y: F64 }
@@ -81,13 +81,18 @@ internal fn Profile.stages_at(self, level: F64, slack: F64 = 0.0) -> List<Stage>
       stages.push(:near(Stretch {
         low: min(ends[0], ends[1]),
         high: max(ends[0], ends[1]),
-        band: if @piece.is_in_doubt { 0.0 } else { band },
+        first: (@values[i - 1] - level).clamp(-band, band),
+        last: (@values[i] - level).clamp(-band, band),
+        error: band,
         starts_at_knot: sides[i - 1] == 0,
         ends_at_knot: side == 0,
+        is_in_doubt: @piece.is_in_doubt,
       }))
     }
 
-    if side != 0 { stages.push(:clear(@values[i] - level)) }
+    if side != 0 {
+      stages.push(:clear(Knot { value: @values[i] - level, error: band }))
+    }
   }
 
   stages

@@ -1,5 +1,6 @@
 // Turns the stretches where a function is near zero into roots, so that each is reported once.
 
+import ./interval { Interval }
 import ./series { largest_size }
 
 // The function can't be told from zero anywhere from `low` to `high`, and `x` is the likeliest
@@ -10,46 +11,115 @@ import ./series { largest_size }
 // it may only come within its error of zero.
 pub data Root { x: F64, low: F64, high: F64, changes_sign: Bool }
 
-// A part of one rise or fall that's within `band` of zero. Either end may be right at a knot, which
-// is a turning point or the end of a piece. Around a jump that's in doubt, `band` is given as 0, or
-// it would join the stretch to every root nearby.
-internal data Stretch { low: F64, high: F64, band: F64, starts_at_knot: Bool, ends_at_knot: Bool }
+// A part of one rise or fall that's within the piece's `error` of zero, with its `first` and `last`
+// values. Either end may be right at a knot, which is a turning point or the end of a piece.
+internal data Stretch {
+  low: F64,
+  high: F64,
+  first: F64,
+  last: F64,
+  error: F64,
+  starts_at_knot: Bool,
+  ends_at_knot: Bool,
+  is_in_doubt: Bool,
+}
+
+// The value at a knot, and the error of the piece that it's on.
+internal data Knot { value: F64, error: F64 }
 
 // From left to right, a function is near zero for a stretch, or has a knot whose value is clear of
 // it.
-internal type Stage = near(Stretch) | clear(F64)
+internal type Stage = near(Stretch) | clear(Knot)
 
 // The stages have to be in order. Stretches that can't be told apart make one root.
 internal fn roots_of(stages: [Stage]) -> List<Root> {
-  var found = List<Root>(), run = List<Stretch>()
-
-  // These are the last clear value before the run, and all those since its last stretch.
-  var before: F64? = none, since = List<F64>()
+  // Each run of stretches has a gap before it and after it, which holds the knots there.
+  var runs = List<List<Stretch>>(), gaps = List<List<Knot>>(), since = List<Knot>()
   for stage in stages {
     match stage {
-      :clear(value) => since.push(value)
+      :clear(knot) => since.push(knot)
       :near(next) => {
-        if run.last() is some(last) and are_apart(last, since, next) {
-          found.push(root_of(before, run, since.first()))
-          run.clear()
+        if edit runs.last() is some(run) and not are_apart(run[run.size - 1], since, next) {
+          run.push(next)
+        } else {
+          gaps.push(since)
+          runs.push([next])
         }
 
-        if run.is_empty() { before = since.last() }
-        run.push(next)
         since.clear()
       }
     }
   }
 
-  if not run.is_empty() { found.push(root_of(before, run, since.first())) }
+  gaps.push(since)
+  var found = List<Root>()
+  for i, run in runs {
+    (before, after) = (gaps[i].last()?.value, gaps[i + 1].first()?.value)
+    if before is some(left) and after is some(right) and (left < 0.0) == (right < 0.0) {
+      // This gap leads toward zero, and to another run unless it's the first or the last.
+      lower = if left.abs() < right.abs() { i } else { i + 1 }
+      if 0 < lower < runs.size and is_only_passed(left, run, right, gaps[lower]) { continue }
+    }
+
+    found.push(root_of(before, run, after))
+  }
+
   found
 }
 
-// On its way from one zero, a function may leave one piece's error and be back within the next
-// one's, if that's larger. And a series ripples by up to a quarter of its error, so it may leave
-// its own more than once. Neither makes a second root.
-fn are_apart(first: Stretch, between: [F64], second: Stretch) -> Bool {
-  first.high < second.low and largest_size(between) > 1.25 * max(first.band, second.band)
+// A series ripples by up to a quarter of its error, so it may leave that error more than once. That
+// doesn't make a second root.
+const ripple = 0.25
+
+fn are_apart(first: Stretch, between: [Knot], second: Stretch) -> Bool {
+  // Rounding x could put the few floats at a break on either piece.
+  nearby = if are_a_few_floats_apart(first.high, second.low) {
+    max(first.error, second.error)
+  } else {
+    0.0
+  }
+
+  first.high < second.low
+    and between.any(knot => knot.value.abs() > (1.0 + ripple) * max(knot.error, nearby))
+}
+
+// That's as far as a piece's samples stay from its ends.
+fn are_a_few_floats_apart(low: F64, high: F64) -> Bool {
+  high <= low or high - low <= 4.0 * Interval { low, high }.grain()
+}
+
+// On its way from a root, a function may leave one piece's error and be back within the next one's,
+// if that's larger. That's no second root, so long as it heads steadily away from zero, over the
+// `gap` from the root and on through the run. Any sign of turning back could be a root.
+fn is_only_passed(before: F64, run: [Stretch], after: F64, gap: [Knot]) -> Bool {
+  direction = if before < after { 1.0 } else { -1.0 }
+  values = [before] + run.flat_map(stretch => [stretch.first, stretch.last]) + [after]
+
+  // The series on each side of a break don't quite meet.
+  slack = ripple * largest_size(values[1..values.size - 1])
+  for i in 1..values.size {
+    if direction * (values[i] - values[i - 1]) < -slack { return false }
+  }
+
+  before != after
+    and run.all(stretch => stretch.heads(direction))
+    and heads_steadily(gap, direction)
+}
+
+// A series often bends back in its last few floats, where it has no samples.
+fn Stretch.heads(self, direction: F64) -> Bool {
+  is_a_bend = @starts_at_knot and @ends_at_knot and are_a_few_floats_apart(@low, @high)
+  not @is_in_doubt and (direction * (@last - @first) >= 0.0 or is_a_bend)
+}
+
+fn heads_steadily(knots: [Knot], direction: F64) -> Bool {
+  for i in 1..knots.size {
+    (from, to) = (knots[i - 1], knots[i])
+    if direction * (to.value - from.value) < -(from.error + to.error) { return false }
+  }
+
+  // A flat gap doesn't show which of its ends has the root.
+  knots.size == 1 or direction * (knots[knots.size - 1].value - knots[0].value) > 0.0
 }
 
 // `before` and `after` are the clear values on each side, which may be in other pieces.

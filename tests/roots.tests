@@ -137,3 +137,24 @@ test "a root at a corner is found when the corner is just beside a break" {
 
   expect_roots(f, [zero], 1e-11)
 }
+
+test "a corner's root is reported once between two breaks that are a float apart" {
+  expect capture(0.0, 1.0, x => (x - 0.7).abs(), breaks: [(0.7).nextafter(0.0), 0.7])
+      .roots()
+      .value().size
+    == 1
+}
+
+test "a steep zero is kept when the next piece's error reaches zero too" {
+  zero = 0.2660438060760498
+  f = capture(
+    -0.2,
+    1.0,
+    x => (9.0 * (x - zero)).atan().abs().pow(0.34) * (3.0 * (x - zero)).exp(),
+    breaks: [zero + 0.0000032201975850471007],
+  )
+
+  // That piece is narrow, so README.md lets it count as an extra root.
+  expect f.roots().value().any(root => root.low <= zero <= root.high)
+  expect f.roots().value().all(root => root.x.is_near(zero, 1e-13))
+}
