@@ -10,13 +10,14 @@ import ./profile { Point }
 internal type Archive { by_place: SortedMap<u64, Taken>, edges: Set<u64> }
   claim @by_place.is_valid()
 
-// A sample, the jump that it may be beyond, and how many were taken before it.
+// A sample, the size of a jump that it may be beyond, and how many were taken before it.
 data Taken { sample: Point, jump: F64, number: Size }
 
 // Within its error of a jump, rounding may put a series on either side, from one float to the next.
 fn Taken.is_missed_by(self, value: F64, limit: F64) -> Bool {
-  miss = value - @sample.y
-  @sample.y.is_finite() and miss.abs() > limit and (miss - @jump).abs() > limit
+  miss = (value - @sample.y).abs()
+  is_across = @jump > limit and miss.is_near(@jump, limit)
+  @sample.y.is_finite() and miss > limit and not is_across
 }
 
 internal fn Archive.new(samples: [Point], edges: [F64]) -> Archive {

@@ -15,7 +15,7 @@ internal data Sample {
   jitter: F64 = 0.0,
   // The size of the series that gave the value. Next to that, a small value's digits mean little.
   scale: F64 = 0.0,
-  // What the value changes by, across a jump that the series is within its error of.
+  // The size of a jump that the series may be within its error of.
   jump: F64 = 0.0,
 }
 

@@ -298,9 +298,9 @@ fn carry_error<E>(reading: Reading, source: Piece, outer: fn(F64) -> F64 fails E
 
   gentle = Sample { x, value, error, jitter: error * source.share_of_rounding() }
 
-  // A formula may be undefined right at its jump.
-  if not middle.is_finite() and below.is_finite() {
-    return Sample { ..gentle, jump: below - value }
+  // Right at its jump, a formula may be undefined, or halfway up as sign(y) is.
+  if reading.is_even() or (below.is_finite() and not middle.is_finite()) {
+    return Sample { ..gentle, jump: (value - below).abs() }
   }
 
   // The steeper side counts too, as far as `outer` carries on beyond it. It does past a corner, as
@@ -316,7 +316,7 @@ fn carry_error<E>(reading: Reading, source: Piece, outer: fn(F64) -> F64 fails E
   Sample {
     ..gentle,
     error: error.max_ignoring_nan(min(rise, 4.0 * onward)),
-    jump: if rise > 4.0 * onward { near - middle } else { 0.0 },
+    jump: if rise > 4.0 * onward { rise } else { 0.0 },
   }
 }
 

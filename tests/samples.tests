@@ -128,3 +128,8 @@ test "a piece that's already settled doesn't miss a sample that's taken around a
   short = Way.captured.watch(x => pole_with_a_spike(x, spike), calls + each(25, 60, 300), 14)
   expect not short.f.at(spike).is_resolved() and short.f.ran_out_of_budget()
 }
+
+test "rounding that puts a sample on the other side of a jump isn't taken for a spike" {
+  c = 0.1 + 0.8 * scattered(11_072)
+  expect capture(0.0, 1.0, x => (x - c).powi(3) + 0.5).map(y => (4.0 * y).floor() + y).is_resolved()
+}
