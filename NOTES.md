@@ -43,7 +43,7 @@
 - `g.after(f)` is also unresolved where f is within its error of an unresolved piece of g, and for a few floats on each side.
 - Wherever the inner function is within its error of a jump of the formula or the outer function, the result's error covers that jump, whether or not the inner series crosses it. That stretch gets pieces of its own, stays resolved, and may count as a root. One that's narrower than a billionth of the interval is left alone.
 - An outer function jumps where two of its resolved pieces differ by more than their errors.
-- `map` looks for its formula's jumps with what's left of its budget. If that runs out, a rise that might be a jump is covered as one, over a stretch that may be twice as wide.
+- `map` looks for its formula's poles, and then its jumps, with what's left of its budget. If that runs out, a piece that might have a pole is unresolved, and a rise that might be a jump is covered as one, over a stretch that may be twice as wide.
 - If a formula has two jumps within f's error of each other, a sample may now and then take them for a slope. Then the whole piece beside them has a jump's error.
 - A resolved result that's too large for an F64 fails with `overflow`. So may an operation on values above about 1e300, though `at` doesn't.
 - `sample_count()` counts places, so one that a capture called twice counts once. Carrying on uses the first value from there, and doesn't remember the values of its check.

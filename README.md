@@ -42,6 +42,8 @@ A piece whose coefficients fail to die away is *unresolved*. That happens at a p
 
 A pole is unresolved even where its values overflow, as those of 1 / x¹² do near 0. Up to a millionth of the interval on each side is then given up. A stretch of infinite or NaN values is taken for such a pole if it's under a millionth of the interval wide, and the function grows toward it at least as fast as 1 / x does. One that's over two millionths wide fails with `not_finite`, and so does a narrower one that the function doesn't grow toward.
 
+A steep zero's series stops short of zero, so samples can't tell whether it hits a pole of `map`'s formula or just misses it. The rule is that **a pole within f's error of a sample is hit,** and that piece is unresolved. So are 1 / y and ln y of √x on [0, 1], beside 0. There, 1 / (y + d) is unresolved for a d of 1e-13, and resolved for 1e-12. That limit grows with f's error at the zero. A pole is any peak that the formula climbs toward about as fast as a logarithm does, or faster, from twice the error away down to a 64th of it. A piece whose error is larger than f's size doesn't count.
+
 If your function is only good to a few digits, say so with a `tolerance` such as 1e-6. Otherwise the budget is spent on its noise. A loose tolerance also saves calls. The error estimate then allows for a corner between two samples, and can be some 50 times the tolerance.
 
 ## Moving to another interval
@@ -152,7 +154,7 @@ The budgets hold even if a call fails. A rule about a result holds whenever the 
 **Marks** (a piece's mark says that it's unresolved)
 - A sum, difference, product, quotient, `map`, derivative or restriction is unresolved wherever an operand is, and `g.after(f)` is unresolved wherever f is. An antiderivative is unresolved from the first unresolved piece onward.
 - `g.after(f)` cuts f into parts, and takes each part's values from one piece of g. It's unresolved over a part if that piece is, or if any piece of g between f's values at the part's two ends is. That f doesn't stray into another piece in the middle of a part is only tested.
-- A sum, difference or product is unresolved only over an operand's unresolved piece. `map` has no marks but f's and those that sampling gave, and a quotient has no marks but the dividend's and those of the divisor's `map` to 1 / y. `g.after(f)` adds no mark to those that sampling gave, if f and g are resolved.
+- A sum, difference or product is unresolved only over an operand's unresolved piece. `map` has no marks but f's, those that sampling gave, and any that are added once its search has suspected a pole, and a quotient has no marks but the dividend's and those of the divisor's `map` to 1 / y. `g.after(f)` adds no mark to those that sampling gave, if f and g are resolved.
 - Covering a jump changes no mark, and lowers no error. If no stretch is found to need it, `map` and `after` have just the pieces that sampling gave.
 - A value inside an unresolved piece is unresolved. The integral, roots, extremes and error are unresolved exactly when some piece is, and `value()` fails exactly when its answer is unresolved.
 
@@ -177,6 +179,7 @@ The budgets hold even if a call fails. A rule about a result holds whenever the 
 - That a large error on one piece doesn't hide, move or widen a root on another.
 - That a composition looks at its turns, or is unresolved if its budget can't pay for them, and that it carries the inner function's error over.
 - That a composition finds its jumps, and that its error covers them.
+- That `map` finds a pole which f only comes within its error of, marks just the pieces there, and doesn't take a cusp or a jump for one.
 - That a guess never makes a call fail, and that a refused division names a place in a resolved piece.
 - That a single place where the function isn't defined is passed over, and that a pole's overflow is told from a stretch.
 - That a damaged text is refused, and that no text causes a crash.

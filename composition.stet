@@ -22,9 +22,11 @@ pub fn Function.map<E>(
   claim if succeeds { result.comes_from(self) }
   claim if succeeds {
     last refine returned sampled
+      and last mark_poles returned marked
+      and differ_only_at_poles(marked, sampled)
       and last cover(_, _, doubted) returned covered
-      and are_cut_from(covered, sampled)
-      and (identical(covered, sampled) or not doubted.is_empty())
+      and are_cut_from(covered, marked)
+      and (identical(covered, marked) or not doubted.is_empty())
       and result.adopts(covered, self)
   }
 
@@ -44,8 +46,17 @@ pub fn Function.map<E>(
     sample
   })
 
-  jumps = find_jumps(uneven, sampled, samples.left, outer)
-  @lend_marks(cover(sampled, @interval, doubts_about(jumps, @pieces, @interval)))
+  // What's left is for a closer look at the formula, whose places are values of this function.
+  var left = Budget(Interval { low: -F64.infinity(), high: F64.infinity() }, samples.left)
+  marked = mark_poles(sampled, uneven, rough_size(sound), edit left, outer)
+  jumps = find_jumps(uneven, marked, edit left, outer)
+  @lend_marks(cover(marked, @interval, doubts_about(jumps, @pieces, @interval)))
+}
+
+// Returns about the size that the pieces reach on a hundredth of their width.
+fn rough_size(pieces: [Piece]) -> F64 {
+  cells = pieces.map(source => (source.series.bound(), source.interval.width()))
+  size_kept_over(cells, math.sum(cells.map(cell => cell.1)) / 100.0)
 }
 
 // Returns the function x => self(inner(x)), from at most `budget` samples of the two series. It
@@ -280,8 +291,7 @@ fn carry_error<E>(reading: Reading, source: Piece, outer: fn(F64) -> F64 fails E
   (x, y, step) = (reading.x, reading.middle.x, source.error)
   (below, middle, above) = (reading.below.y, reading.middle.y, reading.above.y)
   (value, error) = if middle.is_finite() {
-    // One side may be beyond a jump or outside the domain, so this goes by the gentler one.
-    (middle, 2.0 * (middle - below).abs().min_ignoring_nan((above - middle).abs()))
+    (middle, 2.0 * reading.gentler_rise())
   } else if above.is_finite() {
     // The error may have put y just outside the domain, as with the square root of a square.
     (above, 4.0 * (outer(y + 2.0 * step) - above).abs())

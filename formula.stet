@@ -34,6 +34,18 @@ internal fn Reading.around<E>(x: F64, y: F64, error: F64, outer: fn(F64) -> F64 
   }
 }
 
+internal fn Reading.error(self) -> F64 { @above.x - @middle.x }
+
+// One side may be beyond a jump or outside the domain. This is NaN if the middle is, or both are.
+internal fn Reading.gentler_rise(self) -> F64 {
+  (@middle.y - @below.y).abs().min_ignoring_nan((@above.y - @middle.y).abs())
+}
+
+// Returns the point that the sample takes its value from.
+internal fn Reading.foothold(self) -> Point {
+  if @middle.y.is_finite() { @middle } else if @above.y.is_finite() { @above } else { @below }
+}
+
 // Says whether both sides rise alike. Then the sample's own error covers whatever is in them.
 internal fn Reading.is_even(self) -> Bool {
   (first, second) = (@middle.y - @below.y, @above.y - @middle.y)
@@ -43,7 +55,7 @@ internal fn Reading.is_even(self) -> Bool {
 // Says whether two readings show the same, as most do that crowd around a corner.
 fn Reading.repeats(self, other: Reading, negligible: F64) -> Bool {
   pairs = [(@below.y, other.below.y), (@middle.y, other.middle.y), (@above.y, other.above.y)]
-  (@middle.x - other.middle.x).abs() <= (@above.x - @middle.x) / 16.0
+  (@middle.x - other.middle.x).abs() <= @error() / 16.0
     and pairs.all(((a, b)) => (a - b).abs() <= negligible or not (a.is_finite() or b.is_finite()))
 }
 
@@ -64,23 +76,22 @@ fn Step.rise(self) -> F64 { (@to.y - @from.y).abs() }
 // A jump, or else an edge of the domain, whose size isn't finite.
 data Find { from: Point, to: Point, size: F64 }
 
-// Returns the jumps that the `uneven` readings show, with at most `calls` more calls. `pieces` were
-// made from those readings, and a jump that's well within a piece's error isn't looked for.
+// Returns the jumps that the `uneven` readings show. `pieces` were made from those readings, and a
+// jump that's well within a piece's error isn't looked for.
 internal fn find_jumps<E>(
   uneven: [Reading],
   pieces: [Piece],
-  calls: Size,
+  edit budget: Budget,
   outer: fn(F64) -> F64 fails E,
 ) -> List<Jump> fails E {
-  claim call.calls.size <= calls
+  claim call.calls.size <= old budget.left - budget.left
 
-  var budget = Budget(Interval { low: -F64.infinity(), high: F64.infinity() }, calls)
   var known = List<Point>(), found = List<Find>(), searched: Reading? = none
   for reading in uneven { known.extend([reading.below, reading.middle, reading.above]) }
   known.retain(point => point.y.is_finite())
   known.sort_by(point => point.x)
   for reading in uneven {
-    invariant call.calls.size <= calls - budget.left
+    invariant call.calls.size <= old budget.left - budget.left
 
     piece = pieces[pieces.partition_point(earlier => earlier.interval.high < reading.x)]
     if not piece.is_resolved { continue }

@@ -405,11 +405,15 @@ fn overall_size(entries: [Entry], whole: Interval, guesses: [Interval]) -> F64 {
 
 // Returns the size that a hundredth of `whole` reaches, given the size and width of some `cells`.
 internal fn size_reached(take cells: List<(F64, F64)>, whole: Interval) -> F64 {
+  size_kept_over(cells, whole.width() / 100.0)
+}
+
+internal fn size_kept_over(take cells: List<(F64, F64)>, least_width: F64) -> F64 {
   cells.sort_by(((size, _)) => -size)
   var covered = 0.0
   for (size, width) in cells {
     covered += width
-    if covered >= whole.width() / 100.0 { return size }
+    if covered >= least_width { return size }
   }
 
   // Too little of the function is known, so each piece is judged against its own size.

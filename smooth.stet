@@ -10,6 +10,7 @@ import math
 import ./answer
 import ./archive { Archive }
 import ./blend { blend }
+import ./blowup { differ_only_at_poles, mark_poles }
 import ./budget { Budget, Sample, call }
 import ./checkpoint { Checkpoint, most_checkpoints }
 import ./draft { Draft, starting_cost }
@@ -25,7 +26,7 @@ import ./piece {
 }
 import ./problem
 import ./profile { Profile }
-import ./refine { refine }
+import ./refine { refine, size_kept_over }
 import ./roots { roots_of }
 import ./ruler { Ruler }
 import ./seam { pin_breaks }

@@ -126,3 +126,14 @@ test "a formula that stays finite at a steep zero isn't taken for a pole" (
   zero = Zero { ..drawn, is_at_zero: true, is_raised: false }
   expect zero.mapped(y => bounded.at(y)).is_resolved()
 }
+
+test "a pole that's missed by less than README.md's limit is hit, and one beyond it isn't" {
+  root = capture(0.0, 1.0, x => x.sqrt())
+  expect not root.map(y => 1.0 / (y + 1e-13)).is_resolved()
+  expect root.map(y => 1.0 / (y + 1e-12)).is_resolved()
+}
+
+test "an error that dwarfs the function doesn't turn a formula's hump into a pole" {
+  slopes = capture(-1.0, 1.0, x => (1.0 - x * x).sqrt()).derivative()
+  expect slopes.map(y => 1.0 / (1.0 + y * y).sqrt()).is_resolved()
+}
