@@ -38,7 +38,7 @@
 - A jump across zero isn't a root, and a jump adds nothing to the derivative.
 - Dividing by a function that can't be told from zero somewhere in a resolved piece is refused, even if the quotient has a limit there. The place that's named is in a resolved piece.
 - A guess never causes `division_by_zero`, `not_finite`, `outside_interval` or `overflow`. Where it leads to no finite number, the result guesses 0.
-- A composition spends its budget on what's resolved first. Its guesses get their first samples, and then what's left.
+- A composition spends its budget on what's resolved first. Its guesses get their first samples, and then what's left. `map` keeps a quarter of that back, to look for poles and jumps.
 - `map` also calls its formula slightly beyond the function's values, to see how the error carries over. The result is unresolved where that shows nothing: the formula is infinite at a sample, or the error is wider than its domain.
 - `g.after(f)` is also unresolved where f is within its error of an unresolved piece of g, and for a few floats on each side.
 - Wherever the inner function is within its error of a jump of the formula or the outer function, the result's error covers that jump, whether or not the inner series crosses it. That stretch gets pieces of its own, stays resolved, and may count as a root. One that's narrower than a billionth of the interval is left alone.

@@ -36,7 +36,7 @@ pub fn Function.map<E>(
   // Where this function turns, it may dip past a corner of `outer` too briefly for a grid to see.
   sound = @resolved_pieces()
   turns = sound.flat_map(source => Profile(source).turns()).map(turn => turn.x).sorted()
-  var samples = Budget(@interval, budget / calls_per_sample), uneven = List<Reading>()
+  var samples = Budget.for_mapping(@interval, budget / calls_per_sample), uneven = List<Reading>()
   sampled = refine(@interval, @intervals(), turns, @guesses(), tolerance, edit samples, x => {
     source = @piece_at(x)
     reading = Reading.around(x, source.at(x), source.error, outer)
@@ -47,7 +47,8 @@ pub fn Function.map<E>(
   })
 
   // What's left is for a closer look at the formula, whose places are values of this function.
-  var left = Budget(Interval { low: -F64.infinity(), high: F64.infinity() }, samples.left)
+  var left =
+    Budget(Interval { low: -F64.infinity(), high: F64.infinity() }, samples.left + samples.reserve)
   marked = mark_poles(sampled, uneven, rough_size(sound), edit left, outer)
   jumps = find_jumps(uneven, marked, edit left, outer)
   @lend_marks(cover(marked, @interval, doubts_about(jumps, @pieces, @interval)))

@@ -86,6 +86,7 @@ internal fn refine<E>(
 ) -> List<Piece> fails Problem | E {
   proved require covers(parts, whole.low, whole.high)
   claim call.calls.size <= old budget.left - budget.left
+  claim call.calls.size + budget.left + budget.reserve <= old budget.left + old budget.reserve
   claim if succeeds { covers(intervals_of(result), whole.low, whole.high) }
   claim if succeeds {
     every piece in result { is_judged(piece) }
@@ -99,6 +100,7 @@ internal fn refine<E>(
 
   loop {
     invariant call.calls.size <= old budget.left - budget.left
+    invariant call.calls.size + budget.left + budget.reserve <= old budget.left + old budget.reserve
     invariant covers(spans(entries), whole.low, whole.high)
     invariant are_judged(entries)
 
@@ -109,6 +111,7 @@ internal fn refine<E>(
     if settled_pieces(entries) is some(pieces) { return pieces }
     size = overall_size(entries, whole, guesses)
     is_busy = entries.any(entry => entry is :open(_) and not entry.interval().overlaps_any(guesses))
+    if not is_busy { budget.set_reserve_aside() }
     waiting = if is_busy { guesses } else { [] }
     entries = run_round(entries, whole, waiting, tolerance, size, edit budget, f)
   }

@@ -2,7 +2,7 @@
 
 import math { pi }
 import smooth { Function, capture }
-import ./helpers { expect_covered, scattered }
+import ./helpers { expect_covered, scattered, static }
 
 type Pole =
   | inverse_square
@@ -136,4 +136,11 @@ test "a pole that's missed by less than README.md's limit is hit, and one beyond
 test "an error that dwarfs the function doesn't turn a formula's hump into a pole" {
   slopes = capture(-1.0, 1.0, x => (1.0 - x * x).sqrt()).derivative()
   expect slopes.map(y => 1.0 / (1.0 + y * y).sqrt()).is_resolved()
+}
+
+test "a hopeless guess doesn't spend what it takes to tell a cusp from a pole" {
+  root = capture(0.0, 2.0, x => x.sqrt(), breaks: [1.0])
+  noise = capture(0.0, 2.0, x => if x < 1.0 { 0.0 } else { static(x) }, 20_000, breaks: [1.0])
+  f = root.plus(noise).map(y => y.sqrt(), each(40_000, 60_000, 80_000))
+  expect f.pieces.all(piece => piece.is_resolved == (piece.interval.high <= 1.0))
 }
