@@ -1,6 +1,9 @@
 // A peak that a move makes narrower than a float can keep its height or its area, but not both.
 
 import smooth { Function, capture }
+import ./helpers { scattered }
+
+type Peak = pulse | tent | ramp_down | ramp_up | wiggle
 
 const epoch = 1.7e9
 
@@ -45,4 +48,41 @@ fn needle(height: F64) -> Function {
 test "a modest peak stays resolved, and keeps its height" {
   f = needle(2.0).moved_to(32.0, 33.0)
   expect f.maximum().value().y == 2.0 and f.integral().value().to_fixed(9) == "1.000000000"
+}
+
+// Each is for t from -1 to 1. A ramp has a jump on one side only.
+fn Peak.at(self, t: F64) -> F64 {
+  match self {
+    :pulse => 1.0
+    :tent => 1.0 - t.abs()
+    :ramp_down => 1.0 - t
+    :ramp_up => 1.0 + t
+    :wiggle => 0.5 + 2.0 * t
+  }
+}
+
+test "a move keeps the area of a peak that's a few floats wide or less, wherever it lands" (
+  peak: Peak,
+  is_a_dip: Bool,
+  is_on_a_float: Bool,
+  seed: u16,
+) {
+  draws = List.filled_by(4, i => scattered(4 * u32(seed) + u32(i)))
+  start = (1.0).ldexp((45.0 * draws[0]).to_int_clamped())
+  gap = start * F64.epsilon()
+  reach = 3.0 * gap * (1e-12).pow(draws[1].powi(4))
+  height = (1e-12).pow(draws[2]) / reach * if is_a_dip { -1.0 } else { 1.0 }
+  low = if is_on_a_float { -0.5 } else { -0.1 - 0.8 * draws[3] }
+  f = capture(
+    low,
+    low + 1.0,
+    x => 1.0 + if x.abs() < reach { height * peak.at(x / reach) } else { 0.0 },
+    breaks: [-reach, 0.0, reach],
+  )
+
+  // README.md lets each break be off by a billionth of the area, or by ten floats of the function.
+  moved = f.moved_to(start, start + 1.0)
+  expect moved.integral().guess().is_near(f.integral().value(), 3.0 * max(3e-9, 10.0 * gap))
+  expect moved.pieces.all(piece => piece.is_resolved or piece.interval.width() == gap)
+  expect moved.is_resolved() or height.abs() > 2.0
 }
