@@ -1,7 +1,7 @@
 # Notes
 
 ## Open questions about the spec
-- When a move makes a resolved peak narrower than a float, should it keep its height or its area? It can't keep both. Here it keeps its height, by rule 7, and stays resolved with an error as large as the peak. So 1 / √(x + 1e-40) on [0, 1] has an integral of 2, but on [32, 33] it has 7e5, with an error of 1e20.
+- A second root could hide just past a break, where the error is larger, with no sign of it in the series. That looks exactly like a single root beside the break, and rule 14 forbids one range over both. Should it count as an extra root? Here it doesn't, so that a single root is reported once, and rule 7 is taken to leave out what the series can't tell.
 
 ## Rules that must always hold
 1. Capturing never calls my function more often than my budget allows, or outside my interval.
@@ -54,7 +54,7 @@
 - Anything but a capture says that it didn't run out of budget, and is refused with `not_a_capture` whatever the budget.
 - A text's checksum is looked at before its version, so a version that was changed by hand is `damaged`.
 - A moved break goes to the nearest float. It's rounded outward instead from a piece that's unresolved, covers a jump, or is far less certain than its neighbor.
-- A break that lands between two floats gets a piece of its own if a piece beside it is under about 1,000 floats wide, or would otherwise gain a root. A jump goes by README.md's rule instead.
+- A break that lands between two floats gets a piece of its own if a piece beside it is under about 1,000 floats wide, would otherwise gain a root, or is so tall that a float of its area matters. A jump goes by README.md's rule instead.
 - Unresolved pieces that land between two floats guess their mean.
-- Constant pieces that land between two floats become a line if they hold both a peak and a dip. Rule 7 comes before "no series gets longer".
+- Constant pieces that land between two floats become a line if they hold both a peak and a dip, unless that spoils an area that matters. Rule 7 comes before "no series gets longer".
 - Moving never fails with `overflow`. A piece whose values and error become too large for an F64 is unresolved, and guesses 0.

@@ -63,9 +63,10 @@ At any share of the way along the new interval, the result has the value that th
 
 Usually each piece keeps its coefficients and its mark, and its error grows by what rounding x can do. But **the new interval's floats may be too far apart** for a piece. √x on [0, 1] has pieces under 1e-20 wide, and the floats near 32 are 7e-15 apart.
 - Pieces that land between two floats become one piece, a float wide. It's unresolved if any of them is, and its error covers all their values. So √x on [32, 212] has an `error()` of 6e-9, though its other pieces are far closer. Moving back doesn't bring the detail back.
-- That piece keeps their roots, and a resolved one keeps their peak or dip. It's a constant, or a line if it has to keep both. Its error may make a dip count as a root, and its derivative says nothing about theirs.
-- A peak that's kept is now a whole float wide, so **the integral can be off by its height times that width.** `error()` shows that, and so does the antiderivative's.
-- A jump stays sharp, and may be half a float out of place. But if a float is a billionth of the interval or more, or the jump is within about 1,000 floats of another or of an end, it gets such a piece too, and may count as a root.
+- If that piece is resolved, it keeps their roots, and their peak or dip. It's a constant, or a line if it has to keep both. Its error may make a dip count as a root, and its derivative says nothing about theirs.
+- A peak or a dip that's kept is now a whole float wide, which changes its area. If that matters, the piece is **unresolved, and its guess keeps the area** instead. So 1 / √(x + 1e-40), moved from [0, 1] to [32, 33], guesses 2 for its integral.
+- **The area matters if it would change by over a billionth of the area under |f|, and by over ten floats' worth of f's size.** That size is the one that |f| reaches on about 1,000 of the new floats, or on a hundredth of the interval if that's less, plus its average error. So steep zeros, corners, jumps and modest peaks stay resolved, and each may put the integral off by up to the larger of those two amounts. But whatever is narrower than that and towers over the rest is a peak, even if its sides are jumps or corners.
+- A jump stays sharp, and may be half a float out of place. But if a float is a billionth of the interval or more, or the jump is within about 1,000 floats of another or of an end, or is beside a peak whose area matters, it gets such a piece too, and may count as a root.
 - Whatever the old floats left uncertain, such as the place of a jump, is stretched with the curve.
 
 ## Saving and carrying on
@@ -149,7 +150,7 @@ The budgets hold even if a call fails. A rule about a result holds whenever the 
 **Moving**
 - `moved_to` is refused just when the ends have no finite, positive width, and then with `bad_interval`. The result has exactly the ends that you gave, and no memory. On the same interval, it has exactly the same pieces.
 - An unresolved function stays unresolved. That the unresolved parts land in the right places is only tested.
-- A resolved function stays resolved, apart from any piece that's given up, with the largest F64 as its error. That only a piece which overflows is given up is only tested.
+- A resolved function stays resolved, apart from two kinds of piece. One is given up, with the largest F64 as its error. The other is a constant, and only comes from a move that has found an area to matter. That those are just the pieces which overflow, or whose own area matters, is only tested.
 
 **Marks** (a piece's mark says that it's unresolved)
 - A sum, difference, product, quotient, `map`, derivative or restriction is unresolved wherever an operand is, and `g.after(f)` is unresolved wherever f is. An antiderivative is unresolved from the first unresolved piece onward.
@@ -185,7 +186,7 @@ The budgets hold even if a call fails. A rule about a result holds whenever the 
 - That a damaged text is refused, and that no text causes a crash.
 - That a capture remembers every sample, that nothing else remembers any, and that `ran_out_of_budget()` is right.
 - That small budgets add up to a fresh capture's pieces, that a spike is kept, and that running out never makes carrying on fail.
-- That a moved function has the old one's values, roots and extremes, that its error covers the move, and that no series gets longer.
+- That a moved function has the old one's values, roots, extremes and area, that its error covers the move, and that no series gets longer.
 - Where the check looks, and its limit.
 - The finding of corners, and the allowance for one on finer grids, at other places, for gentler cusps, or on top of another function.
 - All other accuracy: values, error estimates, derivatives, integrals, roots and extremes. They're compared with closed forms, and with generated formulas that are worked out in plain floats. Corners and steep zeros are also drawn at random places and tolerances.

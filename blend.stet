@@ -2,30 +2,36 @@
 // one piece has to stand for them all, and its error covers every value that they have there.
 
 import math
+import ./allowance { Allowance }
 import ./image { Image, are_resolved }
 import ./interval { Interval }
 import ./piece { Piece }
 import ./series { Series, largest_size, range_of }
 
-// The pieces on each side of the cell have the values that are `beside` it.
-internal fn blend(images: [Image], cell: Interval, beside: [F64]) -> Piece {
+// The pieces on each side of the cell have the values that are `beside` it. If keeping the extremes
+// would spoil the area, the piece is unresolved.
+internal fn blend(images: [Image], cell: Interval, beside: [F64], allowance: Allowance) -> Piece {
   require not images.is_empty()
   claim result.interval == cell
-  claim result.is_resolved == are_resolved(images) or result.is_blank()
+  claim if result.is_resolved { are_resolved(images) }
+  claim if are_resolved(images) { is_resolved_or_excused(result) }
 
-  series = Series {
-    coefficients: if are_resolved(images) {
-      keep_extremes(images, cell, beside)
-    } else {
-      [mean(images, cell)]
-    },
-  }
-
+  level = mean(images, cell)
+  extremes = Series { coefficients: keep_extremes(images, cell, beside) }
+  is_sound =
+    are_resolved(images) and not allowance.is_exceeded(extremes.mean() - level, cell.width())
+  series = if is_sound { extremes } else { Series { coefficients: [level] } }
   error = distance(series, images, cell)
   is_in_doubt = images.any(image => image.source.is_in_doubt) or error > 2.0 * error_of(images)
-  images[0].source.placed(cell, series, error)
-    .unresolved_unless(are_resolved(images))
-    .in_doubt_if(is_in_doubt)
+  images[0].source.placed(cell, series, error).unresolved_unless(is_sound).in_doubt_if(is_in_doubt)
+}
+
+// A move only gives up a piece that overflows, or a constant one once it has found that an area
+// matters.
+internal spec fn is_resolved_or_excused(made: Piece) -> Bool {
+  made.is_resolved
+    or made.is_blank()
+    or (made.series.size() == 1 and Allowance.is_exceeded returned true)
 }
 
 // Returns coefficients that lose no extreme. That only takes a line if both the top and the bottom
@@ -58,8 +64,7 @@ fn stands_out(direction: F64, images: [Image], cell: Interval, beside: [F64]) ->
 
 // A guess keeps its area instead, which a pole's peak would swamp if it were a whole float wide.
 fn mean(images: [Image], cell: Interval) -> F64 {
-  total = math.sum(images.map(image => image.old_width_on(cell)))
-  math.sum(images.map(image => image.old_width_on(cell) / total * image.mean_on(cell)))
+  math.sum(images.map(image => image.share_of(cell) * image.mean_on(cell)))
 }
 
 // Returns how far the truth may be from `series`, anywhere in the cell.

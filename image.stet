@@ -67,10 +67,8 @@ internal fn Image.mean_on(self, span: Interval) -> F64 {
   @source.series.restricted(@to_unit(span.low), @to_unit(span.high)).mean()
 }
 
-// Returns how wide its part on `span` was before the move.
-internal fn Image.old_width_on(self, span: Interval) -> F64 {
-  (@to_unit(span.high) - @to_unit(span.low)) / 2.0 * @source.interval.width()
-}
+// Returns how much of `cell` the piece lands on, from 0 to 1.
+internal fn Image.share_of(self, cell: Interval) -> F64 { @ruler.share_of(cell, @source.interval) }
 
 // Returns the new piece for a `span` that no other image reaches.
 internal fn Image.piece_on(self, span: Interval) -> Piece {

@@ -16,24 +16,25 @@ pub fn Function.moved_to(self, low: F64, high: F64) -> Function fails Problem {
   // However narrow an unresolved piece becomes, its guess never passes for an answer.
   claim if succeeds and result.is_resolved() { @is_resolved() }
   claim if succeeds and @is_resolved() {
-    every made in result.pieces { made.is_resolved or made.is_blank() }
+    every made in result.pieces { is_resolved_or_excused(made) }
   }
 
   whole = Interval.checked(low, high)
   if whole == @interval { return Function { interval: whole, pieces: @pieces } }
   ruler = Ruler { from: @interval, to: whole }
   var images = @pieces.map(source => Image(source, ruler))
-  pin_breaks(edit images, ruler)
-  Function { interval: whole, pieces: lay_out(images, whole) }
+  allowed = Allowance(@pieces, ruler)
+  pin_breaks(edit images, ruler, allowed)
+  Function { interval: whole, pieces: lay_out(images, whole, allowed) }
 }
 
 // Cuts `whole` at the ends of every image, and makes each part from the images that reach it.
-fn lay_out(images: [Image], whole: Interval) -> List<Piece> {
+fn lay_out(images: [Image], whole: Interval, allowed: Allowance) -> List<Piece> {
   proved require not images.is_empty()
   claim covers(intervals_of(result), whole.low, whole.high)
   claim if every made in result { made.is_resolved } { are_resolved(images) }
   claim if are_resolved(images) {
-    every made in result { made.is_resolved or made.is_blank() }
+    every made in result { is_resolved_or_excused(made) }
   }
 
   parts = whole.cut_at(images.flat_map(image => [image.reach.low, image.reach.high]))
@@ -55,7 +56,7 @@ fn lay_out(images: [Image], whole: Interval) -> List<Piece> {
       pieces.push(only.piece_on(span))
     } else {
       beside = [pieces.last()?.at(span.low), images.get(first)?.at(span.high)].filter_map(y => y)
-      pieces.push(blend(under, span, beside))
+      pieces.push(blend(under, span, beside, allowed))
     }
   }
 

@@ -39,9 +39,18 @@ internal fn Ruler.to_unit(self, span: Interval, new_x: F64) -> F64 {
   (past_low + past_high) / (past_low - past_high)
 }
 
+// Returns how much of a new `cell` an old `span` lands on, from 0 to 1. Subtracting the ends of
+// their overlap would lose a narrow one, so this takes the least of the four widths that it can be.
+internal fn Ruler.share_of(self, cell: Interval, span: Interval) -> F64 {
+  whole = scaled_width(cell, @to) * scaled_width(@from, @from)
+  own = scaled_width(span, @from) * scaled_width(@to, @to)
+  overhang = min(@lead(span.low, cell.high), -@lead(span.high, cell.low))
+  max(min(min(whole, own), overhang), 0.0) / whole
+}
+
 // Takes a step of Newton's method toward where `old_x` lands. Rounding may carry it past an end.
 fn Ruler.corrected(self, old_x: F64, guess: F64) -> F64 {
-  step = @lead(old_x, guess) / @from.width().ldexp(shift_for(@from))
+  step = @lead(old_x, guess) / scaled_width(@from, @from)
   (guess - step.ldexp(-shift_for(@to))).clamp(@to.low, @to.high)
 }
 
@@ -59,6 +68,8 @@ fn Ruler.lead(self, old_x: F64, new_x: F64) -> F64 {
 
   math.exact_sum(terms)
 }
+
+fn scaled_width(part: Interval, whole: Interval) -> F64 { part.width().ldexp(shift_for(whole)) }
 
 fn shift_for(whole: Interval) -> Int {
   working_exponent - max(whole.low.abs(), whole.high.abs()).frexp().1

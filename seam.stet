@@ -1,6 +1,7 @@
 // A break that lands between two floats is pinned to one of them, and the pieces on each side are
 // stretched to meet there. Where that would do harm, it's left for its cell to be blended.
 
+import ./allowance { Allowance }
 import ./image { Image, are_resolved }
 import ./interval { Interval }
 import ./jump { is_wide, jump_between }
@@ -15,7 +16,7 @@ const spill_ratio = 10.0
 // The break at the low end of image number `at`.
 data Seam { at: Size, landing: Landing }
 
-internal fn pin_breaks(edit images: [Image], ruler: Ruler) {
+internal fn pin_breaks(edit images: [Image], ruler: Ruler, allowance: Allowance) {
   claim have_the_same_sources(images, old images)
 
   var jumps = List<Seam>()
@@ -24,7 +25,7 @@ internal fn pin_breaks(edit images: [Image], ruler: Ruler) {
     if jump_between(images[at - 1].source, images[at].source) is not none {
       jumps.push(Seam { at, landing })
     } else if landing.gap() > 0.0 {
-      pin_join(edit images[at - 1], edit images[at], landing)
+      pin_join(edit images[at - 1], edit images[at], landing, allowance)
     }
   }
 
@@ -34,18 +35,20 @@ internal fn pin_breaks(edit images: [Image], ruler: Ruler) {
     clearance = min(edges[i + 1] - edges[i], edges[i + 2] - edges[i + 1])
     gap = jump.landing.gap()
     if 0.0 < fewest_floats * gap <= clearance and not is_wide(gap, ruler.to) {
-      pin_jump(edit images[..jump.at], edit images[jump.at..], jump.landing)
+      pin_jump(edit images[..jump.at], edit images[jump.at..], jump.landing, allowance)
     }
   }
 }
 
 // Keeps a jump sharp, as a composition does. Any pieces that share its cell stay on their own side
 // of it, but a mark is never pushed out of its place.
-fn pin_jump(edit before: [Image], edit after: [Image], landing: Landing) {
+fn pin_jump(edit before: [Image], edit after: [Image], landing: Landing, allowance: Allowance) {
   claim have_the_same_sources(before, old before) and have_the_same_sources(after, old after)
 
   first = before.partition_point(image => image.reach.high <= landing.below)
   end = after.partition_point(image => image.reach.low < landing.above)
+  if before[first..].any(image => is_tall(image, landing, allowance)) { return }
+  if after[..end].any(image => is_tall(image, landing, allowance)) { return }
   if are_resolved(before[first..]) and are_resolved(after[..end]) {
     for edit image in before[first..] { image.end_at(landing.nearest, 0.0) }
     for edit image in after[..end] { image.start_at(landing.nearest, 0.0) }
@@ -53,8 +56,9 @@ fn pin_jump(edit before: [Image], edit after: [Image], landing: Landing) {
 }
 
 // The piece that gets the cell stands in for the other on a part of it.
-fn pin_join(edit left: Image, edit right: Image, landing: Landing) {
+fn pin_join(edit left: Image, edit right: Image, landing: Landing, allowance: Allowance) {
   if is_narrow(left) or is_narrow(right) { return }
+  if is_tall(left, landing, allowance) or is_tall(right, landing, allowance) { return }
   cell = landing.gap()
   goes_left = needs_the_cell(left, right, cell)
     or (landing.nearest == landing.above and not needs_the_cell(right, left, cell))
@@ -71,6 +75,11 @@ fn pin_join(edit left: Image, edit right: Image, landing: Landing) {
 }
 
 fn is_narrow(image: Image) -> Bool { image.reach.width() < fewest_floats * image.reach.grain() }
+
+// Says whether stretching a piece by one cell would spoil the area.
+fn is_tall(image: Image, landing: Landing, allowance: Allowance) -> Bool {
+  image.source.is_resolved and allowance.is_exceeded(image.source.series.mean(), landing.gap())
+}
 
 // Says whether `other` can't stand in for `image`, even for half a float.
 fn needs_the_cell(image: Image, other: Image, cell: F64) -> Bool {

@@ -7,9 +7,10 @@ part arithmetic, calculus, carrying_on, composition, moving, saving, search
 
 import json { Json }
 import math
+import ./allowance { Allowance }
 import ./answer
 import ./archive { Archive }
-import ./blend { blend }
+import ./blend { blend, is_resolved_or_excused }
 import ./blowup { differ_only_at_poles, mark_poles }
 import ./budget { Budget, Sample, call }
 import ./checkpoint { Checkpoint, most_checkpoints }

@@ -70,7 +70,7 @@ test "a move keeps the area of a peak that's a few floats wide or less, wherever
   draws = List.filled_by(4, i => scattered(4 * u32(seed) + u32(i)))
   start = (1.0).ldexp((45.0 * draws[0]).to_int_clamped())
   gap = start * F64.epsilon()
-  reach = 3.0 * gap * (1e-12).pow(draws[1].powi(4))
+  reach = 3.0 * gap * (1e-30).pow(draws[1].powi(4))
   height = (1e-12).pow(draws[2]) / reach * if is_a_dip { -1.0 } else { 1.0 }
   low = if is_on_a_float { -0.5 } else { -0.1 - 0.8 * draws[3] }
   f = capture(
@@ -80,9 +80,34 @@ test "a move keeps the area of a peak that's a few floats wide or less, wherever
     breaks: [-reach, 0.0, reach],
   )
 
-  // README.md lets each break be off by a billionth of the area, or by ten floats of the function.
+  // README.md lets each break be off by a billionth of the area, or by ten floats of the function's
+  // size. A peak that covers a hundredth of the interval counts toward that.
+  size = 1.0 + if 2.0 * reach < 0.01 { 0.0 } else { height.abs() }
   moved = f.moved_to(start, start + 1.0)
-  expect moved.integral().guess().is_near(f.integral().value(), 3.0 * max(3e-9, 10.0 * gap))
+  expect moved.integral().guess().is_near(f.integral().value(), 3.0 * max(3e-9, 10.0 * size * gap))
   expect moved.pieces.all(piece => piece.is_resolved or piece.interval.width() == gap)
   expect moved.is_resolved() or height.abs() > 2.0
+}
+
+test "an area matters just when it's over both of README.md's limits" {
+  // A float is 7.1e-15 of the first interval, and 2.4e-7 of the second.
+  (low, modest, tall) = each((32.0, 1.3e5, 1.5e5), (epoch, 10.9, 11.1), (epoch, -8.9, -9.1))
+  expect needle(modest).moved_to(low, low + 1.0).is_resolved()
+  expect moved_with_a_loss(needle(tall), low).integral().guess().is_near(1.0, 1e-14)
+}
+
+test "the jumps of a pulse that's thousands of floats wide stay resolved" {
+  pulse = capture(0.0, 1.0, x => if 0.3 < x < 0.301 { 1e9 } else { 0.0 }, breaks: [0.3, 0.301])
+  expect pulse.moved_to(epoch, epoch + 1.0).is_resolved()
+}
+
+test "the noise that's left when two functions cancel isn't a tall peak" {
+  root = capture(0.0, 1.0, x => x.sqrt())
+  noise = root.minus(capture(0.0, 1.0, x => x.sqrt(), breaks: [0.3]))
+  expect noise.moved_to(epoch, epoch + 1.0).is_resolved()
+}
+
+test "a pulse keeps its area, however narrow it is next to the float that it lands in" {
+  pulse = capture(-0.3, 0.7, x => if 0.0 < x < 1e-40 { 1e40 } else { 0.0 }, breaks: [0.0, 1e-40])
+  expect moved_with_a_loss(pulse, 1.0).integral().guess().is_near(1.0, 1e-14)
 }

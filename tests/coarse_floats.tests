@@ -153,8 +153,8 @@ test "a pole that's lost between floats keeps its guessed area, and makes no roo
     == :unresolved([])
 }
 
-test "the error covers a pulse whose sides are nearest to different floats" {
+test "a pulse keeps its area when its sides are nearest to different floats" {
   pulse = capture(-1.0, 1.0, x => if x.abs() < 1e-20 { 5e19 } else { 0.0 }, breaks: [-1e-20, 1e-20])
   areas = pulse.moved_to(1.0, 1.7).antiderivative()
-  expect areas.at(1.7).value().is_near(0.35, areas.error().value())
+  expect areas.at(1.7) is :unresolved(area) and area.is_near(0.35, 1e-9)
 }

@@ -58,6 +58,13 @@ fn Curve.expected_at(self, f: Function, x: F64, gap: F64) -> List<F64> {
   if breaks_of(f).any(place => 0.0 < (x - place).abs() < gap) { [truth] } else { [truth, captured] }
 }
 
+// A tall peak may be given up to keep its area, once it's few floats wide. The spike is one, and so
+// is a hinge that only rises in the last hundredth of the interval.
+fn Curve.may_be_given_up(self, gap: F64) -> Bool {
+  rise = @low() + 1.0 - @feature()
+  (@shape is :spike and gap > 1e-8) or (@shape is :hinge and rise < 1.2 * min(0.01, 1024.0 * gap))
+}
+
 fn start_for(distance: u16) -> F64 {
   (1.0).ldexp((53.0 * scattered(distance)).to_int_clamped(0, 52))
 }
@@ -68,7 +75,7 @@ test "a moved function has the old one's values, marks and area" (curve: Curve, 
   set_time_limit(120s)
   (f, start) = (curve.captured(), start_for(distance))
   (moved, gap) = (f.moved_to(start, start + 1.0), start * F64.epsilon())
-  expect moved.is_resolved() == f.is_resolved()
+  expect moved.is_resolved() == f.is_resolved() or (f.is_resolved() and curve.may_be_given_up(gap))
   expect (longest_series(moved) else 0) <= (longest_series(f) else 0)
 
   beside_breaks = breaks_of(moved).flat_map(x => [x - gap, x, x + gap])
@@ -81,7 +88,7 @@ test "a moved function has the old one's values, marks and area" (curve: Curve, 
   if not f.is_resolved() { return }
   height = f.maximum().value().y - f.minimum().value().y
   expect moved.integral()
-    .value()
+    .guess()
     .is_near(f.integral().value(), 1e-14 + 2.0 * F64(f.pieces.size) * height * gap)
 }
 
@@ -90,6 +97,7 @@ test "no root or extreme is lost in a move, or made up" (curve: Curve, distance:
   (f, start) = (curve.captured(), start_for(distance))
   if not f.is_resolved() { return }
   (moved, gap) = (f.moved_to(start, start + 1.0), start * F64.epsilon())
+  if curve.may_be_given_up(gap) and not moved.is_resolved() { return }
   (roots, error) = (moved.roots().value(), moved.error().value())
   for root in f.roots().value() {
     x = start + (root.x - curve.low())

@@ -1,0 +1,50 @@
+// Says when the area that a move would add or lose in one cell matters.
+
+import math
+import ./draft { least_degree }
+import ./piece { Piece }
+import ./refine { size_kept_over }
+import ./ruler { Ruler }
+import ./transform
+
+// A change of up to this share of the whole area doesn't matter.
+const area_share = 1e-9
+
+// Nor does a height of up to this many times its size. However coarse the floats are, that's more
+// than a jump, a corner or a steep zero needs.
+const modest_ratio = 10.0
+
+// The size is one that's reached on this many floats, or on a hundredth of the interval if that's
+// less.
+const fewest_floats = 1024.0
+
+internal type Allowance { size: F64, mean_size: F64, new_width: F64 }
+
+// Unresolved pieces don't count, since they may be any size.
+internal fn Allowance.new(pieces: [Piece], ruler: Ruler) -> Allowance {
+  var cells = List<(F64, F64)>(), mean_error = 0.0
+  for piece in pieces {
+    if not piece.is_resolved { continue }
+    degree = max(transform.degree_for(piece.series.size()), least_degree)
+    (ts, values) = (transform.points(degree), piece.series.on_grid(degree))
+    share = piece.interval.width() / ruler.from.width()
+    mean_error += share * piece.error
+    for j in 1..=degree {
+      cells.push((min(values[j - 1].abs(), values[j].abs()), (ts[j] - ts[j - 1]) / 2.0 * share))
+    }
+  }
+
+  // The error counts too, or the noise in a function that's all but zero would be a tall peak.
+  least_share = min(fewest_floats * ruler.to.grain() / ruler.to.width(), 0.01)
+  Allowance {
+    mean_size: math.sum(cells.map(((size, share)) => size * share)),
+    size: size_kept_over(cells, least_share) + mean_error,
+    new_width: ruler.to.width(),
+  }
+}
+
+// Says whether it matters to be off by this `height`, on a cell that's `gap` wide.
+internal fn Allowance.is_exceeded(self, height: F64, gap: F64) -> Bool {
+  height.abs() > modest_ratio * @size
+    and height.abs() * (gap / @new_width) > area_share * @mean_size
+}
