@@ -1,3 +1,4 @@
+import math { pi }
 import smooth { capture, constant, identity }
 import ./helpers {
   breaks_of, expect_close, expect_unresolved_between, spoiled_in_the_middle, static,
@@ -177,4 +178,11 @@ test "a formula's own failure is passed on" {
 test "a formula of what's only rounding is unresolved, even if its samples agree" {
   large = each(1e12, 1e17)
   expect not identity(0.0, 1.0).shifted(large).map(y => y - large).is_resolved()
+}
+
+test "a rounded wave is resolved if the budget can pay for its steps" {
+  set_time_limit(120s)
+  wave = capture(0.0, 1.0, x => 127.0 * (2.0 * pi * 50.0 * x).sin())
+  f = capture(-128.0, 128.0, y => y.round()).after(wave)
+  expect f.is_resolved() and f.at(0.001).value() == 39.0
 }
