@@ -21,6 +21,28 @@ fn check_rounded_waves() {
   }
 }
 
+// The time may grow with the budget, but not with either function. The limit is several times what
+// it takes, so that a slow machine meets it too.
+fn check_every_mix_of_sizes() {
+  for (step_count, wave_count) in [(20_000, 20.0), (1000, 500.0), (10, 40_000.0)] {
+    breaks = List.filled_by(step_count, i => F64(i))
+    (top, speed) = (F64(step_count), 2.0 * pi * wave_count)
+    wave = capture(0.0, 1.0, x => top * (0.5 + 0.49 * (speed * x).sin()), budget: 2_000_000)
+
+    // With four calls for each step, the outer function is unresolved.
+    for calls_per_step in [19, 4] {
+      steps = capture(0.0, top, y => y.floor(), calls_per_step * step_count, breaks: breaks)
+      for budget in [0, 100, 10_000, 100_000] {
+        taken = time_to_refuse(steps, wave, budget)
+        if taken > 1s + 20us * budget {
+          panic("{step_count} steps of {wave_count} waves took {taken} to refuse {budget}")
+        }
+      }
+    }
+  }
+}
+
 fn main() {
+  check_every_mix_of_sizes()
   check_rounded_waves()
 }

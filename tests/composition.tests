@@ -186,3 +186,15 @@ test "a rounded wave is resolved if the budget can pay for its steps" {
   f = capture(-128.0, 128.0, y => y.round()).after(wave)
   expect f.is_resolved() and f.at(0.001).value() == 39.0
 }
+
+test "a composition is only refused a budget that can't start its parts, and names no more than that" {
+  // The wave passes 16 steps, and has a break of its own.
+  wave = capture(0.0, 1.0, x => 2.2 * (4.0 * pi * x).sin(), breaks: [0.5])
+  (needed, budget) = (4 * 18, each(0..80))
+  _ = capture(-3.0, 3.0, y => y.round()).after(wave, budget) catch :budget_too_small(least) {
+    expect budget < least <= needed
+    return
+  }
+
+  expect budget >= needed
+}
