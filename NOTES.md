@@ -40,6 +40,7 @@
 - A guess never causes `division_by_zero`, `not_finite`, `outside_interval` or `overflow`. Where it leads to no finite number, the result guesses 0.
 - A composition spends its budget on what's resolved first. Its guesses get their first samples, and then what's left. `map` keeps a quarter of that back, to look for poles and jumps.
 - `map` also calls its formula slightly beyond the function's values, to see how the error carries over. The result is unresolved where that shows nothing: the formula is infinite at a sample, or the error is wider than its domain.
+- If its budget is too small and f also leaves g's interval, `g.after(f)` is refused for whichever it finds first, going through f's pieces from the left.
 - `g.after(f)` is also unresolved where f is within its error of an unresolved piece of g, and for a few floats on each side.
 - Wherever the inner function is within its error of a jump of the formula or the outer function, the result's error covers that jump, whether or not the inner series crosses it. That stretch gets pieces of its own, stays resolved, and may count as a root. One that's narrower than a billionth of the interval is left alone.
 - An outer function jumps where two of its resolved pieces differ by more than their errors.

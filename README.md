@@ -35,7 +35,7 @@ demo/main.stet is a longer example. Build it with `stet build demo/main.stet -o 
 | `f.carried_on(original, budget, tolerance)` | A capture that's taken further. The last two are optional, and are by default 100,000 new calls and f's own tolerance. |
 | `f.sample_count()`, `f.ran_out_of_budget()` | At how many places a capture remembers a sample, and whether it stopped for lack of budget |
 
-`map`, `after` and `divided_by` sample the series, and take a `budget` (1,000,000 by default) and a `tolerance` of their own. A call that's refused fails with a `Problem` that says why.
+`map`, `after` and `divided_by` sample the series, and take a `budget` (1,000,000 by default) and a `tolerance` of their own. `g.after(f)` needs at least 4 samples for each part of f that lies in one piece of g. It refuses a smaller budget as soon as it has found too many parts, so its `budget_too_small` may only name a lower bound. A call that's refused fails with a `Problem` that says why.
 
 ## Unresolved results
 A piece whose coefficients fail to die away is *unresolved*. That happens at a pole, with noise, or when the budget runs out. Anything that's computed from that piece is unresolved too, and is never refused for what the piece guesses. So 1 / tan x on [1, 2] is unresolved around the pole, and resolved elsewhere. An `Answer` is `:resolved(v)` or `:unresolved(v)`: its `value()` fails if it's unresolved, and its `guess()` returns the number anyway.
@@ -179,6 +179,7 @@ The budgets hold even if a call fails. A rule about a result holds whenever the 
 - That a resolved piece misses none of the samples that were taken on it.
 - That a large error on one piece doesn't hide, move or widen a root on another.
 - That a composition looks at its turns, or is unresolved if its budget can't pay for them, and that it carries the inner function's error over.
+- That `after` refuses too small a budget quickly, and refuses no other.
 - That a composition finds its jumps, and that its error covers them.
 - That `map` finds a pole which f only comes within its error of, marks just the pieces there, and doesn't take a cusp or a jump for one.
 - That a guess never makes a call fail, and that a refused division names a place in a resolved piece.

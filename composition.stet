@@ -74,9 +74,11 @@ pub fn Function.after(
 
   // The result is unresolved wherever the route is, and that's everywhere that an unresolved piece
   // of this function is sampled or reached.
-  claim if succeeds { result.comes_from(@route(inner)) }
+  claim if succeeds { result.comes_from(@route(inner, budget)) }
   claim before Function.sample_after(_, _, fed, _, x) {
-    if @route(inner) returns routed { fed.is_resolved or not routed.piece_at(x).is_resolved }
+    if @route(inner, budget) returns routed {
+      fed.is_resolved or not routed.piece_at(x).is_resolved
+    }
   }
 
   // It has no other marks but those that its own samples earned.
@@ -85,13 +87,15 @@ pub fn Function.after(
       and last cover(_, _, doubted) returned covered
       and are_cut_from(covered, sampled)
       and (identical(covered, sampled) or not doubted.is_empty())
-      and result.adopts(covered, @route(inner))
+      and result.adopts(covered, @route(inner, budget))
   }
 
-  claim if succeeds and @is_resolved() and inner.is_resolved() { @route(inner).is_resolved() }
+  claim if succeeds and @is_resolved() and inner.is_resolved() {
+    @route(inner, budget).is_resolved()
+  }
 
   // The mean says which piece each part feeds, since any one value could be right at a break.
-  routed = @route(inner)
+  routed = @route(inner, budget)
   means = routed.pieces.map(feed => feed.series.mean())
   outlines = @pieces.map(fed => Outline(fed))
 
@@ -130,7 +134,7 @@ pub fn Function.after(
 
 // Returns `inner`, cut into parts that each feed one of this function's pieces. A part is marked
 // unresolved if it reaches a piece that is. A piece that's already unresolved is left whole.
-fn Function.route(self, inner: Function) -> Function fails Problem {
+fn Function.route(self, inner: Function, budget: Size) -> Function fails Problem {
   claim if succeeds { result.comes_from(inner) }
   claim if succeeds {
     every part in result.pieces {
@@ -142,7 +146,9 @@ fn Function.route(self, inner: Function) -> Function fails Problem {
 
   claim if succeeds and @is_resolved() and inner.is_resolved() { result.is_resolved() }
 
-  parts = inner.interval.cut_at(inner.pieces.flat_map(source => @cuts_for(source)))
+  var cuts = Cuts(inner.interval, inner.pieces, budget)
+  for source in inner.pieces { @add_cuts(source, edit cuts) }
+  parts = inner.interval.cut_at(cuts.places())
   feeds = parts.map(span => @feed(inner.piece_at(span.low), span))
   proof in_order(parts, inner.interval.low, inner.interval.high)
   prove every i, part in feeds {
@@ -188,9 +194,9 @@ fn Function.is_resolved_from(self, low: F64, high: F64) -> Bool {
   @pieces_between(low, high).all(fed => fed.is_resolved)
 }
 
-// Returns where `source` starts, and where its values pass from one of these pieces to another.
-fn Function.cuts_for(self, source: Piece) -> List<F64> fails Problem {
-  if not source.is_resolved { return [source.interval.low] }
+// Cuts `source` where its values pass from one of these pieces to another.
+fn Function.add_cuts(self, source: Piece, edit cuts: Cuts) fails Problem {
+  if not source.is_resolved { return }
   shape = Profile(source)
   var lowest = F64.infinity(), highest = -F64.infinity()
   for point in shape.points() {
@@ -201,26 +207,23 @@ fn Function.cuts_for(self, source: Piece) -> List<F64> fails Problem {
     (lowest, highest) = (min(lowest, point.y), max(highest, point.y))
   }
 
-  var cuts: List<F64> = [source.interval.low]
   for fed in @pieces_between(lowest - source.error, highest + source.error) {
     entries = roots_of(shape.stages_at(fed.interval.low))
     below = @piece_nearest(fed.interval.low.nextafter(@interval.low))
     if jump_between(below, fed) is not none
         and entries.any(root => is_wide(root.high - root.low, source.interval)) {
       // With one cut for a wide root, values that are clear of the jump could feed its other side.
-      cuts.append(shape.crossings(fed.interval.low))
+      cuts.add(shape.crossings(fed.interval.low))
     } else if fed.is_resolved {
-      cuts.append(entries.map(root => root.x))
+      cuts.add(entries.map(root => root.x))
     } else {
       // Wherever the values are within their error of this piece, they may be in it. The cuts are
       // rounded, so they're moved a little further out.
       exits = roots_of(shape.stages_at(fed.interval.high))
       slack = 2.0 * source.interval.grain()
-      for root in entries + exits { cuts.extend([root.low - slack, root.high + slack]) }
+      for root in entries + exits { cuts.add([root.low - slack, root.high + slack]) }
     }
   }
-
-  cuts
 }
 
 fn Function.pieces_between(self, low: F64, high: F64) -> [Piece] {

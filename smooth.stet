@@ -14,6 +14,7 @@ import ./blend { blend, is_resolved_or_excused }
 import ./blowup { differ_only_at_poles, mark_poles }
 import ./budget { Budget, Sample, call }
 import ./checkpoint { Checkpoint, most_checkpoints }
+import ./cuts { Cuts }
 import ./draft { Draft, starting_cost }
 import ./envelope
 import ./formula { Reading, find_jumps, least_jump_share }
