@@ -140,7 +140,7 @@ The budgets hold even if a call fails. A rule about a result holds whenever the 
 **Pieces**
 - The pieces of every function, even one that's loaded from a forged text, cover its interval from end to end, with no gap or overlap.
 - A sampled piece is resolved only if the last quarter of its coefficients is negligible, at your tolerance or by NOTES.md's rules for noise and rounding. The proof stops at the arithmetic that gives the coefficients, the rounding and the function's size.
-- Sampling only leaves a piece unresolved if it had to give up, there or elsewhere. It gives up when fewer than 262 samples are left, or when it judges a piece to be too narrow, lost in rounding or at a pole that overflows. That it judges rightly is only tested.
+- Sampling only leaves a piece unresolved if it had to give up, there or elsewhere. It gives up when fewer than 262 samples are left, not counting those that `map` keeps from its guesses, or when it judges a piece to be too narrow, lost in rounding or at a pole that overflows. That it judges rightly is only tested.
 
 **Saving and carrying on**
 - If the JSON that `save` writes is read back, it gives exactly the same function, with its marks and its memory. That it's accepted, and the lines around it, are only tested.
