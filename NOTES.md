@@ -55,7 +55,7 @@
 - Anything but a capture says that it didn't run out of budget, and is refused with `not_a_capture` whatever the budget.
 - A text's checksum is looked at before its version, so a version that was changed by hand is `damaged`.
 - A moved break goes to the nearest float. It's rounded outward instead from a piece that's unresolved, covers a jump, or is far less certain than its neighbor.
-- A break that lands between two floats gets a piece of its own if a piece beside it is under about 1,000 floats wide, would otherwise gain a root, or is so tall that a float of its area matters. A jump goes by README.md's rule instead.
+- A break that lands between two floats gets a piece of its own if a piece beside it is under about 1,000 floats wide, would otherwise gain a root, or is so tall that a float of its area matters. Here, 100 times the average of |f| is tall too. A jump goes by README.md's rule instead.
 - Unresolved pieces that land between two floats guess their mean.
 - Constant pieces that land between two floats become a line if they hold both a peak and a dip, unless that spoils an area that matters. Rule 7 comes before "no series gets longer".
 - Moving never fails with `overflow`. A piece whose values and error become too large for an F64 is unresolved, and guesses 0.

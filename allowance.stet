@@ -10,13 +10,16 @@ import ./transform
 // A change of up to this share of the whole area doesn't matter.
 const area_share = 1e-9
 
-// Nor does a height of up to this many times its size. However coarse the floats are, that's more
-// than a jump, a corner or a steep zero needs.
+// Nor does a height of up to this many times the function's size. However coarse the floats are,
+// that's more than a jump, a corner or a steep zero needs.
 const modest_ratio = 10.0
 
 // The size is one that's reached on this many floats, or on a hundredth of the interval if that's
 // less.
 const fewest_floats = 1024.0
+
+// A piece is a peak's flank if it's over this many times the function's average size.
+const flank_ratio = 100.0
 
 internal type Allowance { size: F64, mean_size: F64, new_width: F64 }
 
@@ -45,6 +48,15 @@ internal fn Allowance.new(pieces: [Piece], ruler: Ruler) -> Allowance {
 
 // Says whether it matters to be off by this `height`, on a cell that's `gap` wide.
 internal fn Allowance.is_exceeded(self, height: F64, gap: F64) -> Bool {
-  height.abs() > modest_ratio * @size
-    and height.abs() * (gap / @new_width) > area_share * @mean_size
+  height.abs() > modest_ratio * @size and @shows_in_the_area(height, gap)
+}
+
+// Says the same of a peak's flank, however wide the peak is.
+internal fn Allowance.is_exceeded_by_a_flank(self, height: F64, gap: F64) -> Bool {
+  height.abs() > min(modest_ratio * @size, flank_ratio * @mean_size)
+    and @shows_in_the_area(height, gap)
+}
+
+fn Allowance.shows_in_the_area(self, height: F64, gap: F64) -> Bool {
+  height.abs() * (gap / @new_width) > area_share * @mean_size
 }

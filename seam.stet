@@ -47,8 +47,8 @@ fn pin_jump(edit before: [Image], edit after: [Image], landing: Landing, allowan
 
   first = before.partition_point(image => image.reach.high <= landing.below)
   end = after.partition_point(image => image.reach.low < landing.above)
-  if before[first..].any(image => is_tall(image, landing, allowance)) { return }
-  if after[..end].any(image => is_tall(image, landing, allowance)) { return }
+  heights = before[first..].map(height_of) + after[..end].map(height_of)
+  if heights.any(height => allowance.is_exceeded(height, landing.gap())) { return }
   if are_resolved(before[first..]) and are_resolved(after[..end]) {
     for edit image in before[first..] { image.end_at(landing.nearest, 0.0) }
     for edit image in after[..end] { image.start_at(landing.nearest, 0.0) }
@@ -58,8 +58,10 @@ fn pin_jump(edit before: [Image], edit after: [Image], landing: Landing, allowan
 // The piece that gets the cell stands in for the other on a part of it.
 fn pin_join(edit left: Image, edit right: Image, landing: Landing, allowance: Allowance) {
   if is_narrow(left) or is_narrow(right) { return }
-  if is_tall(left, landing, allowance) or is_tall(right, landing, allowance) { return }
   cell = landing.gap()
+
+  // With no jump to keep sharp, a blended cell keeps a peak's area far better than stretching does.
+  if allowance.is_exceeded_by_a_flank(max(height_of(left), height_of(right)), cell) { return }
   goes_left = needs_the_cell(left, right, cell)
     or (landing.nearest == landing.above and not needs_the_cell(right, left, cell))
   (x, onto_left, onto_right) = if goes_left {
@@ -76,9 +78,9 @@ fn pin_join(edit left: Image, edit right: Image, landing: Landing, allowance: Al
 
 fn is_narrow(image: Image) -> Bool { image.reach.width() < fewest_floats * image.reach.grain() }
 
-// Says whether stretching a piece by one cell would spoil the area.
-fn is_tall(image: Image, landing: Landing, allowance: Allowance) -> Bool {
-  image.source.is_resolved and allowance.is_exceeded(image.source.series.mean(), landing.gap())
+// Stretching a piece by one cell adds this much area for each unit of the cell's width.
+fn height_of(image: Image) -> F64 {
+  if image.source.is_resolved { image.source.series.mean().abs() } else { 0.0 }
 }
 
 // Says whether `other` can't stand in for `image`, even for half a float.

@@ -111,3 +111,11 @@ test "a pulse keeps its area, however narrow it is next to the float that it lan
   pulse = capture(-0.3, 0.7, x => if 0.0 < x < 1e-40 { 1e40 } else { 0.0 }, breaks: [0.0, 1e-40])
   expect moved_with_a_loss(pulse, 1.0).integral().guess().is_near(1.0, 1e-14)
 }
+
+test "a tall peak that's many floats wide keeps both its height and its area" {
+  width = each(1e-8, 1e-9, 1e-10)
+  f = capture(0.0, 1.0, x => width / (x * x + width * width), breaks: [width])
+  moved = f.moved_to(32.0, 33.0)
+  expect moved.integral().value().is_near(f.integral().value(), 1e-8)
+  expect (moved.maximum().value().y * width).is_near(1.0, 1e-12)
+}
