@@ -65,7 +65,7 @@ Usually each piece keeps its coefficients and its mark, and its error grows by w
 - Pieces that land between two floats become one piece, a float wide. It's unresolved if any of them is, and its error covers all their values. So √x on [32, 212] has an `error()` of 6e-9, though its other pieces are far closer. Moving back doesn't bring the detail back.
 - If that piece is resolved, it keeps their roots, and their peak or dip. It's a constant, or a line if it has to keep both. Its error may make a dip count as a root, and its derivative says nothing about theirs.
 - A peak or a dip that's kept is now a whole float wide, which changes its area. If that matters, the piece is **unresolved, and its guess keeps the area** instead. So 1 / √(x + 1e-40), moved from [0, 1] to [32, 33], guesses 2 for its integral.
-- **The area matters if it would change by over a billionth of the area under |f|, and by over ten floats' worth of f's size.** That size is the one that |f| reaches on about 1,000 of the new floats, or on a hundredth of the interval if that's less, plus its average error. So steep zeros, corners, jumps and modest peaks stay resolved, and each may put the integral off by up to the larger of those two amounts. But whatever is narrower than that and towers over the rest is a peak, even if its sides are jumps or corners.
+- **The area matters if it would change by over a billionth of the area under |f|, and by over ten floats' worth of f's size.** That size is the one that |f| reaches on about 1,000 of the new floats, or on a hundredth of the interval if that's less, plus its average error. So steep zeros, corners, jumps and modest peaks stay resolved, and each may put the integral off by up to the larger of those two amounts. But whatever is too narrow to count toward the size, and towers over it, is a peak, even if its sides are jumps or corners.
 - A jump stays sharp, and may be half a float out of place. But if a float is a billionth of the interval or more, or the jump is within about 1,000 floats of another or of an end, or is beside a peak whose area matters, it gets such a piece too, and may count as a root.
 - Whatever the old floats left uncertain, such as the place of a jump, is stretched with the curve.
 
