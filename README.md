@@ -128,6 +128,7 @@ A text that's been cut short or changed is refused with `damaged`. Windows line 
 - The estimate doesn't cover underflow. A result that's too small for an F64 becomes 0 with an error of 0, as a float would, so scaling it back up gives a resolved 0.
 - Two roots are reported as one only if the function hardly leaves its error anywhere between them, going by the error at each place. The same goes for a root's range. Only a gap of a few floats goes by the larger error beside it. A narrow piece with a large error may count as an extra root.
 - Just past a root, the function may be within the next piece's larger error. That's no second root if it heads steadily away from zero, from the root until it's clear of that error too. Otherwise it counts as one, so a very flat root with a break close by may be reported twice.
+- A second root that the series shows no sign of isn't reported. One that hides just past a break, where the error is larger, looks exactly like a single root beside the break.
 - Where a function fades below its error, as a bell curve's tail does, that whole stretch is one wide root whose `changes_sign` is false.
 
 ## What's proved
