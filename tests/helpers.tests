@@ -53,6 +53,11 @@ pub fn static(x: F64) -> F64 {
 // Turns a drawn number, which tends to be small or round, into one from 0 to 1 that's neither.
 pub fn scattered(seed: u32) -> F64 { static(F64(seed) + 1.0) + 0.5 }
 
+// A hump, with a narrow dip that a capture on 0 to 1 only sees in its search for a corner.
+pub fn dipped(x: F64) -> F64 {
+  1.0 / (1.0 + 100.0 * (x - 0.5).powi(2)) - 2.0 * (-((x - 0.491) / 0.0005).powi(2)).exp()
+}
+
 // Returns the places where the pieces meet.
 pub fn breaks_of(f: Function) -> List<F64> { f.pieces[1..].map(piece => piece.interval.low) }
 

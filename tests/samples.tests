@@ -1,15 +1,11 @@
 // What any sample has seen is kept, whichever step took it.
 
 import smooth { Function, capture, constant, identity }
-import ./helpers { piece_at, scattered }
+import ./helpers { dipped, piece_at, scattered }
 
 type Shape = hump | corner | jump | steep_end | front | bad_point
 type Way = captured | mapped
 type Digits = Int where 6 <= it <= 14
-
-fn dipped(x: F64) -> F64 {
-  1.0 / (1.0 + 100.0 * (x - 0.5).powi(2)) - 2.0 * (-((x - 0.491) / 0.0005).powi(2)).exp()
-}
 
 fn expect_the_dip(f: Function) {
   expect f.roots().value().map(root => root.x.to_fixed(9)) == ["0.490581079", "0.491418475"]
