@@ -42,17 +42,10 @@ internal type Budget {
   internal readonly is_carrying_on: Bool,
   // Each sample is added to this, so that none is lost. In carrying on, those in it are free.
   archive: Archive,
-  // These calls have been taken from `left`, for what `map` does once it has its pieces.
-  internal readonly reserve: Size = 0,
-  wants_a_reserve: Bool = false,
 }
 
 internal fn Budget.new(interval: Interval, calls: Size) -> Budget {
   Budget { interval, left: calls, is_carrying_on: false, archive: Archive([], []) }
-}
-
-internal fn Budget.for_mapping(interval: Interval, calls: Size) -> Budget {
-  Budget { ..Budget(interval, calls), wants_a_reserve: true }
 }
 
 internal fn Budget.for_carrying_on(
@@ -63,15 +56,14 @@ internal fn Budget.for_carrying_on(
   Budget { interval, left: calls, is_carrying_on: true, archive }
 }
 
-// Keeps a quarter of what's left from the guesses, which could otherwise spend it all.
-internal fn Budget.set_reserve_aside(edit self) {
-  claim @left <= old @left and @left + @reserve <= old @left + old @reserve
+// Takes some calls out of the budget, until they're put back.
+internal fn Budget.withhold(edit self, calls: Size) {
+  require calls <= @left
 
-  if not @wants_a_reserve { return }
-  @wants_a_reserve = false
-  @reserve = @left / 4
-  @left -= @reserve
+  @left -= calls
 }
+
+internal fn Budget.put_back(edit self, calls: Size) { @left += calls }
 
 // Says whether carrying on has run out of calls. From then on, it may stray from what an ample
 // budget would do, so nothing that it finds is a reason to fail.

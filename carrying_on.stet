@@ -43,7 +43,7 @@ pub fn Function.carried_on<E>(
   earlier = @memory else fail Problem.not_a_capture
   if budget < least_budget { fail Problem.budget_too_small(least_budget) }
   wanted = tolerance else earlier.tolerance
-  parts = @interval.cut_at(earlier.breaks)
+  job = Job { whole: @interval, parts: @interval.cut_at(earlier.breaks), tolerance: wanted }
   known = Archive(earlier.samples, earlier.breaks + [@interval.low, @interval.high])
   looser = max(wanted, earlier.tolerance)
   checkpoints = checkpoint.choose(known.in_order(), @pieces, @interval, looser)
@@ -51,7 +51,7 @@ pub fn Function.carried_on<E>(
 
   var calls = Budget.for_carrying_on(@interval, budget - checkpoints.size, known)
   var samples = earlier.samples
-  pieces = refine(@interval, parts, [], [], wanted, edit calls, x => record(x, edit samples, f))
+  pieces = refine(job, edit calls, x => record(x, edit samples, f))
   Function {
     interval: @interval,
     pieces,

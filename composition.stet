@@ -36,8 +36,17 @@ pub fn Function.map<E>(
   // Where this function turns, it may dip past a corner of `outer` too briefly for a grid to see.
   sound = @resolved_pieces()
   turns = sound.flat_map(source => Profile(source).turns()).map(turn => turn.x).sorted()
-  var samples = Budget.for_mapping(@interval, budget / calls_per_sample), uneven = List<Reading>()
-  sampled = refine(@interval, @intervals(), turns, @guesses(), tolerance, edit samples, x => {
+  job = Job {
+    whole: @interval,
+    parts: @intervals(),
+    tolerance,
+    landmarks: turns,
+    guesses: @guesses(),
+    keeps_a_reserve: true,
+  }
+
+  var samples = Budget(@interval, budget / calls_per_sample), uneven = List<Reading>()
+  sampled = refine(job, edit samples, x => {
     source = @piece_at(x)
     reading = Reading.around(x, source.at(x), source.error, outer)
     sample = carry_error(reading, source, outer)
@@ -47,8 +56,7 @@ pub fn Function.map<E>(
   })
 
   // What's left is for a closer look at the formula, whose places are values of this function.
-  var left =
-    Budget(Interval { low: -F64.infinity(), high: F64.infinity() }, samples.left + samples.reserve)
+  var left = Budget(Interval { low: -F64.infinity(), high: F64.infinity() }, samples.left)
   marked = mark_poles(sampled, uneven, rough_size(sound), edit left, outer)
   jumps = find_jumps(uneven, marked, edit left, outer)
   @lend_marks(cover(marked, @interval, doubts_about(jumps, @pieces, @interval)))
@@ -108,23 +116,23 @@ pub fn Function.after(
   }
 
   turns.sort()
-  var samples = Budget(inner.interval, budget)
-  sampled = refine(
-    inner.interval,
-    routed.intervals(),
-    turns,
-    routed.guesses(),
+  job = Job {
+    whole: inner.interval,
+    parts: routed.intervals(),
     tolerance,
-    edit samples,
-    x => {
-      at = routed.index_at(x)
-      source = inner.piece_at(x)
-      is_resolved = routed.pieces[at].is_resolved
-      fed = @piece_nearest(if is_resolved { means[at] } else { source.at(x) })
-      sample = @sample_after(outlines, fed, source, x)
-      if is_resolved { sample } else { sample.tamed() }
-    },
-  )
+    landmarks: turns,
+    guesses: routed.guesses(),
+  }
+
+  var samples = Budget(inner.interval, budget)
+  sampled = refine(job, edit samples, x => {
+    at = routed.index_at(x)
+    source = inner.piece_at(x)
+    is_resolved = routed.pieces[at].is_resolved
+    fed = @piece_nearest(if is_resolved { means[at] } else { source.at(x) })
+    sample = @sample_after(outlines, fed, source, x)
+    if is_resolved { sample } else { sample.tamed() }
+  })
 
   doubts = doubts_about(jumps_in(@pieces), inner.pieces, inner.interval)
   composed = routed.lend_marks(cover(sampled, inner.interval, doubts))

@@ -29,6 +29,23 @@ const fewest_floats = 1024.0
 // That's narrow enough to resolve a cube root, and it keeps a pole from using up the budget.
 const least_share = 1e-60
 
+// What `refine` is asked to do.
+internal data Job {
+  whole: Interval,
+  // It starts with one piece for each of these.
+  parts: List<Interval>,
+  tolerance: Tolerance,
+  // It also samples these places, which are sorted, since something narrow may happen at them. If
+  // it can't afford them all, no piece is resolved.
+  landmarks: List<F64> = [],
+  // On these stretches, which are in order, the function comes from an unresolved piece and may be
+  // any size.
+  guesses: List<Interval> = [],
+  // The guesses could spend the whole budget. If this is true, a quarter of what's left when their
+  // turn comes is kept from them, so it's still there for the caller afterward.
+  keeps_a_reserve: Bool = false,
+}
+
 // A settled piece that's resolved is opened again if it misses a sample by more than this number.
 type Entry = open(Draft) | settled(Piece, F64)
 
@@ -71,49 +88,48 @@ spec fn are_judged_or_in(entries: [Entry], earlier: [Entry]) -> Bool {
   }
 }
 
-// Captures `f` on `whole` within the `budget`, starting with one piece for each of `parts`.
-// It also samples the `landmarks`, which are sorted, since something narrow may happen at them. If
-// it can't afford them all, no piece is resolved. On the `guesses`, which are in order, f comes
-// from an unresolved piece and may be any size.
-internal fn refine<E>(
-  whole: Interval,
-  parts: [Interval],
-  landmarks: [F64],
-  guesses: [Interval],
-  tolerance: Tolerance,
-  edit budget: Budget,
-  f: fn(F64) -> Sample fails E,
-) -> List<Piece> fails Problem | E {
-  proved require covers(parts, whole.low, whole.high)
+// Returns pieces that follow `f`, as far as the budget allows.
+internal fn refine<E>(job: Job, edit budget: Budget, f: fn(F64) -> Sample fails E) -> List<Piece>
+    fails Problem | E {
+  proved require covers(job.parts, job.whole.low, job.whole.high)
   claim call.calls.size <= old budget.left - budget.left
-  claim call.calls.size + budget.left + budget.reserve <= old budget.left + old budget.reserve
-  claim if succeeds { covers(intervals_of(result), whole.low, whole.high) }
+  claim if succeeds { covers(intervals_of(result), job.whole.low, job.whole.high) }
   claim if succeeds {
     every piece in result { is_judged(piece) }
   }
 
   var entries = if budget.is_carrying_on {
-    start_again(parts, tolerance, edit budget, f)
+    start_again(job.parts, job.tolerance, edit budget, f)
   } else {
-    start(parts, landmarks, edit budget, f)
+    start(job.parts, job.landmarks, edit budget, f)
   }
 
+  var reserve: Size? = none
   loop {
-    invariant call.calls.size <= old budget.left - budget.left
-    invariant call.calls.size + budget.left + budget.reserve <= old budget.left + old budget.reserve
-    invariant covers(spans(entries), whole.low, whole.high)
+    invariant call.calls.size + (reserve else 0) <= old budget.left - budget.left
+    invariant covers(spans(entries), job.whole.low, job.whole.high)
     invariant are_judged(entries)
 
     if entries.all(entry => entry is :settled(_, _)) {
-      reopen_missed(edit entries, tolerance, edit budget, f)
+      reopen_missed(edit entries, job.tolerance, edit budget, f)
     }
 
-    if settled_pieces(entries) is some(pieces) { return pieces }
-    size = overall_size(entries, whole, guesses)
-    is_busy = entries.any(entry => entry is :open(_) and not entry.interval().overlaps_any(guesses))
-    if not is_busy { budget.set_reserve_aside() }
-    waiting = if is_busy { guesses } else { [] }
-    entries = run_round(entries, whole, waiting, tolerance, size, edit budget, f)
+    if settled_pieces(entries) is some(pieces) {
+      budget.put_back(reserve else 0)
+      return pieces
+    }
+
+    is_the_guesses_turn =
+      entries.all(entry => entry is not :open(_) or entry.interval().overlaps_any(job.guesses))
+    if is_the_guesses_turn and job.keeps_a_reserve and reserve is none {
+      quarter = budget.left / 4
+      budget.withhold(quarter)
+      reserve = quarter
+    }
+
+    size = overall_size(entries, job.whole, job.guesses)
+    waiting: [Interval] = if is_the_guesses_turn { [] } else { job.guesses }
+    entries = run_round(entries, job.whole, waiting, job.tolerance, size, edit budget, f)
   }
 }
 

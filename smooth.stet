@@ -28,7 +28,7 @@ import ./piece {
 }
 import ./problem
 import ./profile { Profile }
-import ./refine { refine, size_kept_over }
+import ./refine { Job, refine, size_kept_over }
 import ./roots { roots_of }
 import ./ruler { Ruler }
 import ./seam { pin_breaks }
@@ -76,9 +76,9 @@ pub fn capture<E>(
 
   whole = Interval.checked(low, high)
   if breaks.first_where(x => not whole.has(x)) is some(x) { fail Problem.outside_interval(x) }
-  parts = whole.cut_at(breaks)
+  job = Job { whole, parts: whole.cut_at(breaks), tolerance }
   var calls = Budget(whole, budget), samples = List<Point>()
-  pieces = refine(whole, parts, [], [], tolerance, edit calls, x => record(x, edit samples, f))
+  pieces = refine(job, edit calls, x => record(x, edit samples, f))
   Function {
     interval: whole,
     pieces,
