@@ -4,7 +4,8 @@
 // climbs to the formula's most extreme value within the error of one, and sees how it gets there.
 // Each time the distance is halved, a cusp rises by less, a logarithm as much, and a pole by more.
 
-import ./budget { Budget, Sample, call }
+import ./budget { Budget, call }
+import ./sample { Sample }
 import ./formula { Reading }
 import ./piece { Piece }
 import ./profile { Point }
@@ -158,6 +159,6 @@ fn points_at<E>(places: [F64], edit budget: Budget, outer: fn(F64) -> F64 fails 
     fails E {
   claim call.calls.size <= old budget.left - budget.left
 
-  samples = try budget.sample(places, y => Sample { x: y, value: outer(y) })
+  samples = try budget.spend(places, y => Sample { x: y, value: outer(y) })
   samples.map(sample => Point { x: sample.x, y: sample.value })
 }

@@ -33,7 +33,7 @@ pub fn Function.carried_on<E>(
   }
 
   // Apart from the check, it only calls where the archive has no sample.
-  claim before record(place, _, _) { last Archive.value_at(x: place) returned none }
+  claim before Archive.record(_, place, _) { last Archive.value_at(x: place) returned none }
   claim before check_unchanged(points, _, _) { points.size <= 3 and not check_unchanged called }
   claim before refine { check_unchanged returned _ }
   claim before Draft.fit(_, used, _) {
@@ -46,22 +46,12 @@ pub fn Function.carried_on<E>(
   job = Job { whole: @interval, parts: @interval.cut_at(earlier.breaks), tolerance: wanted }
   known = Archive(earlier.samples, earlier.breaks + [@interval.low, @interval.high])
   looser = max(wanted, earlier.tolerance)
-  checkpoints = checkpoint.choose(known.in_order(), @pieces, @interval, looser)
+  checkpoints = checkpoint.choose(known.points_by_place(), @pieces, @interval, looser)
   check_unchanged(checkpoints, @interval, f)
 
-  var calls = Budget.for_carrying_on(@interval, budget - checkpoints.size, known)
-  var samples = earlier.samples
-  pieces = refine(job, edit calls, x => record(x, edit samples, f))
-  Function {
-    interval: @interval,
-    pieces,
-    memory: Memory {
-      breaks: earlier.breaks,
-      tolerance: wanted,
-      ran_out_of_budget: calls.has_run_out,
-      samples,
-    },
-  }
+  var sampler = Sampler.carrying_on(@interval, budget - checkpoints.size, known)
+  pieces = refine(job, edit sampler, x => Sample { x, value: f(x) })
+  Function { interval: @interval, pieces, memory: memory_of(sampler, earlier.breaks, wanted) }
 }
 
 // Calls may be slow, so this stops at the first change.
@@ -74,7 +64,7 @@ fn check_unchanged<E>(checkpoints: [Checkpoint], whole: Interval, f: fn(F64) -> 
   for point in checkpoints {
     invariant call.calls.size <= checkpoints.size - calls.left
 
-    found = calls.sample([point.x], x => Sample { x, value: f(x) }) else panic("it was affordable")
+    found = calls.spend([point.x], x => Sample { x, value: f(x) }) else panic("it was affordable")
     if not point.accepts(found[0].value) { fail Problem.function_changed(point.x) }
   }
 }

@@ -45,8 +45,8 @@ pub fn Function.map<E>(
     keeps_a_reserve: true,
   }
 
-  var samples = Budget(@interval, budget / calls_per_sample), uneven = List<Reading>()
-  sampled = refine(job, edit samples, x => {
+  var sampler = Sampler.fresh(@interval, budget / calls_per_sample), uneven = List<Reading>()
+  sampled = refine(job, edit sampler, x => {
     source = @piece_at(x)
     reading = Reading.around(x, source.at(x), source.error, outer)
     sample = carry_error(reading, source, outer)
@@ -56,7 +56,7 @@ pub fn Function.map<E>(
   })
 
   // What's left is for a closer look at the formula, whose places are values of this function.
-  var left = Budget(Interval { low: -F64.infinity(), high: F64.infinity() }, samples.left)
+  var left = Budget(Interval { low: -F64.infinity(), high: F64.infinity() }, sampler.budget.left)
   marked = mark_poles(sampled, uneven, rough_size(sound), edit left, outer)
   jumps = find_jumps(uneven, marked, edit left, outer)
   @lend_marks(cover(marked, @interval, doubts_about(jumps, @pieces, @interval)))
@@ -124,8 +124,8 @@ pub fn Function.after(
     guesses: routed.guesses(),
   }
 
-  var samples = Budget(inner.interval, budget)
-  sampled = refine(job, edit samples, x => {
+  var sampler = Sampler.fresh(inner.interval, budget)
+  sampled = refine(job, edit sampler, x => {
     at = routed.index_at(x)
     source = inner.piece_at(x)
     is_resolved = routed.pieces[at].is_resolved

@@ -5,7 +5,9 @@
 // times. At a jump in the function or in one of its first three derivatives, it shrinks 1, 2, 4 or
 // 8 times.
 
-import ./budget { Budget, Sample, call, first_hole }
+import ./budget { call }
+import ./sample { Sample, first_hole }
+import ./sampler { Sampler }
 import ./interval { Interval }
 import ./series { largest_size }
 import ./transform { interleave }
@@ -24,17 +26,17 @@ const end_zooms = 4
 internal fn find<E>(
   piece: Interval,
   suspect: Interval,
-  edit budget: Budget,
+  edit sampler: Sampler,
   f: fn(F64) -> Sample fails E,
 ) -> Corner? fails E {
-  claim call.calls.size <= old budget.left - budget.left
+  claim call.calls.size <= old sampler.budget.left - sampler.budget.left
 
   places = List.filled_by(9, j => piece.off_the_ends(suspect.from_unit(F64(j - 4) / 4.0)))
-  var samples = try budget.sample(places, f)
+  var samples = try sampler.sample(places, f)
   rounding = F64.epsilon() * largest_size(samples.map(sample => sample.value))
   var previous = 0.0, zooms = 0, smooth_run = 0
   loop {
-    invariant call.calls.size <= old budget.left - budget.left
+    invariant call.calls.size <= old sampler.budget.left - sampler.budget.left
 
     if first_hole(samples) is some(x) { return :inside(x) }
     xs = samples.map(sample => sample.x)
@@ -53,7 +55,7 @@ internal fn find<E>(
     }
 
     middles = List.filled_by(4, j => xs[first + j] + (xs[first + j + 1] - xs[first + j]) / 2.0)
-    samples = interleave(samples[first..first + 5], try budget.sample(middles, f))
+    samples = interleave(samples[first..first + 5], try sampler.sample(middles, f))
     previous = difference
     zooms += 1
   }

@@ -1,6 +1,8 @@
 // The samples of a piece that's still being captured, and the test of whether they're enough.
 
-import ./budget { Budget, Sample, call, first_hole }
+import ./budget { call }
+import ./sample { Sample, first_hole }
+import ./sampler { Sampler }
 import ./interval { Interval }
 import ./piece { Piece }
 import ./problem { Problem }
@@ -76,37 +78,77 @@ internal fn starting_cost(degree: Degree) -> Int { degree + 1 + probes.size }
 internal fn Draft.start<E>(
   interval: Interval,
   degree: Degree,
-  edit budget: Budget,
+  edit sampler: Sampler,
   f: fn(F64) -> Sample fails E,
 ) -> Draft? fails E {
-  claim call.calls.size <= old budget.left - budget.left
+  claim call.calls.size <= old sampler.budget.left - sampler.budget.left
   claim if succeeds and result is some(draft) { identical(draft.interval, interval) }
   claim if succeeds and result is none {
-    starting_cost(degree) > old budget.left and budget.has_run_out
+    starting_cost(degree) > old sampler.budget.left and sampler.budget.has_run_out
   }
 
-  claim if succeeds and not budget.is_carrying_on {
-    (result is none) == (starting_cost(degree) > old budget.left)
+  claim if succeeds and sampler.mode is :fresh {
+    (result is none) == (starting_cost(degree) > old sampler.budget.left)
   }
 
-  claim old budget.left - starting_cost(degree) <= budget.left <= old budget.left
+  claim old sampler.budget.left - starting_cost(degree)
+    <= sampler.budget.left
+    <= old sampler.budget.left
 
-  var on_grid = try budget.sample(places(interval, transform.points(degree) + probes), f)
-  witnesses = on_grid.split_off(degree + 1)
-  Draft { interval, on_grid, witnesses }
+  Draft.of(interval, try sampler.sample(first_places(interval, degree), f))
+}
+
+// Starts a draft on each side of x. That's a single step, since one side is no use alone.
+internal fn Draft.split_at<E>(
+  self,
+  x: F64,
+  degree: Degree,
+  edit sampler: Sampler,
+  f: fn(F64) -> Sample fails E,
+) -> (Draft, Draft)? fails E {
+  require @interval.surrounds(x)
+  claim call.calls.size <= old sampler.budget.left - sampler.budget.left
+  claim if succeeds and result is some((first, second)) {
+    identical(first.interval, Interval { ..@interval, high: x })
+      and identical(second.interval, Interval { ..@interval, low: x })
+  }
+
+  claim if succeeds and result is none {
+    sampler.budget.left < 2 * starting_cost(degree) and sampler.budget.has_run_out
+  }
+
+  (below, above) = (Interval { ..@interval, high: x }, Interval { ..@interval, low: x })
+  var samples = try sampler.sample(first_places(below, degree) + first_places(above, degree), f)
+  var right = Draft.of(above, samples.split_off(starting_cost(degree)))
+  var left = Draft.of(below, samples)
+  left.inherit(self)
+  right.inherit(self)
+  (left, right)
+}
+
+fn first_places(interval: Interval, degree: Degree) -> List<F64> {
+  places(interval, transform.points(degree) + probes)
+}
+
+// The `samples` are from the interval's `first_places`.
+fn Draft.of(interval: Interval, take samples: List<Sample>) -> Draft {
+  witnesses = samples.split_off(samples.size - probes.size)
+  Draft { interval, on_grid: samples, witnesses }
 }
 
 // Doubles the degree, by sampling between the points that it has. Returns false if the budget
 // doesn't allow it.
-internal fn Draft.double<E>(edit self, edit budget: Budget, f: fn(F64) -> Sample fails E) -> Bool
+internal fn Draft.double<E>(edit self, edit sampler: Sampler, f: fn(F64) -> Sample fails E) -> Bool
     fails E {
-  claim call.calls.size <= old budget.left - budget.left
+  claim call.calls.size <= old sampler.budget.left - sampler.budget.left
   claim identical(@interval, old @interval)
-  claim if succeeds and not result { budget.left < (old self).degree() and budget.has_run_out }
+  claim if succeeds and not result {
+    sampler.budget.left < (old self).degree() and sampler.budget.has_run_out
+  }
 
   finer = transform.points(2 * @degree())
   new_places = places(@interval, List.filled_by(@degree(), j => finer[2 * j + 1]))
-  between = budget.sample(new_places, f) else return false
+  between = sampler.sample(new_places, f) else return false
   @on_grid = transform.interleave(@on_grid, between)
   true
 }
@@ -125,14 +167,14 @@ internal fn Draft.inherit(edit self, parent: Draft) {
 internal fn Draft.look_at<E>(
   edit self,
   xs: [F64],
-  edit budget: Budget,
+  edit sampler: Sampler,
   f: fn(F64) -> Sample fails E,
 ) fails E {
-  claim call.calls.size <= old budget.left - budget.left
+  claim call.calls.size <= old sampler.budget.left - sampler.budget.left
   claim identical(@interval, old @interval)
 
   inside = xs.map(x => @interval.off_the_ends(x))
-  @witnesses.append(budget.sample(inside, f) else panic("they were affordable"))
+  @witnesses.append(sampler.sample(inside, f) else panic("they were affordable"))
 }
 
 internal fn Draft.add_witness(edit self, sample: Sample) {
@@ -150,13 +192,13 @@ internal fn Draft.skip_landmarks(edit self) {
 
 // A piece that's one float wide has no inside, and is sampled at its low end. If that's a hole,
 // this takes the value at its high end.
-internal fn Draft.step_off_a_hole<E>(edit self, edit budget: Budget, f: fn(F64) -> Sample fails E)
+internal fn Draft.step_off_a_hole<E>(edit self, edit sampler: Sampler, f: fn(F64) -> Sample fails E)
     fails E {
-  claim call.calls.size <= old budget.left - budget.left
+  claim call.calls.size <= old sampler.budget.left - sampler.budget.left
   claim identical(@interval, old @interval)
 
   if first_hole(@on_grid) != @interval.low { return }
-  if budget.sample([@interval.high], f) is some([sample]) {
+  if sampler.sample([@interval.high], f) is some([sample]) {
     @on_grid = List.filled(@on_grid.size, sample)
     @witnesses.clear()
   }

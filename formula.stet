@@ -4,7 +4,8 @@
 // two sides differ, there may be a jump in one. It's halved again and again to find out, since a
 // jump keeps its height, and a slope loses it.
 
-import ./budget { Budget, Sample, call }
+import ./budget { Budget, call }
+import ./sample { Sample }
 import ./interval { Interval }
 import ./jump { Jump }
 import ./piece { Piece }
@@ -193,6 +194,6 @@ fn Step.middle<E>(
   if first < end { return known[(first + end) / 2] }
   x = @from.x + @width() / 2.0
   if not @from.x < x < @to.x { return none }
-  samples = try budget.sample([x], y => Sample { x: y, value: outer(y) })
+  samples = try budget.spend([x], y => Sample { x: y, value: outer(y) })
   Point { x, y: samples[0].value }
 }

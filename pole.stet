@@ -1,6 +1,8 @@
 // Tells a pole whose values overflow from a stretch where the function isn't defined.
 
-import ./budget { Budget, Sample, call, first_hole }
+import ./budget { call }
+import ./sample { Sample, first_hole }
+import ./sampler { Sampler }
 import ./interval { Interval }
 import ./series { largest_size }
 
@@ -17,16 +19,16 @@ internal fn around<E>(
   x: F64,
   seen: [Sample],
   whole: Interval,
-  edit budget: Budget,
+  edit sampler: Sampler,
   f: fn(F64) -> Sample fails E,
 ) -> Interval? fails E {
-  claim call.calls.size <= old budget.left - budget.left
+  claim call.calls.size <= old sampler.budget.left - sampler.budget.left
 
   reach = reach_share * whole.width()
   (low, high) = (x - reach, x + reach)
   if not low < x < high { return none }
-  near = try budget.sample([low, high].filter(place => whole.surrounds(place)), f)
-  far = try budget.sample([low - reach, high + reach].filter(place => whole.surrounds(place)), f)
+  near = try sampler.sample([low, high].filter(place => whole.surrounds(place)), f)
+  far = try sampler.sample([low - reach, high + reach].filter(place => whole.surrounds(place)), f)
   if first_hole(near + far) is not none { return none }
 
   // A faint pole only stands out from much closer.

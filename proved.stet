@@ -4,6 +4,7 @@
 // the calls of `call`. Here a port stands for the user's function, so that its own calls are seen,
 // whichever way they're reached. The functions are exports because only those can keep such a rule.
 
+import ./archive { Archive }
 import ./budget { call }
 import ./smooth { Function, Problem, Tolerance }
 
@@ -24,7 +25,7 @@ claim before Original.value_at(_) inside call { not Original.value_at called }
 claim before Formula.value_at(_) inside call { Formula.value_at.calls.size < 4 }
 
 // Each call of the original is recorded, unless it's part of the check that carrying on makes.
-claim before Original.value_at(_) inside smooth.record, smooth.check_unchanged {
+claim before Original.value_at(_) inside Archive.record, smooth.check_unchanged {
   Original.value_at.calls.size < 3
 }
 
@@ -37,7 +38,7 @@ export fn capture_original(
 ) -> Function fails Problem | Broken {
   claim call.calls.size <= budget
 
-  // This holds because `Budget.sample` checks it, and would panic.
+  // This holds because `Budget.spend` checks it, and would panic.
   claim before Original.value_at(x) { low <= x <= high }
 
   smooth.capture(low, high, x => Original.value_at(x), budget, tolerance, breaks)

@@ -4,7 +4,10 @@
 // piece can't spend the whole budget before the others have had a turn. Pieces that are made from
 // a guess can never be resolved, so they wait until all the others are settled.
 
-import ./budget { Budget, Sample, call }
+import ./archive { Archive }
+import ./budget { call }
+import ./sample { Sample }
+import ./sampler { Sampler }
 import ./corner
 import ./draft { Draft, Tolerance, least_degree, starting_cost }
 import ./interval { Interval, covers, reaches }
@@ -89,47 +92,46 @@ spec fn are_judged_or_in(entries: [Entry], earlier: [Entry]) -> Bool {
 }
 
 // Returns pieces that follow `f`, as far as the budget allows.
-internal fn refine<E>(job: Job, edit budget: Budget, f: fn(F64) -> Sample fails E) -> List<Piece>
+internal fn refine<E>(job: Job, edit sampler: Sampler, f: fn(F64) -> Sample fails E) -> List<Piece>
     fails Problem | E {
   proved require covers(job.parts, job.whole.low, job.whole.high)
-  claim call.calls.size <= old budget.left - budget.left
+  claim call.calls.size <= old sampler.budget.left - sampler.budget.left
   claim if succeeds { covers(intervals_of(result), job.whole.low, job.whole.high) }
   claim if succeeds {
     every piece in result { is_judged(piece) }
   }
 
-  var entries = if budget.is_carrying_on {
-    start_again(job.parts, job.tolerance, edit budget, f)
-  } else {
-    start(job.parts, job.landmarks, edit budget, f)
+  var entries = match sampler.mode {
+    :fresh => start(job.parts, job.landmarks, edit sampler, f)
+    :carrying_on => start_again(job.parts, job.tolerance, edit sampler, f)
   }
 
   var reserve: Size? = none
   loop {
-    invariant call.calls.size + (reserve else 0) <= old budget.left - budget.left
+    invariant call.calls.size + (reserve else 0) <= old sampler.budget.left - sampler.budget.left
     invariant covers(spans(entries), job.whole.low, job.whole.high)
     invariant are_judged(entries)
 
     if entries.all(entry => entry is :settled(_, _)) {
-      reopen_missed(edit entries, job.tolerance, edit budget, f)
+      reopen_missed(edit entries, job.tolerance, edit sampler, f)
     }
 
     if settled_pieces(entries) is some(pieces) {
-      budget.put_back(reserve else 0)
+      sampler.budget.put_back(reserve else 0)
       return pieces
     }
 
     is_the_guesses_turn =
       entries.all(entry => entry is not :open(_) or entry.interval().overlaps_any(job.guesses))
     if is_the_guesses_turn and job.keeps_a_reserve and reserve is none {
-      quarter = budget.left / 4
-      budget.withhold(quarter)
+      quarter = sampler.budget.left / 4
+      sampler.budget.withhold(quarter)
       reserve = quarter
     }
 
     size = overall_size(entries, job.whole, job.guesses)
     waiting: [Interval] = if is_the_guesses_turn { [] } else { job.guesses }
-    entries = run_round(entries, job.whole, waiting, job.tolerance, size, edit budget, f)
+    entries = run_round(entries, job.whole, waiting, job.tolerance, size, edit sampler, f)
   }
 }
 
@@ -137,31 +139,31 @@ internal fn refine<E>(job: Job, edit budget: Budget, f: fn(F64) -> Sample fails 
 fn start<E>(
   parts: [Interval],
   landmarks: [F64],
-  edit budget: Budget,
+  edit sampler: Sampler,
   f: fn(F64) -> Sample fails E,
 ) -> List<Entry> {
-  claim call.calls.size <= old budget.left - budget.left
+  claim call.calls.size <= old sampler.budget.left - sampler.budget.left
   claim if succeeds { identical(spans(result), parts) }
   claim if succeeds { are_open(result) }
 
   var degree = least_degree
-  while degree > 1 and starting_cost(degree) * parts.size > budget.left { degree /= 2 }
+  while degree > 1 and starting_cost(degree) * parts.size > sampler.budget.left { degree /= 2 }
   least = starting_cost(degree) * parts.size
-  if least > budget.left { fail Problem.budget_too_small(least) }
+  if least > sampler.budget.left { fail Problem.budget_too_small(least) }
 
-  can_afford_landmarks = least + landmarks.size <= budget.left
+  can_afford_landmarks = least + landmarks.size <= sampler.budget.left
   var entries = List<Entry>()
   for done, part in parts {
-    invariant call.calls.size <= old budget.left - budget.left
+    invariant call.calls.size <= old sampler.budget.left - sampler.budget.left
     invariant identical(spans(entries), parts[..done])
 
-    var draft = Draft.start(part, degree, edit budget, f) else panic("it was affordable")
+    var draft = Draft.start(part, degree, edit sampler, f) else panic("it was affordable")
     if can_afford_landmarks {
       (first, end) = (
         landmarks.partition_point(x => x < part.low),
         landmarks.partition_point(x => x < part.high),
       )
-      draft.look_at(landmarks[first..end], edit budget, f)
+      draft.look_at(landmarks[first..end], edit sampler, f)
     } else {
       draft.skip_landmarks()
     }
@@ -176,18 +178,18 @@ fn start<E>(
 fn start_again<E>(
   parts: [Interval],
   tolerance: Tolerance,
-  edit budget: Budget,
+  edit sampler: Sampler,
   f: fn(F64) -> Sample fails E,
 ) -> List<Entry> {
-  claim call.calls.size <= old budget.left - budget.left
+  claim call.calls.size <= old sampler.budget.left - sampler.budget.left
   claim if succeeds { identical(spans(result), parts) and are_judged(result) }
 
   var entries = List<Entry>()
   for done, part in parts {
-    invariant call.calls.size <= old budget.left - budget.left
+    invariant call.calls.size <= old sampler.budget.left - sampler.budget.left
     invariant identical(spans(entries), parts[..done]) and are_judged(entries)
 
-    entries.push(restart(part, tolerance, edit budget, f))
+    entries.push(restart(part, tolerance, edit sampler, f))
   }
 
   entries
@@ -198,10 +200,10 @@ fn start_again<E>(
 fn reopen_missed<E>(
   edit entries: [Entry],
   tolerance: Tolerance,
-  edit budget: Budget,
+  edit sampler: Sampler,
   f: fn(F64) -> Sample fails E,
 ) {
-  claim call.calls.size <= old budget.left - budget.left
+  claim call.calls.size <= old sampler.budget.left - sampler.budget.left
   claim if succeeds {
     identical(spans(entries), spans(old entries)) and are_judged_or_in(entries, old entries)
   }
@@ -209,13 +211,13 @@ fn reopen_missed<E>(
   // If every piece is resolved, there was no pole.
   if entries.all(entry => entry is :settled(piece, _) and piece.is_resolved) { return }
   for i in 0..entries.size {
-    invariant call.calls.size <= old budget.left - budget.left
+    invariant call.calls.size <= old sampler.budget.left - sampler.budget.left
     invariant identical(spans(entries), spans(old entries))
       and are_judged_or_in(entries, old entries)
 
     :settled(piece, least_spike) = entries[i] else continue
-    if piece.is_resolved and budget.spike_missed_by(piece, least_spike) is not none {
-      entries[i] = restart(piece.interval, tolerance, edit budget, f)
+    if piece.is_resolved and sampler.archive.first_missed_by(piece, least_spike) is not none {
+      entries[i] = restart(piece.interval, tolerance, edit sampler, f)
     }
   }
 }
@@ -223,15 +225,15 @@ fn reopen_missed<E>(
 fn restart<E>(
   span: Interval,
   tolerance: Tolerance,
-  edit budget: Budget,
+  edit sampler: Sampler,
   f: fn(F64) -> Sample fails E,
 ) -> Entry {
-  claim call.calls.size <= old budget.left - budget.left
+  claim call.calls.size <= old sampler.budget.left - sampler.budget.left
   claim if succeeds { identical(result.interval(), span) }
   claim if succeeds and result is :settled(piece, _) { is_judged(piece) }
 
-  if Draft.start(span, least_degree, edit budget, f) is some(draft) { return :open(draft) }
-  given_up(stopgap(span, tolerance, edit budget, f))
+  if Draft.start(span, least_degree, edit sampler, f) is some(draft) { return :open(draft) }
+  given_up(stopgap(span, tolerance, edit sampler, f))
 }
 
 // Returns a guess for where the budget has run out, from a coarser grid that's remembered or can
@@ -239,17 +241,17 @@ fn restart<E>(
 fn stopgap<E>(
   span: Interval,
   tolerance: Tolerance,
-  edit budget: Budget,
+  edit sampler: Sampler,
   f: fn(F64) -> Sample fails E,
 ) -> Piece {
-  proved require budget.left < starting_cost(least_degree)
-  claim call.calls.size <= old budget.left - budget.left
+  proved require sampler.budget.left < starting_cost(least_degree)
+  claim call.calls.size <= old sampler.budget.left - sampler.budget.left
   claim if succeeds { identical(result.interval, span) and not result.is_resolved }
 
   for degree in [8, 4, 2, 1] {
-    invariant call.calls.size <= old budget.left - budget.left
+    invariant call.calls.size <= old sampler.budget.left - sampler.budget.left
 
-    if Draft.start(span, degree, edit budget, f) is some(draft) and draft.hole() is none {
+    if Draft.start(span, degree, edit sampler, f) is some(draft) and draft.hole() is none {
       return draft.fit(tolerance, 0.0)
     }
   }
@@ -279,17 +281,17 @@ fn run_round<E>(
   waiting: [Interval],
   tolerance: Tolerance,
   size: F64,
-  edit budget: Budget,
+  edit sampler: Sampler,
   f: fn(F64) -> Sample fails E,
 ) -> List<Entry> {
   proved require covers(spans(entries), whole.low, whole.high)
-  claim call.calls.size <= old budget.left - budget.left
+  claim call.calls.size <= old sampler.budget.left - sampler.budget.left
   claim if succeeds { covers(spans(result), whole.low, whole.high) }
   claim if succeeds { are_judged_or_in(result, old entries) }
 
   var next = List<Entry>()
   for done, entry in take entries {
-    invariant call.calls.size <= old budget.left - budget.left
+    invariant call.calls.size <= old sampler.budget.left - sampler.budget.left
     invariant next.size >= done
     invariant are_judged_or_in(next, old entries)
     invariant reaches(
@@ -301,7 +303,7 @@ fn run_round<E>(
     match take entry {
       :settled(piece, least_spike) => next.push(:settled(piece, least_spike))
       :open(draft) if draft.interval.overlaps_any(waiting) => next.push(:open(draft))
-      :open(draft) => next.append(advance(draft, whole, tolerance, size, edit budget, f))
+      :open(draft) => next.append(advance(draft, whole, tolerance, size, edit sampler, f))
     }
   }
 
@@ -314,35 +316,35 @@ fn advance<E>(
   whole: Interval,
   tolerance: Tolerance,
   size: F64,
-  edit budget: Budget,
+  edit sampler: Sampler,
   f: fn(F64) -> Sample fails E,
 ) -> List<Entry> {
-  claim call.calls.size <= old budget.left - budget.left
+  claim call.calls.size <= old sampler.budget.left - sampler.budget.left
   claim if succeeds {
     covers(spans(result), (old draft).interval.low, (old draft).interval.high)
   }
 
   claim if succeeds { are_judged(result) }
 
-  draft.step_off_a_hole(edit budget, f)
+  draft.step_off_a_hole(edit sampler, f)
   if draft.hole() is some(x) {
-    if pass_over(draft, x, whole, edit budget, f) is some(entries) { return entries }
-    if not budget.is_paused() { fail Problem.not_finite(x) }
-    return [given_up(stopgap(draft.interval, tolerance, edit budget, f))]
+    if pass_over(draft, x, whole, edit sampler, f) is some(entries) { return entries }
+    if not sampler.is_paused() { fail Problem.not_finite(x) }
+    return [given_up(stopgap(draft.interval, tolerance, edit sampler, f))]
   }
 
-  fit = fit_with_spikes(edit draft, tolerance, size, budget) catch problem {
-    if not budget.is_paused() { fail problem }
-    return [given_up(stopgap(draft.interval, tolerance, edit budget, f))]
+  fit = fit_with_spikes(edit draft, tolerance, size, sampler.archive) catch problem {
+    if not sampler.is_paused() { fail problem }
+    return [given_up(stopgap(draft.interval, tolerance, edit sampler, f))]
   }
 
   if fit.is_resolved { return [:settled(fit, draft.least_spike(fit, size))] }
-  improve(draft, whole, edit budget, f) else [given_up(fit)]
+  improve(draft, whole, edit sampler, f) else [given_up(fit)]
 }
 
 // Fits a draft, with a witness for any spike that a sample has seen. The other samples are left
 // out, or carrying on wouldn't give the same error as a fresh capture.
-fn fit_with_spikes(edit draft: Draft, tolerance: Tolerance, size: F64, budget: Budget) -> Piece {
+fn fit_with_spikes(edit draft: Draft, tolerance: Tolerance, size: F64, archive: Archive) -> Piece {
   claim identical(draft.interval, old draft.interval)
   claim if succeeds { identical(result.interval, draft.interval) }
   claim if succeeds { last Draft.fit returned made and identical(made, result) }
@@ -351,7 +353,7 @@ fn fit_with_spikes(edit draft: Draft, tolerance: Tolerance, size: F64, budget: B
   loop {
     fit = draft.fit(tolerance, size)
     if not fit.is_resolved { return fit }
-    draft.add_witness(budget.spike_missed_by(fit, draft.least_spike(fit, size)) else return fit)
+    draft.add_witness(archive.first_missed_by(fit, draft.least_spike(fit, size)) else return fit)
   }
 }
 
@@ -361,10 +363,10 @@ fn pass_over<E>(
   draft: Draft,
   hole: F64,
   whole: Interval,
-  edit budget: Budget,
+  edit sampler: Sampler,
   f: fn(F64) -> Sample fails E,
 ) -> List<Entry>? {
-  claim call.calls.size <= old budget.left - budget.left
+  claim call.calls.size <= old sampler.budget.left - sampler.budget.left
   claim if succeeds and result is some(entries) {
     covers(spans(entries), draft.interval.low, draft.interval.high)
   }
@@ -373,21 +375,21 @@ fn pass_over<E>(
 
   span = draft.interval
   if span.surrounds(hole) and not draft.is_between_holes() {
-    halves = try split(draft, hole, least_degree, edit budget, f)
+    halves = try split(draft, hole, least_degree, edit sampler, f)
     if not halves.any(entry => entry is :open(half) and half.is_between_holes()) { return halves }
   }
 
-  lost = try pole.around(hole, draft.on_grid, whole, edit budget, f)
+  lost = try pole.around(hole, draft.on_grid, whole, edit sampler, f)
   parts = span.cut_at([lost.low, lost.high])
   var made = List<Entry>()
   for done, part in parts {
-    invariant call.calls.size <= old budget.left - budget.left
+    invariant call.calls.size <= old sampler.budget.left - sampler.budget.left
     invariant identical(spans(made), parts[..done]) and are_judged(made)
 
     if lost.holds(part) {
       made.push(given_up(Piece.blank(part)))
     } else {
-      var side = try Draft.start(part, least_degree, edit budget, f)
+      var side = try Draft.start(part, least_degree, edit sampler, f)
       side.inherit(draft)
       made.push(:open(side))
     }
@@ -443,10 +445,10 @@ internal fn size_kept_over(take cells: List<(F64, F64)>, least_width: F64) -> F6
 fn improve<E>(
   take draft: Draft,
   whole: Interval,
-  edit budget: Budget,
+  edit sampler: Sampler,
   f: fn(F64) -> Sample fails E,
 ) -> List<Entry>? {
-  claim call.calls.size <= old budget.left - budget.left
+  claim call.calls.size <= old sampler.budget.left - sampler.budget.left
   claim if succeeds and result is some(entries) {
     covers(spans(entries), (old draft).interval.low, (old draft).interval.high)
   }
@@ -455,7 +457,7 @@ fn improve<E>(
 
   // It only gives up if the budget can't pay for its dearest step, or the floats have run out.
   claim if succeeds and result is none {
-    (budget.left < 262 and budget.has_run_out)
+    (sampler.budget.left < 262 and sampler.budget.has_run_out)
       or is_too_narrow((old draft).interval, whole)
       or (old draft).is_lost_in_rounding()
       or not (old draft).interval.surrounds((old draft).interval.from_unit(0.0))
@@ -464,23 +466,23 @@ fn improve<E>(
   span = draft.interval
   if draft.degree() >= search_degree {
     if is_too_narrow(span, whole) or draft.is_lost_in_rounding() { return none }
-    if corner.find(span, draft.roughest_part(), edit budget, f) is some(found) {
+    if corner.find(span, draft.roughest_part(), edit sampler, f) is some(found) {
       x = match found {
         :inside(place) => place
         :at_low_end => span.low + end_share * span.width()
         :at_high_end => span.high - end_share * span.width()
       }
 
-      if span.surrounds(x) { return split(draft, x, least_degree, edit budget, f) }
+      if span.surrounds(x) { return split(draft, x, least_degree, edit sampler, f) }
     }
   }
 
   if draft.degree() < greatest_degree {
-    return if draft.double(edit budget, f) { [:open(draft)] } else { none }
+    return if draft.double(edit sampler, f) { [:open(draft)] } else { none }
   }
 
   // The halves start with as many samples as the whole had, in case the budget ends there.
-  split(draft, span.from_unit(0.0), greatest_degree / 2, edit budget, f)
+  split(draft, span.from_unit(0.0), greatest_degree / 2, edit sampler, f)
 }
 
 fn is_too_narrow(span: Interval, whole: Interval) -> Bool {
@@ -492,10 +494,10 @@ fn split<E>(
   parent: Draft,
   x: F64,
   degree: Int,
-  edit budget: Budget,
+  edit sampler: Sampler,
   f: fn(F64) -> Sample fails E,
 ) -> List<Entry>? {
-  claim call.calls.size <= old budget.left - budget.left
+  claim call.calls.size <= old sampler.budget.left - sampler.budget.left
   claim if succeeds and result is some(entries) {
     covers(spans(entries), parent.interval.low, parent.interval.high)
   }
@@ -503,14 +505,11 @@ fn split<E>(
   claim if succeeds and result is some(entries) { are_open(entries) }
 
   claim if succeeds and result is none {
-    (budget.left < 2 * (degree + 3) and budget.has_run_out) or not parent.interval.surrounds(x)
+    (sampler.budget.left < 2 * (degree + 3) and sampler.budget.has_run_out)
+      or not parent.interval.surrounds(x)
   }
 
   if not parent.interval.surrounds(x) { return none }
-  if not budget.allows(2 * starting_cost(degree)) { return none }
-  var left = try Draft.start(Interval { ..parent.interval, high: x }, degree, edit budget, f)
-  var right = try Draft.start(Interval { ..parent.interval, low: x }, degree, edit budget, f)
-  left.inherit(parent)
-  right.inherit(parent)
+  (left, right) = try parent.split_at(x, degree, edit sampler, f)
   [:open(left), :open(right)]
 }

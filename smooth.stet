@@ -12,7 +12,7 @@ import ./answer
 import ./archive { Archive }
 import ./blend { blend, is_resolved_or_excused }
 import ./blowup { differ_only_at_poles, mark_poles }
-import ./budget { Budget, Sample, call }
+import ./budget { Budget, call }
 import ./checkpoint { Checkpoint, most_checkpoints }
 import ./cuts { Cuts }
 import ./draft { Draft, starting_cost }
@@ -31,6 +31,8 @@ import ./profile { Profile }
 import ./refine { Job, refine, size_kept_over }
 import ./roots { roots_of }
 import ./ruler { Ruler }
+import ./sample { Sample }
+import ./sampler { Sampler }
 import ./seam { pin_breaks }
 import ./series { Series }
 
@@ -77,20 +79,18 @@ pub fn capture<E>(
   whole = Interval.checked(low, high)
   if breaks.first_where(x => not whole.has(x)) is some(x) { fail Problem.outside_interval(x) }
   job = Job { whole, parts: whole.cut_at(breaks), tolerance }
-  var calls = Budget(whole, budget), samples = List<Point>()
-  pieces = refine(job, edit calls, x => record(x, edit samples, f))
-  Function {
-    interval: whole,
-    pieces,
-    memory: Memory { breaks, tolerance, ran_out_of_budget: calls.has_run_out, samples },
-  }
+  var sampler = Sampler.fresh(whole, budget)
+  pieces = refine(job, edit sampler, x => Sample { x, value: f(x) })
+  Function { interval: whole, pieces, memory: memory_of(sampler, breaks, tolerance) }
 }
 
-// Samples `f` at x, and adds that to `samples`.
-fn record<E>(x: F64, edit samples: List<Point>, f: fn(F64) -> F64 fails E) -> Sample fails E {
-  value = f(x)
-  samples.push(Point { x, y: value })
-  Sample { x, value }
+fn memory_of(sampler: Sampler, breaks: [F64], tolerance: Tolerance) -> Memory {
+  Memory {
+    breaks,
+    tolerance,
+    ran_out_of_budget: sampler.budget.has_run_out,
+    samples: sampler.archive.points_as_taken(),
+  }
 }
 
 pub fn Function.is_resolved(self) -> Bool {
