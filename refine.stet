@@ -12,7 +12,7 @@ import ./corner
 import ./draft { Draft, Tolerance, least_degree, starting_cost }
 import ./interval { Interval, covers, reaches }
 import ./piece { Piece, intervals_of }
-import ./pole
+import ./overflowing_pole
 import ./problem { Problem }
 import ./transform
 
@@ -69,7 +69,7 @@ spec fn spans(entries: [Entry]) -> [Interval] { entries.map(entry => entry.inter
 spec fn is_judged(piece: Piece) -> Bool {
   ((any Draft.fit returned fit { identical(fit, piece) })
       and (piece.is_resolved or improve returned none))
-    or (piece.is_blank() and pole.around returned some(_))
+    or (piece.is_blank() and overflowing_pole.around returned some(_))
     or (not piece.is_resolved and stopgap returned _)
 }
 
@@ -379,7 +379,7 @@ fn pass_over<E>(
     if not halves.any(entry => entry is :open(half) and half.is_between_holes()) { return halves }
   }
 
-  lost = try pole.around(hole, draft.on_grid, whole, edit sampler, f)
+  lost = try overflowing_pole.around(hole, draft.on_grid, whole, edit sampler, f)
   parts = span.cut_at([lost.low, lost.high])
   var made = List<Entry>()
   for done, part in parts {

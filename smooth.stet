@@ -3,7 +3,17 @@
 
 pub module
 
-part arithmetic, calculus, carrying_on, composition, moving, saving, search
+part arithmetic
+part calculus
+part carrying_on
+part composition
+part division
+part mapping
+part marks
+part moving
+part routing
+part saving
+part search
 
 import json { Json }
 import math
@@ -11,13 +21,13 @@ import ./allowance { Allowance }
 import ./answer
 import ./archive { Archive }
 import ./blend { blend, is_resolved_or_excused }
-import ./blowup { differ_only_at_poles, mark_poles }
+import ./formula_poles { differ_only_at_poles, mark_poles }
 import ./budget { Budget, call }
 import ./checkpoint { Checkpoint, most_checkpoints }
 import ./cuts { Cuts }
 import ./draft { Draft, starting_cost }
 import ./envelope
-import ./formula { Reading, find_jumps, least_jump_share }
+import ./formula_jumps { Reading, find_jumps, least_jump_share }
 import ./image { Image, are_resolved }
 import ./interval { covers, in_order, overlay, reaches }
 import ./jump { are_cut_from, cover, doubts_about, is_wide, jump_between, jumps_in }
@@ -46,6 +56,9 @@ pub type Tolerance = draft.Tolerance
 
 pub const default_budget = 100_000
 pub const default_tolerance = 1e-14
+
+// Series are cheap to sample, so composing has a larger default budget than capturing.
+pub const default_composing_budget = 1_000_000
 
 // A function on an interval. It holds only numbers, so it has no way to call the original.
 pub type Function {

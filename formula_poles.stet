@@ -6,7 +6,7 @@
 
 import ./budget { Budget, call }
 import ./sample { Sample }
-import ./formula { Reading }
+import ./formula_jumps { Reading }
 import ./piece { Piece }
 import ./profile { Point }
 
