@@ -1,18 +1,12 @@
 // Finds the jumps of a formula that's given to `map`, which only knows it by its samples.
 //
-// Each sample reads the formula at the inner function's value, and one error to each side. If the
-// two sides differ, there may be a jump in one. It's halved again and again to find out, since a
-// jump keeps its height, and a slope loses it.
+// If the two sides of a reading differ, there may be a jump in one. It's halved again and again to
+// find out, since a jump keeps its height, and a slope loses it.
 
 import ./budget { Budget, call }
-import ./sample { Sample }
-import ./interval { Interval }
+import ./formula_reading { Evaluation, Reading, evaluate_each, least_jump_share }
 import ./jump { Jump }
 import ./piece { Piece }
-import ./profile { Point }
-
-// A rise is only a slope if none of its parts has this share of it.
-internal const least_jump_share = 1.0 / 1024.0
 
 // A rise that grows this many times as it's narrowed is a pole's.
 const pole_growth = 1e6
@@ -22,60 +16,23 @@ const pole_growth = 1e6
 const jump_precision = 1e-13
 const edge_precision = 1e-8
 
-// The formula's values around the inner function's value at x.
-internal data Reading { x: F64, below: Point, middle: Point, above: Point }
-
-internal fn Reading.around<E>(x: F64, y: F64, error: F64, outer: fn(F64) -> F64 fails E) -> Reading
-    fails E {
-  Reading {
-    x,
-    below: Point { x: y - error, y: outer(y - error) },
-    middle: Point { x: y, y: outer(y) },
-    above: Point { x: y + error, y: outer(y + error) },
-  }
-}
-
-internal fn Reading.error(self) -> F64 { @above.x - @middle.x }
-
-// One side may be beyond a jump or outside the domain. This is NaN if the middle is, or both are.
-internal fn Reading.gentler_rise(self) -> F64 {
-  (@middle.y - @below.y).abs().min_ignoring_nan((@above.y - @middle.y).abs())
-}
-
-// Returns the point that the sample takes its value from.
-internal fn Reading.foothold(self) -> Point {
-  if @middle.y.is_finite() { @middle } else if @above.y.is_finite() { @above } else { @below }
-}
-
-// Says whether both sides rise alike. Then the sample's own error covers whatever is in them.
-internal fn Reading.is_even(self) -> Bool {
-  (first, second) = (@middle.y - @below.y, @above.y - @middle.y)
-  (second - first).abs() <= min(first.abs(), second.abs()) / 8.0
-}
-
-// Says whether two readings show the same, as most do that crowd around a corner.
-fn Reading.repeats(self, other: Reading, negligible: F64) -> Bool {
-  pairs = [(@below.y, other.below.y), (@middle.y, other.middle.y), (@above.y, other.above.y)]
-  (@middle.x - other.middle.x).abs() <= @error() / 16.0
-    and pairs.all(((a, b)) => (a - b).abs() <= negligible or not (a.is_finite() or b.is_finite()))
-}
-
-// A formula may be undefined right at its jump, as y / |y| is.
-fn Reading.sides(self) -> List<Step> {
-  if not @middle.y.is_finite() { return [Step { from: @below, to: @above }] }
-  [Step { from: @below, to: @middle }, Step { from: @middle, to: @above }]
-}
-
 // Two points of the formula, from left to right. If just one is finite, the edge of the domain is
 // between them.
-data Step { from: Point, to: Point }
+data Step { from: Evaluation, to: Evaluation }
 
-fn Step.width(self) -> F64 { @to.x - @from.x }
+fn Step.width(self) -> F64 { @to.input - @from.input }
 
-fn Step.rise(self) -> F64 { (@to.y - @from.y).abs() }
+fn Step.rise(self) -> F64 { (@to.output - @from.output).abs() }
+
+// A formula may be undefined right at its jump, as y / |y| is.
+fn sides_of(reading: Reading) -> List<Step> {
+  Reading { below, middle, above, .. } = reading
+  if not middle.output.is_finite() { return [Step { from: below, to: above }] }
+  [Step { from: below, to: middle }, Step { from: middle, to: above }]
+}
 
 // A jump, or else an edge of the domain, whose size isn't finite.
-data Find { from: Point, to: Point, size: F64 }
+data Find { from: Evaluation, to: Evaluation, size: F64 }
 
 // Returns the jumps that the `uneven` readings show. `pieces` were made from those readings, and a
 // jump that's well within a piece's error isn't looked for.
@@ -87,10 +44,10 @@ internal fn find_jumps<E>(
 ) -> List<Jump> fails E {
   claim call.calls.size <= old budget.left - budget.left
 
-  var known = List<Point>(), found = List<Find>(), searched: Reading? = none
+  var known = List<Evaluation>(), found = List<Find>(), searched: Reading? = none
   for reading in uneven { known.extend([reading.below, reading.middle, reading.above]) }
-  known.retain(point => point.y.is_finite())
-  known.sort_by(point => point.x)
+  known.retain(point => point.output.is_finite())
+  known.sort_by(point => point.input)
   for reading in uneven {
     invariant call.calls.size <= old budget.left - budget.left
 
@@ -98,19 +55,19 @@ internal fn find_jumps<E>(
     if not piece.is_resolved { continue }
     negligible = piece.error / 4.0
     if searched is some(last) and reading.repeats(last, negligible) { continue }
-    search(reading.sides(), negligible, known, edit found, edit budget, outer)
+    search(sides_of(reading), negligible, known, edit found, edit budget, outer)
     searched = reading
   }
 
   found.retain(find => find.size.is_finite())
-  found.map(find => Jump { low: find.from.x, high: find.to.x, size: find.size })
+  found.map(find => Jump { low: find.from.input, high: find.to.input, size: find.size })
 }
 
 // Adds the jumps and edges in `steps` to those that have been `found`, which are in order.
 fn search<E>(
   take steps: List<Step>,
   negligible: F64,
-  known: [Point],
+  known: [Evaluation],
   edit found: List<Find>,
   edit budget: Budget,
   outer: fn(F64) -> F64 fails E,
@@ -118,11 +75,11 @@ fn search<E>(
   claim call.calls.size <= old budget.left - budget.left
 
   while steps.pop() is some(step) {
-    at = found.partition_point(earlier => earlier.to.x <= step.from.x)
-    if found.get(at) is some(find) and find.from.x < step.to.x {
+    at = found.partition_point(earlier => earlier.to.input <= step.from.input)
+    if found.get(at) is some(find) and find.from.input < step.to.input {
       // There may be more on each side of it.
-      if step.from.x < find.from.x { steps.push(Step { ..step, to: find.from }) }
-      if find.to.x < step.to.x { steps.push(Step { ..step, from: find.to }) }
+      if step.from.input < find.from.input { steps.push(Step { ..step, to: find.from }) }
+      if find.to.input < step.to.input { steps.push(Step { ..step, from: find.to }) }
     } else if step.narrowed(negligible, known, edit budget, outer) is some(narrow) {
       found.insert(at, Find { from: narrow.from, to: narrow.to, size: narrow.rise() })
       join(edit found, at + 1)
@@ -136,7 +93,7 @@ fn search<E>(
 fn join(edit found: List<Find>, at: Int) {
   if not 0 < at < found.size { return }
   size = found[at - 1].size + found[at].size
-  if found[at - 1].to.x == found[at].from.x and size.is_finite() {
+  if found[at - 1].to.input == found[at].from.input and size.is_finite() {
     next = found.remove(at)
     found[at - 1] = Find { from: found[at - 1].from, to: next.to, size }
   }
@@ -147,13 +104,13 @@ fn join(edit found: List<Find>, at: Int) {
 fn Step.narrowed<E>(
   self,
   negligible: F64,
-  known: [Point],
+  known: [Evaluation],
   edit budget: Budget,
   outer: fn(F64) -> F64 fails E,
 ) -> Step? fails E {
   claim call.calls.size <= old budget.left - budget.left
 
-  if not (@width() > 0.0 and (@from.y.is_finite() or @to.y.is_finite())) { return none }
+  if not (@width() > 0.0 and (@from.output.is_finite() or @to.output.is_finite())) { return none }
   has_edge = not @rise().is_finite()
   least_width = @width() * if has_edge { edge_precision } else { jump_precision }
   var step = self, least_rise = max(negligible, least_jump_share * @rise())
@@ -165,10 +122,10 @@ fn Step.narrowed<E>(
     // This close in, a jump has all but stopped shrinking. The side of a pole hasn't.
     if step.width() <= edge_precision * @width() { least_rise = max(least_rise, step.rise() / 4.0) }
     middle = step.middle(known, edit budget, outer) else return step
-    if not (has_edge or middle.y.is_finite()) { return step }
+    if not (has_edge or middle.output.is_finite()) { return step }
     (left, right) = (Step { ..step, to: middle }, Step { ..step, from: middle })
     is_on_the_left = if has_edge {
-      step.from.y.is_finite() != middle.y.is_finite()
+      step.from.output.is_finite() != middle.output.is_finite()
     } else {
       left.rise() > right.rise()
     }
@@ -183,17 +140,16 @@ fn Step.narrowed<E>(
 // the floats or the budget have run out.
 fn Step.middle<E>(
   self,
-  known: [Point],
+  known: [Evaluation],
   edit budget: Budget,
   outer: fn(F64) -> F64 fails E,
-) -> Point? fails E {
+) -> Evaluation? fails E {
   claim call.calls.size <= old budget.left - budget.left
 
-  first = known.partition_point(point => point.x <= @from.x)
-  end = known.partition_point(point => point.x < @to.x)
+  first = known.partition_point(point => point.input <= @from.input)
+  end = known.partition_point(point => point.input < @to.input)
   if first < end { return known[(first + end) / 2] }
-  x = @from.x + @width() / 2.0
-  if not @from.x < x < @to.x { return none }
-  samples = try budget.spend([x], y => Sample { x: y, value: outer(y) })
-  Point { x, y: samples[0].value }
+  halfway = @from.input + @width() / 2.0
+  if not @from.input < halfway < @to.input { return none }
+  (try evaluate_each([halfway], edit budget, outer))[0]
 }

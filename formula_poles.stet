@@ -5,10 +5,8 @@
 // Each time the distance is halved, a cusp rises by less, a logarithm as much, and a pole by more.
 
 import ./budget { Budget, call }
-import ./sample { Sample }
-import ./formula_jumps { Reading }
+import ./formula_reading { Evaluation, Reading, evaluate_each }
 import ./piece { Piece }
-import ./profile { Point }
 
 // Even a logarithm changes by a fiftieth of its piece's swing within the error. Under this share,
 // a reading isn't worth any calls.
@@ -86,11 +84,11 @@ fn may_have_a_pole<E>(
   for direction in [1.0, -1.0] {
     invariant call.calls.size <= old budget.left - budget.left
 
-    reading = readings.max_by(other => direction * other.foothold().y) else return false
+    reading = readings.max_by(other => direction * other.foothold().output) else return false
     top = climb(reading, direction, edit budget, outer) else return true
 
     // A slope that merely carries on is at its most extreme where the error ends.
-    if not reading.below.x < top < reading.above.x { continue }
+    if not reading.below.input < top < reading.above.input { continue }
     if grows_toward(top, reading, direction, edit budget, outer) else true { return true }
   }
 
@@ -108,24 +106,26 @@ fn climb<E>(
   claim call.calls.size <= old budget.left - budget.left
 
   var top = reading.foothold(), step = reading.error()
-  var nearby: List<Point> = [reading.below, reading.above]
+  var nearby: List<Evaluation> = [reading.below, reading.above]
   for _ in 0..climb_steps {
     invariant call.calls.size <= old budget.left - budget.left
 
     top = furthest(top, nearby, direction)
     step /= 2.0
-    places = [top.x - step, top.x + step].filter(y => reading.below.x < y < reading.above.x)
-    nearby = try points_at(places, edit budget, outer)
+    inputs = [top.input - step, top.input + step].filter(
+      y => reading.below.input < y < reading.above.input
+    )
+    nearby = try evaluate_each(inputs, edit budget, outer)
   }
 
-  furthest(top, nearby, direction).x
+  furthest(top, nearby, direction).input
 }
 
 // An infinite value is passed over as NaN is, since the formula may only jump to it.
-fn furthest(start: Point, others: [Point], direction: F64) -> Point {
+fn furthest(start: Evaluation, others: [Evaluation], direction: F64) -> Evaluation {
   var best = start
   for point in others {
-    if point.y.is_finite() and direction * (point.y - best.y) > 0.0 { best = point }
+    if point.output.is_finite() and direction * (point.output - best.output) > 0.0 { best = point }
   }
 
   best
@@ -142,23 +142,15 @@ fn grows_toward<E>(
 ) -> Bool? fails E {
   claim call.calls.size <= old budget.left - budget.left
 
-  start = reading.foothold().x
-  is_above = if start == top { reading.above.y.is_finite() } else { start > top }
+  start = reading.foothold().input
+  is_above = if start == top { reading.above.output.is_finite() } else { start > top }
   reach = max(2.0 * reading.error(), (fewest_floats * F64.epsilon() * top.abs()).ldexp(halvings))
-  places =
+  inputs =
     List.filled_by(halvings + 1, k => top + (if is_above { reach } else { -reach }).ldexp(-k))
-  points = try points_at(places, edit budget, outer)
-  rises = List.filled_by(halvings, k => direction * (points[k + 1].y - points[k].y))
+  points = try evaluate_each(inputs, edit budget, outer)
+  rises = List.filled_by(halvings, k => direction * (points[k + 1].output - points[k].output))
 
   // A steady slope cancels out of these, so it can't hide a faint pole.
   bends = List.filled_by(halvings - 1, k => 2.0 * rises[k + 1] - rises[k])
   0.0 < least_bend * rises[0] < bends[0] and bends.all(bend => bend >= least_kept * bends[0])
-}
-
-fn points_at<E>(places: [F64], edit budget: Budget, outer: fn(F64) -> F64 fails E) -> List<Point>?
-    fails E {
-  claim call.calls.size <= old budget.left - budget.left
-
-  samples = try budget.spend(places, y => Sample { x: y, value: outer(y) })
-  samples.map(sample => Point { x: sample.x, y: sample.value })
 }

@@ -1,13 +1,10 @@
 // A formula of a function. The result is captured afresh, by sampling the series and never the
 // original. `map` only knows the formula by calling it, which it does in three stages:
-// 1. It reads the formula around each of the function's values, to make the samples.
+// 1. formula_reading.stet reads it around each of the function's values, to make the samples.
 // 2. formula_poles.stet looks for poles that those values come within their error of.
 // 3. formula_jumps.stet does the same for jumps.
 
 part of smooth
-
-// A reading makes three calls, and `carry_error` may make one more.
-const calls_per_sample = 4
 
 // Returns the function x => outer(self(x)), with at most `budget` calls of `outer`. To see how the
 // error carries over, it also calls `outer` slightly beyond this function's values, where it may
@@ -50,7 +47,7 @@ pub fn Function.map<E>(
   sampled = refine(job, edit sampler, x => {
     source = @piece_at(x)
     reading = Reading.around(x, source.at(x), source.error, outer)
-    sample = carry_error(reading, source, outer)
+    sample = reading.sample(source, outer)
     if not source.is_resolved { return sample.tamed() }
     if not reading.is_even() { uneven.push(reading) }
     sample
@@ -67,49 +64,4 @@ pub fn Function.map<E>(
 fn rough_size(pieces: [Piece]) -> F64 {
   cells = pieces.map(source => (source.series.bound(), source.interval.width()))
   size_kept_over(cells, math.sum(cells.map(cell => cell.1)) / 100.0)
-}
-
-// Returns the sample that a reading gives, with how far off it may be because `source` is.
-fn carry_error<E>(reading: Reading, source: Piece, outer: fn(F64) -> F64 fails E) -> Sample
-    fails E {
-  (x, y, step) = (reading.x, reading.middle.x, source.error)
-  (below, middle, above) = (reading.below.y, reading.middle.y, reading.above.y)
-  (value, error) = if middle.is_finite() {
-    (middle, 2.0 * reading.gentler_rise())
-  } else if above.is_finite() {
-    // The error may have put y just outside the domain, as with the square root of a square.
-    (above, 4.0 * (outer(y + 2.0 * step) - above).abs())
-  } else {
-    (below, 4.0 * (outer(y - 2.0 * step) - below).abs())
-  }
-
-  if step == 0.0 { return Sample { x, value } }
-
-  // At a pole, or where the error is wider than the domain, the true value could be anything.
-  if middle.abs() == F64.infinity() or not error.is_finite() {
-    return Sample { x, value, jitter: F64.infinity() }
-  }
-
-  gentle = Sample { x, value, error, jitter: error * source.share_of_rounding() }
-
-  // Right at its jump, a formula may be undefined, or halfway up as sign(y) is.
-  if reading.is_even() or (below.is_finite() and not middle.is_finite()) {
-    return Sample { ..gentle, jump: (value - below).abs() }
-  }
-
-  // The steeper side counts too, as far as `outer` carries on beyond it. It does past a corner, as
-  // in max(y, 0), and doesn't past a jump. If the error is far above rounding, that's judged over
-  // a short way, so that a second jump isn't taken for carrying on.
-  share = if source.share_of_rounding() < 1e-6 { least_jump_share } else { 1.0 }
-  reach = (1.0 + share) * step
-  is_steeper_above = (above - middle).abs() > (below - middle).abs()
-  (near, far) = if is_steeper_above { (above, y + reach) } else { (below, y - reach) }
-  rise = (near - middle).abs()
-  if not (middle.is_finite() and rise.is_finite() and rise > error) { return gentle }
-  onward = (outer(far) - near).abs() / share
-  Sample {
-    ..gentle,
-    error: error.max_ignoring_nan(min(rise, 4.0 * onward)),
-    jump: if rise > 4.0 * onward { rise } else { 0.0 },
-  }
 }

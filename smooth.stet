@@ -21,13 +21,14 @@ import ./allowance { Allowance }
 import ./answer
 import ./archive { Archive }
 import ./blend { blend, is_resolved_or_excused }
-import ./formula_poles { differ_only_at_poles, mark_poles }
 import ./budget { Budget, call }
 import ./checkpoint { Checkpoint, most_checkpoints }
 import ./cuts { Cuts }
 import ./draft { Draft, starting_cost }
 import ./envelope
-import ./formula_jumps { Reading, find_jumps, least_jump_share }
+import ./formula_jumps { find_jumps }
+import ./formula_poles { differ_only_at_poles, mark_poles }
+import ./formula_reading { Reading, calls_per_sample }
 import ./image { Image, are_resolved }
 import ./interval { covers, in_order, overlay, reaches }
 import ./jump { are_cut_from, cover, doubts_about, is_wide, jump_between, jumps_in }
