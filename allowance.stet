@@ -3,8 +3,8 @@
 import math
 import ./draft { least_degree }
 import ./piece { Piece }
-import ./refine { size_kept_over }
-import ./ruler { Ruler }
+import ./ruler { Ruler, narrow_landing_floats }
+import ./size { Strip, add_grid, hundredth_of, size_reached }
 import ./transform
 
 // A change of up to this share of the whole area doesn't matter.
@@ -14,10 +14,6 @@ const area_share = 1e-9
 // that's more than a jump, a corner or a steep zero needs.
 const modest_ratio = 10.0
 
-// The size is one that's reached on this many floats, or on a hundredth of the interval if that's
-// less.
-const fewest_floats = 1024.0
-
 // A piece is a peak's flank if it's over this many times the function's average size.
 const flank_ratio = 100.0
 
@@ -25,23 +21,22 @@ internal type Allowance { size: F64, mean_size: F64, new_width: F64 }
 
 // Unresolved pieces don't count, since they may be any size.
 internal fn Allowance.new(pieces: [Piece], ruler: Ruler) -> Allowance {
-  var cells = List<(F64, F64)>(), mean_error = 0.0
+  // The widths here are shares of the interval, so that they hold for the old one and the new.
+  var strips = List<Strip>(), mean_error = 0.0
   for piece in pieces {
     if not piece.is_resolved { continue }
     degree = max(transform.degree_for(piece.series.size()), least_degree)
-    (ts, values) = (transform.points(degree), piece.series.on_grid(degree))
     share = piece.interval.width() / ruler.from.width()
+    add_grid(edit strips, piece.series.on_grid(degree), share)
     mean_error += share * piece.error
-    for j in 1..=degree {
-      cells.push((min(values[j - 1].abs(), values[j].abs()), (ts[j] - ts[j - 1]) / 2.0 * share))
-    }
   }
 
+  // Whatever the move doesn't make narrow counts toward the size, even if it's under a hundredth.
   // The error counts too, or the noise in a function that's all but zero would be a tall peak.
-  least_share = min(fewest_floats * ruler.to.grain() / ruler.to.width(), 0.01)
+  least_width = min(narrow_landing_floats * ruler.to.grain() / ruler.to.width(), hundredth_of(1.0))
   Allowance {
-    mean_size: math.sum(cells.map(((size, share)) => size * share)),
-    size: size_kept_over(cells, least_share) + mean_error,
+    mean_size: math.sum(strips.map(strip => strip.size * strip.width)),
+    size: size_reached(strips, least_width) + mean_error,
     new_width: ruler.to.width(),
   }
 }

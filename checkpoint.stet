@@ -1,9 +1,9 @@
 // Chooses where to check that a function is still the one that was captured.
 
 import ./interval { Interval }
-import ./piece { Piece }
+import ./piece { Piece, index_from_the_left }
 import ./profile { Point }
-import ./refine { size_reached }
+import ./size { Strip, hundredth_of, size_reached }
 
 internal const most_checkpoints = 3
 
@@ -51,28 +51,28 @@ fn with_limits(
   whole: Interval,
   tolerance: F64,
 ) -> List<Checkpoint> {
-  overall = overall_size(samples, whole)
+  overall = size_of_samples(samples, whole)
   sizes =
     pieces.map(piece => max(overall, if piece.is_resolved { piece.series.peak() } else { 0.0 }))
   share = max(tolerance_ratio * tolerance, rounding_share)
   reach = rounding_floats * whole.grain()
   List.filled_by(samples.size, i => {
     Point { x, y } = samples[i]
-    size = max(y.abs(), sizes[pieces.partition_point(piece => piece.interval.high < x)])
+    size = max(y.abs(), sizes[index_from_the_left(pieces, x)])
     (below, above) = (value_between(samples, x - reach), value_between(samples, x + reach))
     limit = share * size + max((below - y).abs(), (above - y).abs())
     Checkpoint { x, value: y, limit: max(limit, F64.smallest_normal()) }
   })
 }
 
-fn overall_size(samples: [Point], whole: Interval) -> F64 {
-  var cells = List<(F64, F64)>()
+fn size_of_samples(samples: [Point], whole: Interval) -> F64 {
+  var strips = List<Strip>()
   for i in 1..samples.size {
     (left, right) = (samples[i - 1], samples[i])
-    cells.push((min(left.y.abs(), right.y.abs()), right.x - left.x))
+    strips.push(Strip.between(left.y, right.y, right.x - left.x))
   }
 
-  size_reached(cells, whole)
+  size_reached(strips, hundredth_of(whole.width()))
 }
 
 // Returns the value at x on a straight line between the samples beside it, or else the nearest one.

@@ -6,7 +6,7 @@
 import ./budget { Budget, call }
 import ./formula_reading { Evaluation, Reading, evaluate_each, least_jump_share }
 import ./jump { Jump }
-import ./piece { Piece }
+import ./piece { Piece, index_from_the_left }
 
 // A rise that grows this many times as it's narrowed is a pole's.
 const pole_growth = 1e6
@@ -51,7 +51,7 @@ internal fn find_jumps<E>(
   for reading in uneven {
     invariant call.calls.size <= old budget.left - budget.left
 
-    piece = pieces[pieces.partition_point(earlier => earlier.interval.high < reading.x)]
+    piece = pieces[index_from_the_left(pieces, reading.x)]
     if not piece.is_resolved { continue }
     negligible = piece.error / 4.0
     if searched is some(last) and reading.repeats(last, negligible) { continue }

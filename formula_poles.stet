@@ -6,11 +6,11 @@
 
 import ./budget { Budget, call }
 import ./formula_reading { Evaluation, Reading, evaluate_each }
-import ./piece { Piece }
+import ./piece { Piece, index_from_the_right }
 
 // Even a logarithm changes by a fiftieth of its piece's swing within the error. Under this share,
 // a reading isn't worth any calls.
-const least_share = 1e-3
+const suspect_share = 1e-3
 
 // The climb halves its step this often, which places a pole to a two-thousandth of the error.
 const climb_steps = 11
@@ -18,7 +18,7 @@ const climb_steps = 11
 // The growth is measured from twice the error down to a 64th of it, but stays this many floats
 // away.
 const halvings = 7
-const fewest_floats = 64.0
+const clearance_floats = 64.0
 
 // A bend under this share of its rise may be rounding.
 const least_bend = 0.01
@@ -41,10 +41,11 @@ internal fn mark_poles<E>(
 
   var suspects = List.filled(pieces.size, List<Reading>())
   for reading in uneven {
-    at = pieces.partition_point(earlier => earlier.interval.high <= reading.x)
-    if pieces.get(at) is some(piece) and reading.error() <= size and is_suspect(reading, piece) {
-      suspects[at].push(reading)
-    }
+    at = index_from_the_right(pieces, reading.x)
+
+    // A reading right at the high end has no piece on its right, and is left out.
+    if reading.x == pieces[at].interval.high { continue }
+    if reading.error() <= size and is_suspect(reading, pieces[at]) { suspects[at].push(reading) }
   }
 
   var marked = List<Piece>()
@@ -69,7 +70,7 @@ internal spec fn differ_only_at_poles(marked: [Piece], pieces: [Piece]) -> Bool 
 // A jump is only steep on one side of a reading, and a pole is on both.
 fn is_suspect(reading: Reading, piece: Piece) -> Bool {
   swing = piece.series.bound() - piece.coefficients()[0].abs()
-  piece.is_resolved and not reading.gentler_rise() <= least_share * swing + 4.0 * piece.rounding()
+  piece.is_resolved and not reading.gentler_rise() <= suspect_share * swing + 4.0 * piece.rounding()
 }
 
 // The most extreme reading is the nearest to a pole. If the budget can't pay to find out, there
@@ -144,7 +145,7 @@ fn grows_toward<E>(
 
   start = reading.foothold().input
   is_above = if start == top { reading.above.output.is_finite() } else { start > top }
-  reach = max(2.0 * reading.error(), (fewest_floats * F64.epsilon() * top.abs()).ldexp(halvings))
+  reach = max(2.0 * reading.error(), (clearance_floats * F64.epsilon() * top.abs()).ldexp(halvings))
   inputs =
     List.filled_by(halvings + 1, k => top + (if is_above { reach } else { -reach }).ldexp(-k))
   points = try evaluate_each(inputs, edit budget, outer)

@@ -8,7 +8,7 @@ import ./profile { Profile }
 import ./series { sum_of_sizes }
 
 // A stretch that's under this share of the interval is left alone, so an ordinary jump stays sharp.
-const least_share = 1e-9
+const wide_share = 1e-9
 
 // A jump isn't worth cutting a piece for, if the piece's error is already this many times larger.
 const dwarfing_ratio = 100.0
@@ -36,9 +36,7 @@ internal fn jump_between(left: Piece, right: Piece) -> Jump? {
   if gap > error { Jump { low: y, high: y, size: gap + error } } else { none }
 }
 
-internal fn is_wide(stretch: F64, whole: Interval) -> Bool {
-  stretch >= least_share * whole.width()
-}
+internal fn is_wide(stretch: F64, whole: Interval) -> Bool { stretch >= wide_share * whole.width() }
 
 // Returns where the resolved pieces of `inner` are within their error of each jump.
 internal fn doubts_about(jumps: [Jump], inner: [Piece], whole: Interval) -> List<Doubt> {

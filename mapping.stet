@@ -62,6 +62,7 @@ pub fn Function.map<E>(
 
 // Returns about the size that the pieces reach on a hundredth of their width.
 fn rough_size(pieces: [Piece]) -> F64 {
-  cells = pieces.map(source => (source.series.bound(), source.interval.width()))
-  size_kept_over(cells, math.sum(cells.map(cell => cell.1)) / 100.0)
+  strips =
+    pieces.map(source => Strip { size: source.series.bound(), width: source.interval.width() })
+  size_reached(strips, hundredth_of(math.sum(strips.map(strip => strip.width))))
 }

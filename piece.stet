@@ -231,6 +231,19 @@ internal fn Piece.antiderivative(self, previous: Piece?) -> Piece fails Problem 
   Piece.computed(@interval, areas, areas.bound(), error, is_resolved)
 }
 
+// Returns the position of the piece that holds x, among pieces that cover an interval. At a break,
+// that's the one on the right, whose value the function has there.
+internal fn index_from_the_right(pieces: [Piece], x: F64) -> Int {
+  pieces[..pieces.size - 1].partition_point(earlier => earlier.interval.high <= x)
+}
+
+// Does the same, but takes the piece on the left of a break. It's for when a piece only supplies a
+// scale for a sample. Either side would do for that, but a split often falls right on a sample, so
+// changing sides would change some answers.
+internal fn index_from_the_left(pieces: [Piece], x: F64) -> Int {
+  pieces.partition_point(earlier => earlier.interval.high < x)
+}
+
 // Says that whatever part of `results` lies over an unresolved one of `sources` is unresolved.
 internal spec fn keeps_marks(sources: [Piece], results: [Piece]) -> Bool {
   every made in results { respects(sources, made) }

@@ -14,6 +14,7 @@ import ./interval { Interval, covers, reaches }
 import ./piece { Piece, intervals_of }
 import ./overflowing_pole
 import ./problem { Problem }
+import ./size { Strip, add_grid, hundredth_of, size_reached }
 import ./transform
 
 // A piece that needs a longer series is halved, which keeps evaluation and root finding quick.
@@ -26,11 +27,11 @@ const search_degree = 128
 const end_share = 1.0 / 64.0
 
 // Splitting stops at a piece that's this many floats wide.
-const fewest_floats = 1024.0
+const narrowest_floats = 1024.0
 
 // Floats get ever closer near zero, so splitting also stops at this share of the whole interval.
 // That's narrow enough to resolve a cube root, and it keeps a pole from using up the budget.
-const least_share = 1e-60
+const narrowest_share = 1e-60
 
 // What `refine` is asked to do.
 internal data Job {
@@ -129,7 +130,7 @@ internal fn refine<E>(job: Job, edit sampler: Sampler, f: fn(F64) -> Sample fail
       reserve = quarter
     }
 
-    size = overall_size(entries, job.whole, job.guesses)
+    size = size_so_far(entries, job)
     waiting: [Interval] = if is_the_guesses_turn { [] } else { job.guesses }
     entries = run_round(entries, job.whole, waiting, job.tolerance, size, edit sampler, f)
   }
@@ -398,14 +399,13 @@ fn pass_over<E>(
   made
 }
 
-// Returns a size that the function reaches on a hundredth of the interval or more. Small pieces
-// are judged against it, or the foot of a square root would never be resolved. The largest sample
-// wouldn't do, since next to a pole everything else would be negligible.
-fn overall_size(entries: [Entry], whole: Interval, guesses: [Interval]) -> F64 {
-  var cells = List<(F64, F64)>()
+// Returns the function's overall size, as far as it's known yet. Small pieces are judged against
+// it, or the foot of a square root would never be resolved.
+fn size_so_far(entries: [Entry], job: Job) -> F64 {
+  var strips = List<Strip>()
   for entry in entries {
     span = entry.interval()
-    if span.overlaps_any(guesses) { continue }
+    if span.overlaps_any(job.guesses) { continue }
     values = match entry {
       :open(draft) => draft.coarse_values()
       :settled(piece, _) if piece.is_resolved =>
@@ -413,32 +413,12 @@ fn overall_size(entries: [Entry], whole: Interval, guesses: [Interval]) -> F64 {
       :settled(_, _) => continue
     }
 
-    // A cell of the grid counts for the smaller of its two ends.
-    ts = transform.points(values.size - 1)
-    for j in 1..values.size {
-      size = min(values[j - 1].abs(), values[j].abs())
-      if size.is_finite() { cells.push((size, (ts[j] - ts[j - 1]) / 2.0 * span.width())) }
-    }
+    add_grid(edit strips, values, span.width())
   }
 
-  size_reached(cells, whole)
-}
-
-// Returns the size that a hundredth of `whole` reaches, given the size and width of some `cells`.
-internal fn size_reached(take cells: List<(F64, F64)>, whole: Interval) -> F64 {
-  size_kept_over(cells, whole.width() / 100.0)
-}
-
-internal fn size_kept_over(take cells: List<(F64, F64)>, least_width: F64) -> F64 {
-  cells.sort_by(((size, _)) => -size)
-  var covered = 0.0
-  for (size, width) in cells {
-    covered += width
-    if covered >= least_width { return size }
-  }
-
-  // Too little of the function is known, so each piece is judged against its own size.
-  0.0
+  // A draft may still have holes.
+  strips.retain(strip => strip.size.is_finite())
+  size_reached(strips, hundredth_of(job.whole.width()))
 }
 
 // Lengthens or splits an unresolved draft. Returns none if that can't help, or can't be paid for.
@@ -486,7 +466,7 @@ fn improve<E>(
 }
 
 fn is_too_narrow(span: Interval, whole: Interval) -> Bool {
-  span.width() <= max(fewest_floats * span.grain(), least_share * whole.width())
+  span.width() <= max(narrowest_floats * span.grain(), narrowest_share * whole.width())
 }
 
 // Starts a draft on each side of x, or returns none if there's no room or budget for both.

@@ -10,6 +10,9 @@ import ./interval { Interval }
 // product overflows, and only a place that's under about 1e-450 of that end underflows.
 const working_exponent = 500
 
+// Whatever lands on fewer floats than this is narrow, and rounding its ends would distort it.
+internal const narrow_landing_floats = 1024.0
+
 internal data Ruler { from: Interval, to: Interval }
 
 // The floats on each side of a place. They're the same if it's right on one.

@@ -5,10 +5,7 @@ import ./allowance { Allowance }
 import ./image { Image, are_resolved }
 import ./interval { Interval }
 import ./jump { is_wide, jump_between }
-import ./ruler { Landing, Ruler }
-
-// Pinning would distort a piece that's fewer floats wide than this.
-const fewest_floats = 1024.0
+import ./ruler { Landing, Ruler, narrow_landing_floats }
 
 // A piece doesn't take on an error from its neighbor that's over this many times its own.
 const spill_ratio = 10.0
@@ -34,7 +31,7 @@ internal fn pin_breaks(edit images: [Image], ruler: Ruler, allowance: Allowance)
     // Pinning the sides of a narrow pulse would change its area, with no error to show for it.
     clearance = min(edges[i + 1] - edges[i], edges[i + 2] - edges[i + 1])
     gap = jump.landing.gap()
-    if 0.0 < fewest_floats * gap <= clearance and not is_wide(gap, ruler.to) {
+    if 0.0 < narrow_landing_floats * gap <= clearance and not is_wide(gap, ruler.to) {
       pin_jump(edit images[..jump.at], edit images[jump.at..], jump.landing, allowance)
     }
   }
@@ -76,7 +73,9 @@ fn pin_join(edit left: Image, edit right: Image, landing: Landing, allowance: Al
   }
 }
 
-fn is_narrow(image: Image) -> Bool { image.reach.width() < fewest_floats * image.reach.grain() }
+fn is_narrow(image: Image) -> Bool {
+  image.reach.width() < narrow_landing_floats * image.reach.grain()
+}
 
 // Stretching a piece by one cell adds this much area for each unit of the cell's width.
 fn height_of(image: Image) -> F64 {

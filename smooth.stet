@@ -35,17 +35,19 @@ import ./jump { are_cut_from, cover, doubts_about, is_wide, jump_between, jumps_
 import ./memory { Memory }
 import ./outline { Outline }
 import ./piece {
-  intervals_of, is_clear_of_marks, keeps_marks, marks_are_local, marks_pass_through, marks_survive,
+  index_from_the_right, intervals_of, is_clear_of_marks, keeps_marks, marks_are_local,
+  marks_pass_through, marks_survive,
 }
 import ./problem
 import ./profile { Profile }
-import ./refine { Job, refine, size_kept_over }
+import ./refine { Job, refine }
 import ./roots { roots_of }
 import ./ruler { Ruler }
 import ./sample { Sample }
 import ./sampler { Sampler }
 import ./seam { pin_breaks }
 import ./series { Series }
+import ./size { Strip, hundredth_of, size_reached }
 
 pub type Answer<T: Owned> = answer.Answer<T>
 pub type Interval = interval.Interval
@@ -213,7 +215,7 @@ fn Function.index_at(self, x: F64) -> Int {
   }
 
   proof in_order(intervals_of(@pieces), @interval.low, @interval.high)
-  @pieces[..@pieces.size - 1].partition_point(earlier => earlier.interval.high <= x)
+  index_from_the_right(@pieces, x)
 }
 
 fn finite(x: F64) -> F64 fails Problem {
