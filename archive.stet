@@ -1,17 +1,18 @@
 // The samples that have been paid for. Each is stored once, and can be found by its place.
 
 import sorted { SortedMap }
+import ./interval { Interval }
 import ./memory { key_of }
-import ./piece { Piece }
 import ./profile { Point }
 import ./sample { Sample }
 
 internal type Archive {
   // These are in the order that they were taken, and a place may come twice.
-  samples: List<Sample>,
+  internal readonly samples: List<Sample>,
   // The position in `samples` of the first one from each place.
   by_place: SortedMap<u64, Size>,
-  // The ends and the breaks that the user gave.
+  // In carrying on, these are the ends and the breaks that the user gave. An earlier capture may
+  // have sampled much nearer to them than this one does.
   edges: Set<u64>,
 }
   claim @by_place.is_valid()
@@ -60,28 +61,13 @@ internal fn Archive.points_by_place(self) -> List<Point> {
 
 fn point_of(sample: Sample) -> Point { Point { x: sample.x, y: sample.value } }
 
-// Within its error of a jump, rounding may put a series on either side, from one float to the next.
-fn is_missed_by(sample: Sample, value: F64, limit: F64) -> Bool {
-  miss = (value - sample.value).abs()
-  is_across = sample.jump > limit and miss.is_near(sample.jump, limit)
-  sample.value.is_finite() and miss > limit and not is_across
-}
-
-// Returns a finite sample that's further from `piece` than `limit`. It's the oldest one, so that
-// later samples don't change the steps that carrying on takes.
-internal fn Archive.first_missed_by(self, piece: Piece, limit: F64) -> Sample? {
-  // The search for a jump leaves samples from its other side in a piece's margin.
-  span = piece.interval
+// Returns the positions of the first samples from each place inside `span`, from left to right.
+internal fn Archive.positions_inside(self, span: Interval) -> List<Size> {
+  // The search for a jump leaves samples from its other side in a piece's margin. So a margin only
+  // counts at one of the edges.
   ends = [span.low, span.high].map(end => {
     key_of(if @edges.has(key_of(end)) { end } else { span.off_the_ends(end) })
   })
 
-  inside = @by_place.iter().greater_than(ends[0]).less_than(ends[1]).map((_, position) => position)
-  var missed = List<Size>()
-  for i, value in piece.at_each(inside.map(position => @samples[position].x)) {
-    if is_missed_by(@samples[inside[i]], value, limit) { missed.push(inside[i]) }
-  }
-
-  oldest = @samples[try missed.min()]
-  Sample { x: oldest.x, value: oldest.value }
+  @by_place.iter().greater_than(ends[0]).less_than(ends[1]).map((_, position) => position)
 }

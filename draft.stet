@@ -54,13 +54,6 @@ const unseen_ratio = 100.0
 // overall size. Otherwise the function itself is too large.
 const pole_ratio = 1000.0
 
-// The samples that crowd around a corner or a pole can be a little further off than the error, by
-// rounding alone. Up to this many times the error is put down to that, if it's also within this
-// many times the rounding, or this share of the function's size.
-const stray_errors = 4.0
-const stray_roundings = 16.0
-const stray_share = 1e-12
-
 internal type Draft {
   internal readonly interval: Interval,
   internal readonly on_grid: List<Sample>,
@@ -212,6 +205,8 @@ internal fn Draft.degree(self) -> Degree { @on_grid.size - 1 }
 
 fn Draft.values(self) -> List<F64> { @on_grid.map(sample => sample.value) }
 
+internal fn Draft.own_size(self) -> F64 { largest_size(@values()) }
+
 // Returns a place where the function isn't finite, if it has sampled one.
 internal fn Draft.hole(self) -> F64? { first_hole(@on_grid) else first_hole(@witnesses) }
 
@@ -241,7 +236,7 @@ internal fn Draft.fit(self, tolerance: Tolerance, overall_size: F64) -> Piece fa
   }
 
   degree = @degree()
-  own_size = largest_size(@values())
+  own_size = @own_size()
   size = max(max(own_size, overall_size), largest_size(@on_grid.map(sample => sample.scale)))
   rounding = @rounding()
   inherited = largest_size(@on_grid.map(sample => sample.error))
@@ -315,13 +310,6 @@ spec fn Draft.size_beside(self, overall_size: F64) -> F64 {
   )
 }
 
-// Returns how far a sample has to be from this draft's `fit`, to have seen a spike.
-internal fn Draft.least_spike(self, fit: Piece, overall_size: F64) -> F64 {
-  size = max(largest_size(@values()), overall_size)
-  rounding = max(stray_roundings * @rounding(), stray_share * size)
-  max(fit.error, min(stray_errors * fit.error, rounding))
-}
-
 // Returns where a corner is most likely to be. That's the few cells of the grid where the last
 // coefficients add up to the most, unless a witness shows something that the grid has missed.
 internal fn Draft.roughest_part(self) -> Interval {
@@ -352,7 +340,7 @@ internal fn Draft.is_lost_in_rounding(self) -> Bool {
 fn Draft.residual(self) -> List<F64> { last_quarter(Series.through(@values())).on_grid(@degree()) }
 
 // Returns how far a sample may be off because it was rounded, and because its x was.
-fn Draft.rounding(self) -> F64 {
+internal fn Draft.rounding(self) -> F64 {
   ts = transform.points(@degree())
 
   // Multiplying by epsilon first keeps the slopes from overflowing.

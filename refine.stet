@@ -4,7 +4,6 @@
 // piece can't spend the whole budget before the others have had a turn. Pieces that are made from
 // a guess can never be resolved, so they wait until all the others are settled.
 
-import ./archive { Archive }
 import ./budget { call }
 import ./sample { Sample }
 import ./sampler { Sampler }
@@ -15,6 +14,7 @@ import ./piece { Piece, intervals_of }
 import ./overflowing_pole
 import ./problem { Problem }
 import ./size { Strip, add_grid, hundredth_of, size_reached }
+import ./spike { Accepted, fit_with_spikes }
 import ./transform
 
 // A piece that needs a longer series is halved, which keeps evaluation and root finding quick.
@@ -50,15 +50,24 @@ internal data Job {
   keeps_a_reserve: Bool = false,
 }
 
-// A settled piece that's resolved is opened again if it misses a sample by more than this number.
-type Entry = open(Draft) | settled(Piece, F64)
-
-fn given_up(take piece: Piece) -> Entry { :settled(piece, F64.infinity()) }
+// A part of the interval. It's settled once it's no longer open, and a piece that's given up is
+// unresolved.
+type Entry = open(Draft) | accepted(Accepted) | given_up(Piece)
 
 fn Entry.interval(self) -> Interval {
   match self {
     :open(draft) => draft.interval
-    :settled(piece, _) => piece.interval
+    :accepted(accepted) => accepted.piece.interval
+    :given_up(piece) => piece.interval
+  }
+}
+
+// Returns the piece, if this entry is settled.
+fn Entry.piece(self) -> read Piece? {
+  match self {
+    :open(_) => none
+    :accepted(accepted) => accepted.piece
+    :given_up(piece) => piece
   }
 }
 
@@ -80,13 +89,13 @@ spec fn are_open(entries: [Entry]) -> Bool {
 
 spec fn are_judged(entries: [Entry]) -> Bool {
   every entry in entries {
-    if entry is :settled(piece, _) { is_judged(piece) }
+    if entry.piece() is some(piece) { is_judged(piece) }
   }
 }
 
 spec fn are_judged_or_in(entries: [Entry], earlier: [Entry]) -> Bool {
   every entry in entries {
-    if entry is :settled(piece, _) {
+    if entry.piece() is some(piece) {
       is_judged(piece) or any kept in earlier { identical(kept, entry) }
     }
   }
@@ -113,7 +122,7 @@ internal fn refine<E>(job: Job, edit sampler: Sampler, f: fn(F64) -> Sample fail
     invariant covers(spans(entries), job.whole.low, job.whole.high)
     invariant are_judged(entries)
 
-    if entries.all(entry => entry is :settled(_, _)) {
+    if entries.all(entry => entry is not :open(_)) {
       reopen_missed(edit entries, job.tolerance, edit sampler, f)
     }
 
@@ -210,15 +219,14 @@ fn reopen_missed<E>(
   }
 
   // If every piece is resolved, there was no pole.
-  if entries.all(entry => entry is :settled(piece, _) and piece.is_resolved) { return }
+  if entries.all(entry => entry is :accepted(_)) { return }
   for i in 0..entries.size {
     invariant call.calls.size <= old sampler.budget.left - sampler.budget.left
     invariant identical(spans(entries), spans(old entries))
       and are_judged_or_in(entries, old entries)
 
-    :settled(piece, least_spike) = entries[i] else continue
-    if piece.is_resolved and sampler.archive.first_missed_by(piece, least_spike) is not none {
-      entries[i] = restart(piece.interval, tolerance, edit sampler, f)
+    if entries[i] is :accepted(accepted) and accepted.missed_spike(sampler.archive) is not none {
+      entries[i] = restart(accepted.piece.interval, tolerance, edit sampler, f)
     }
   }
 }
@@ -231,10 +239,10 @@ fn restart<E>(
 ) -> Entry {
   claim call.calls.size <= old sampler.budget.left - sampler.budget.left
   claim if succeeds { identical(result.interval(), span) }
-  claim if succeeds and result is :settled(piece, _) { is_judged(piece) }
+  claim if succeeds and result.piece() is some(piece) { is_judged(piece) }
 
   if Draft.start(span, least_degree, edit sampler, f) is some(draft) { return :open(draft) }
-  given_up(stopgap(span, tolerance, edit sampler, f))
+  :given_up(stopgap(span, tolerance, edit sampler, f))
 }
 
 // Returns a guess for where the budget has run out, from a coarser grid that's remembered or can
@@ -264,14 +272,11 @@ fn stopgap<E>(
 fn settled_pieces(entries: [Entry]) -> List<Piece>? {
   claim if result is some(pieces) { identical(intervals_of(pieces), spans(entries)) }
   claim if result is some(pieces) {
-    every i, piece in pieces { entries[i] is :settled(kept, _) and identical(kept, piece) }
+    every i, piece in pieces { entries[i].piece() is some(kept) and identical(kept, piece) }
   }
 
   var pieces = List<Piece>()
-  for entry in entries {
-    :settled(piece, _) = entry else return none
-    pieces.push(piece)
-  }
+  for entry in entries { pieces.push(try entry.piece()) }
 
   pieces
 }
@@ -302,7 +307,8 @@ fn run_round<E>(
     )
 
     match take entry {
-      :settled(piece, least_spike) => next.push(:settled(piece, least_spike))
+      :accepted(accepted) => next.push(:accepted(accepted))
+      :given_up(piece) => next.push(:given_up(piece))
       :open(draft) if draft.interval.overlaps_any(waiting) => next.push(:open(draft))
       :open(draft) => next.append(advance(draft, whole, tolerance, size, edit sampler, f))
     }
@@ -331,30 +337,17 @@ fn advance<E>(
   if draft.hole() is some(x) {
     if pass_over(draft, x, whole, edit sampler, f) is some(entries) { return entries }
     if not sampler.is_paused() { fail Problem.not_finite(x) }
-    return [given_up(stopgap(draft.interval, tolerance, edit sampler, f))]
+    return [:given_up(stopgap(draft.interval, tolerance, edit sampler, f))]
   }
 
-  fit = fit_with_spikes(edit draft, tolerance, size, sampler.archive) catch problem {
+  verdict = fit_with_spikes(edit draft, tolerance, size, sampler.archive) catch problem {
     if not sampler.is_paused() { fail problem }
-    return [given_up(stopgap(draft.interval, tolerance, edit sampler, f))]
+    return [:given_up(stopgap(draft.interval, tolerance, edit sampler, f))]
   }
 
-  if fit.is_resolved { return [:settled(fit, draft.least_spike(fit, size))] }
-  improve(draft, whole, edit sampler, f) else [given_up(fit)]
-}
-
-// Fits a draft, with a witness for any spike that a sample has seen. The other samples are left
-// out, or carrying on wouldn't give the same error as a fresh capture.
-fn fit_with_spikes(edit draft: Draft, tolerance: Tolerance, size: F64, archive: Archive) -> Piece {
-  claim identical(draft.interval, old draft.interval)
-  claim if succeeds { identical(result.interval, draft.interval) }
-  claim if succeeds { last Draft.fit returned made and identical(made, result) }
-
-  // Each witness at least doubles the error, so it soon covers the rest or the fit is unresolved.
-  loop {
-    fit = draft.fit(tolerance, size)
-    if not fit.is_resolved { return fit }
-    draft.add_witness(archive.first_missed_by(fit, draft.least_spike(fit, size)) else return fit)
+  match take verdict {
+    :accepted(accepted) => [:accepted(accepted)]
+    :unresolved(fit) => improve(draft, whole, edit sampler, f) else [:given_up(fit)]
   }
 }
 
@@ -388,7 +381,7 @@ fn pass_over<E>(
     invariant identical(spans(made), parts[..done]) and are_judged(made)
 
     if lost.holds(part) {
-      made.push(given_up(Piece.blank(part)))
+      made.push(:given_up(Piece.blank(part)))
     } else {
       var side = try Draft.start(part, least_degree, edit sampler, f)
       side.inherit(draft)
@@ -408,9 +401,8 @@ fn size_so_far(entries: [Entry], job: Job) -> F64 {
     if span.overlaps_any(job.guesses) { continue }
     values = match entry {
       :open(draft) => draft.coarse_values()
-      :settled(piece, _) if piece.is_resolved =>
-        piece.series.at_each(transform.points(least_degree))
-      :settled(_, _) => continue
+      :accepted(accepted) => accepted.piece.series.at_each(transform.points(least_degree))
+      :given_up(_) => continue
     }
 
     add_grid(edit strips, values, span.width())
