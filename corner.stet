@@ -6,9 +6,9 @@
 // 8 times.
 
 import ./budget { call }
+import ./interval { Interval }
 import ./sample { Sample, first_hole }
 import ./sampler { Sampler }
-import ./interval { Interval }
 import ./series { largest_size }
 import ./transform { interleave }
 

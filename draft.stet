@@ -1,11 +1,11 @@
 // The samples of a piece that's still being captured, and the test of whether they're enough.
 
 import ./budget { call }
-import ./sample { Sample, first_hole }
-import ./sampler { Sampler }
 import ./interval { Interval }
 import ./piece { Piece }
 import ./problem { Problem }
+import ./sample { Sample, first_hole }
+import ./sampler { Sampler }
 import ./series { Series, largest_size, sum_of_sizes }
 import ./transform { Degree }
 import ./unseen

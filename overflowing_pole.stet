@@ -1,9 +1,9 @@
 // Tells a pole whose values overflow from a stretch where the function isn't defined.
 
 import ./budget { call }
+import ./interval { Interval }
 import ./sample { Sample, first_hole }
 import ./sampler { Sampler }
-import ./interval { Interval }
 import ./series { largest_size }
 
 // The function has to be finite again within this share of the interval, on each side.
