@@ -1,4 +1,6 @@
-// The samples of a piece that's still being captured, and the test of whether they're enough.
+// The samples of a piece that's still being captured. fitting.stet decides whether they're enough.
+
+part fitting
 
 import ./budget { call }
 import ./interval { Interval }
@@ -19,40 +21,8 @@ internal const least_degree = 16
 // Two places that are on no grid. They expose a wave that looks like a slower one on the grid.
 const probes = [-0.357998918959666, 0.736785641195074]
 
-// Rounding excuses coefficients up to this relative size. Without a limit it would excuse a jump
-// or a pole too, once the piece around it was narrow enough.
-const rounding_ceiling = 1e-6
-
-// A function that's computed with less than full precision has coefficients that level off. That
-// counts as dying away if it's below this relative size, on a grid that's fine enough to tell.
-const plateau_ceiling = 1e-10
-const plateau_degree = 128
-
-// The coefficients beyond the grid are unseen, so the error is put at a multiple of what's seen.
-const safety = 8.0
-
-// Last coefficients below this relative size are only taken to hide a plain corner. It's the
-// default tolerance, at which allowing for a cusp would spoil the estimates of smooth functions.
-const cusp_floor = 1e-14
-
-// More samples are taken if a corner could be hiding that's this many times what's negligible, so
-// that the estimate stays near the tolerance.
-const corner_ceiling = 20.0
-
-// However often noise is sampled, it leaves room for a corner of up to this many times its last
-// coefficients. This is above a plain corner's ratio, so the default tolerance never samples more.
-const corner_in_noise = 50.0
-
-// A steep zero is fenced off until the cells at the ends of its grid are fewer floats wide than
-// this. Then what the function does within a few floats matters, and it can pass for rounding.
-const narrow_floats = 1e4
-
 // A witness that's missed by this many times the residual has seen something that the grid hasn't.
 const unseen_ratio = 100.0
-
-// A piece that overflows is only unresolved, as a pole is, if it's this many times the function's
-// overall size. Otherwise the function itself is too large.
-const pole_ratio = 1000.0
 
 internal type Draft {
   internal readonly interval: Interval,
@@ -226,90 +196,6 @@ internal fn Draft.coarse_values(self) -> List<F64> {
 // Returns the largest of `xs` once the top eighth is left out, so that a spike doesn't count.
 fn nearly_largest(xs: [F64]) -> F64 { xs.sorted()[xs.size * 7 / 8] }
 
-// Returns the piece that the samples give. It's resolved if the last quarter of its coefficients
-// is negligible, it agrees with its witnesses, and it can't be hiding a large corner. What's
-// negligible depends on the piece's own size, or on `overall_size` if that's larger.
-internal fn Draft.fit(self, tolerance: Tolerance, overall_size: F64) -> Piece fails Problem {
-  claim if succeeds { identical(result.interval, @interval) }
-  claim if succeeds and result.is_resolved {
-    @degree() >= 16 and @dies_away(tolerance, overall_size) and not @has_skipped_landmarks
-  }
-
-  degree = @degree()
-  own_size = @own_size()
-  size = max(max(own_size, overall_size), largest_size(@on_grid.map(sample => sample.scale)))
-  rounding = @rounding()
-  inherited = largest_size(@on_grid.map(sample => sample.error))
-  negligible = max(
-    max(tolerance * size, min(rounding + inherited, rounding_ceiling * size)),
-    F64.smallest_normal(),
-  )
-
-  whole = Series.through(@values())
-  tail = last_quarter(whole)
-  level = max(2.0 * largest_size(tail.coefficients), F64.epsilon() * own_size)
-  (kept, dropped) = whole.cut(whole.size_above(level))
-  lost = largest_size(dropped.on_grid(degree))
-  miss = largest_size(@misses(kept))
-
-  residual = largest_size(tail.on_grid(degree))
-  is_noise = has_leveled_off(whole, size)
-  has_died_away = residual <= negligible or is_noise
-  agrees = miss <= safety * max(lost, negligible)
-
-  // What may be hidden between the samples. An inherited error is rough too, and taking that for a
-  // cusp would multiply it at each step of a composition.
-  is_rough = rounding < residual <= negligible and not is_noise
-  is_narrow = @on_grid[1].x - @on_grid[0].x < narrow_floats * @interval.grain()
-  hidden = if is_narrow and has_died_away {
-    unseen.on_a_narrow_piece(whole, @interval)
-  } else if is_rough and residual > max(cusp_floor * size, rounding + inherited) {
-    unseen.at_a_cusp(whole)
-  } else if is_rough {
-    unseen.at_a_corner(whole, rounding / 2.0 + inherited / safety)
-  } else {
-    0.0
-  }
-
-  // On a narrow piece, the floats could run out before more samples showed a corner any better.
-  hides_little = hidden <= max(corner_ceiling * negligible, corner_in_noise * residual) or is_narrow
-
-  // Samples that are mostly rounding can be equal by accident, which shows nothing.
-  is_legible = @on_grid.all(sample => sample.jitter <= max(tolerance, rounding_ceiling) * size)
-  has_seen_enough = degree >= least_degree and not @has_skipped_landmarks
-  is_resolved = has_seen_enough and has_died_away and agrees and hides_little and is_legible
-
-  // The samples are rounded, those at the ends are a few floats in, and evaluating rounds again.
-  own_error = largest_size([safety * lost, 2.0 * miss, 3.0 * rounding, hidden])
-
-  // A witness may be the only sample that comes within its error of a formula's corner.
-  error = own_error + max(inherited, largest_size(@witnesses.map(sample => sample.error)))
-  fitted = if is_resolved { kept } else { whole }
-  Piece.checked(@interval, fitted, error, is_resolved) catch problem {
-    if own_size / pole_ratio < overall_size { fail problem }
-    Piece.blank(@interval)
-  }
-}
-
-// Says that the last quarter of the coefficients is negligible, by one of the rules in NOTES.md.
-spec fn Draft.dies_away(self, tolerance: Tolerance, overall_size: F64) -> Bool {
-  whole = Series.through(@values())
-  left = largest_size(whole.tail(4).on_grid(whole.size() - 1))
-  size = @size_beside(overall_size)
-  rounding = @rounding() + largest_size(@on_grid.map(sample => sample.error))
-  left <= tolerance * size
-    or left <= F64.smallest_normal()
-    or (left <= rounding and left <= 1e-6 * size)
-    or (@degree() >= 128 and left <= 1e-10 * size)
-}
-
-spec fn Draft.size_beside(self, overall_size: F64) -> F64 {
-  max(
-    max(largest_size(@values()), overall_size),
-    largest_size(@on_grid.map(sample => sample.scale)),
-  )
-}
-
 // Returns where a corner is most likely to be. That's the few cells of the grid where the last
 // coefficients add up to the most, unless a witness shows something that the grid has missed.
 internal fn Draft.roughest_part(self) -> Interval {
@@ -357,17 +243,3 @@ fn Draft.misses(self, series: Series) -> List<F64> {
 }
 
 fn last_quarter(series: Series) -> Series { series.tail(4) }
-
-// Says whether the last coefficients are a low, flat floor of noise. A faint corner has nearly
-// flat ones too, but what they add up to is a spike, where noise is spread across the piece.
-fn has_leveled_off(series: Series, size: F64) -> Bool {
-  degree: Degree = series.size() - 1
-  if degree < plateau_degree { return false }
-
-  tail = last_quarter(series)
-  residual = tail.on_grid(degree)
-  peak = largest_size(residual)
-  is_flat = sum_of_sizes(series.coefficients[degree / 2..]) <= 3.0 * tail.bound()
-  is_spread = sum_of_sizes(residual) / F64(degree) >= peak / 8.0
-  peak <= plateau_ceiling * size and is_flat and is_spread
-}
