@@ -1,13 +1,7 @@
 // Each of these holds one part of an error estimate to account, where no other part would cover it.
 
-import smooth { Function, capture, constant }
-import ./helpers { static }
-
-// Returns zero, with an error of about 1e-7.
-fn blurred_zero() -> Function {
-  blurred = capture(0.0, 1.0, x => 1.0 + 1e-8 * static(x), tolerance: 1e-6)
-  blurred.minus(blurred)
-}
+import smooth { capture, constant }
+import ./helpers { blurred_zero }
 
 test "the estimate covers a bump that only one sample saw" {
   var seen = List<F64>()
@@ -31,7 +25,7 @@ test "the estimate reaches back to the edge of a formula's domain, from either s
   side = each(-1.0, 1.0)
 
   // This can't be told from zero, and its series is just outside the domain.
-  outside = blurred_zero().shifted(-1e-12 * side)
+  outside = blurred_zero(1e-7).shifted(-1e-12 * side)
   f = outside.map(y => (side * y).pow(1.0 / 3.0))
   expect f.at(0.5).value().is_near(0.0, f.error().value())
 }
@@ -50,5 +44,5 @@ test "a sum's estimate covers the many small terms that it drops" {
 }
 
 test "an estimate that's too large for an F64 is refused, even if the values aren't" {
-  expect blurred_zero().scaled(1e300).scaled(1e300) fails :overflow
+  expect blurred_zero(1e-7).scaled(1e300).scaled(1e300) fails :overflow
 }

@@ -58,6 +58,17 @@ pub fn dipped(x: F64) -> F64 {
   1.0 / (1.0 + 100.0 * (x - 0.5).powi(2)) - 2.0 * (-((x - 0.491) / 0.0005).powi(2)).exp()
 }
 
+// Returns zero from 0 to 1, with this `error` from `low` to `high` and none elsewhere. It stands
+// for any function that stays within that error.
+pub fn blurred_zero(error: F64, low: F64 = 0.0, high: F64 = 1.0) -> Function {
+  // The values cancel, and leave only the rounding, which is then scaled to size.
+  step = capture(0.0, 1.0, x => if low <= x < high { 1.0 } else { 0.0 }, breaks: [low, high])
+  rounding = step.minus(step)
+  blurred = rounding.scaled(error / rounding.error().value())
+  expect blurred.error().value().is_near(error, 8.0 * F64.epsilon() * error)
+  blurred
+}
+
 // Returns the places where the pieces meet.
 pub fn breaks_of(f: Function) -> List<F64> { f.pieces[1..].map(piece => piece.interval.low) }
 

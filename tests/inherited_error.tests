@@ -1,7 +1,7 @@
 // How a coarse inner function's error carries over to a composition.
 
-import smooth { Function, capture, constant, identity }
-import ./helpers { expect_covered, scattered }
+import smooth { Function, capture, identity }
+import ./helpers { blurred_zero, expect_covered, scattered }
 
 type Digits = Int where 1 <= it <= 5
 type Sharpness = Int where 0 <= it <= 4
@@ -45,13 +45,6 @@ fn Feature.at(self, y: F64, center: F64, width: F64) -> F64 {
   }
 }
 
-// Returns a series that's 0.5 everywhere, with about this error. Rounding has taken the rest, so
-// it stands for any function that stays within `error` of 0.5.
-fn blurred_half(error: F64) -> Function {
-  large = error / F64.epsilon() / 8.0
-  constant(0.0, 1.0, large).shifted(0.0).shifted(-large).shifted(0.5)
-}
-
 test "the estimate covers every value that the outer function has within the inner one's error" (
   feature: Feature,
   sharpness: Sharpness,
@@ -59,7 +52,7 @@ test "the estimate covers every value that the outer function has within the inn
   seed: u16,
 ) {
   set_time_limit(120s)
-  inner = blurred_half(30.0 * scattered(seed) * (0.1).powi(digits))
+  inner = blurred_zero(30.0 * scattered(seed) * (0.1).powi(digits)).shifted(0.5)
   (error, width) = (inner.error().value(), (0.1).powi(sharpness))
   (low, high) = (max(0.5 - error, 0.0), min(0.5 + error, 1.0))
   center = low + scattered(u32(seed) + 70_000) * (high - low)

@@ -1,8 +1,8 @@
 // A composition can't tell where a jump is, while its inner function is within its error of it.
 
 import math { pi }
-import smooth { Function, capture, constant }
-import ./helpers { expect_covered, piece_at, scattered }
+import smooth { Function, capture }
+import ./helpers { blurred_zero, expect_covered, piece_at, scattered }
 
 type Digits = Int where 2 <= it <= 7
 type Way = mapped | composed
@@ -77,12 +77,6 @@ fn Path.through(self, place: F64, level: F64, error: F64) -> Function {
   }
 
   made.shifted(level).plus(blurred_zero(error))
-}
-
-// Rounding has taken all of this, so it stands for any function that stays within about `error`.
-fn blurred_zero(error: F64) -> Function {
-  large = error / F64.epsilon() / 4.0
-  constant(0.0, 1.0, large).shifted(-large)
 }
 
 test "the estimate covers each jump within the inner function's error, and no other" (

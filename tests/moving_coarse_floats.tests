@@ -1,9 +1,10 @@
 // Moves to intervals where a break lands between two floats, or whole pieces do.
 
 import math { pi }
-import smooth { Function, capture, constant }
+import smooth { Function, capture }
 import ./helpers {
-  breaks_of, expect_close, expect_covered, expect_unresolved_between, spoiled_in_the_middle,
+  blurred_zero, breaks_of, expect_close, expect_covered, expect_unresolved_between,
+  spoiled_in_the_middle,
 }
 
 // A time in seconds. The floats here are 2.4e-7 apart.
@@ -79,9 +80,7 @@ test "a jump that could be far out of place is covered, and stays so when it's m
 }
 
 test "the stretch that covers a composition's jump is rounded outward" {
-  // Rounding leaves this an error of 1e-3.
-  blur = constant(0.0, 1.0, 1e12).shifted(-1e12)
-  f = capture(0.0, 1.0, x => (10.0 * x).cos()).plus(blur).map(y => y.sign())
+  f = capture(0.0, 1.0, x => (10.0 * x).cos()).plus(blurred_zero(1e-3)).map(y => y.sign())
   moved = f.moved_to(epoch, epoch + 1.0)
   doubts = f.pieces.filter(piece => piece.error >= 2.0)
   expect not doubts.is_empty() and moved.pieces[0].error < 1e-6

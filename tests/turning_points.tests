@@ -2,7 +2,7 @@
 
 import math { pi }
 import smooth { Function, capture }
-import ./helpers { expect_tight_ranges, piece_at, scattered }
+import ./helpers { blurred_zero, expect_tight_ranges, piece_at, scattered }
 
 type Wave = crossing | touching | sawtooth
 
@@ -51,20 +51,13 @@ fn Wave.at(self, t: F64) -> F64 {
   }
 }
 
-// Returns zero from 0 to 1, with about this error from `low` to `high`.
-fn blur_between(low: F64, high: F64, error: F64) -> Function {
-  large = error / F64.epsilon() / 16.0
-  step = capture(0.0, 1.0, x => if low <= x < high { large } else { 0.0 }, breaks: [low, high])
-  step.minus(step)
-}
-
 test "an error of any size, on any stretch, hides no root and widens none elsewhere" (
   wave: Wave,
   seed: u16,
 ) {
   draws = List.filled_by(5, i => scattered(5 * u32(seed) + u32(i)))
   (phase, low) = (draws[0], 0.7 * draws[1])
-  blur = blur_between(low, low + 0.3 * (1e-12).pow(draws[2].powi(3)), 1e-3 * (1e6).pow(draws[3]))
+  blur = blurred_zero(1e-3 * (1e6).pow(draws[3]), low, low + 0.3 * (1e-12).pow(draws[2].powi(3)))
   f = capture(0.0, 1.0, x => wave.at(4.0 * x - phase)).plus(blur)
   expect_tight_ranges(f)
   for k in 0..4 {
