@@ -1,5 +1,5 @@
 import smooth { Problem, capture }
-import ./helpers { expect_close, static }
+import ./helpers { Watched, expect_close, noted, static, watch }
 
 type Calls = Int where 0 <= it <= 1500
 type Broken { x: F64 }
@@ -7,13 +7,8 @@ type Broken { x: F64 }
 fn runge(x: F64) -> F64 { 1.0 / (1.0 + 25.0 * x * x) }
 
 test "an easy function takes few calls, and comes out to full precision" {
-  var calls = 0
-  f = capture(-1.0, 1.0, x => {
-    calls += 1
-    x.exp()
-  })
-
-  expect calls <= 35
+  Watched { f, calls } = watch(-1.0, 1.0, x => x.exp())
+  expect calls.size <= 35
   expect f.pieces.size == 1
   expect_close(f, x => x.exp(), 2e-14)
 }
@@ -68,17 +63,13 @@ test "loud noise is unresolved, and so are its values" {
 }
 
 test "the budget is kept, and no call is outside the interval" (budget: Calls) {
-  var calls = 0
-  _ = capture(0.1, 0.7, x => {
-    expect 0.1 < x < 0.7
-    calls += 1
-    (1.0 / (x - 0.0999)).sin().abs()
-  }, budget) catch e {
-    expect e == :budget_too_small(4) and budget < 4 and calls == 0
+  var calls = List<F64>()
+  _ = capture(0.1, 0.7, x => (1.0 / (noted(x, edit calls) - 0.0999)).sin().abs(), budget) catch e {
+    expect e == :budget_too_small(4) and budget < 4 and calls.is_empty()
     return
   }
 
-  expect budget / 4 <= calls <= budget
+  expect budget / 4 <= calls.size <= budget and calls.all(x => 0.1 < x < 0.7)
 }
 
 test "a few samples give a guess, but never a resolved function" {

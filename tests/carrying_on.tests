@@ -1,5 +1,5 @@
-import smooth { Function, Tolerance, capture, default_budget, load }
-import ./helpers { expect_close, expect_covered, scattered }
+import smooth { Tolerance, capture, default_budget, load }
+import ./helpers { Watched, expect_close, expect_covered, noted, scattered, watch }
 
 type Broken {}
 type Shape = wave | corners | jump | cusp | steep_end | pole | front
@@ -24,27 +24,6 @@ fn Shape.at(self, x: F64, c: F64) -> F64 {
   }
 }
 
-// A capture, with the places where its function has been called, and the calls of its last step.
-data Watched { f: Function, places: Set<u64>, calls: Int }
-
-fn watch(
-  low: F64,
-  high: F64,
-  original: fn(F64) -> F64,
-  budget: Size = default_budget,
-  tolerance: Tolerance = 1e-14,
-  breaks: [F64] = [],
-) -> Watched {
-  var places = Set<u64>(), calls = 0
-  f = capture(low, high, x => {
-    places.add(x.bits())
-    calls += 1
-    original(x)
-  }, budget, tolerance, breaks)
-
-  Watched { f, places, calls }
-}
-
 // Carries the capture on, and expects the rules about its calls to hold.
 fn Watched.carry_on(
   edit self,
@@ -52,38 +31,45 @@ fn Watched.carry_on(
   budget: Size = default_budget,
   tolerance: Tolerance? = none,
 ) {
-  var called = List<F64>()
-  @f = @f.carried_on(x => {
-    called.push(x)
-    original(x)
-  }, budget, tolerance)
-
-  @calls = called.size
-  expect if @f.ran_out_of_budget() { @calls == budget } else { @calls <= budget }
-  checked = called.first_items(3).filter(x => @places.has(x.bits())).sorted()
+  var called = List<F64>(), places = @places()
+  @f = @f.carried_on(x => original(noted(x, edit called)), budget, tolerance)
+  expect if @f.ran_out_of_budget() { called.size == budget } else { called.size <= budget }
+  checked = called.first_items(3).filter(x => places.has(x.bits())).sorted()
   expect checked.size >= 2
   for i in 1..checked.size {
     expect checked[i] - checked[i - 1] > 0.29 * @f.interval.width()
   }
 
   for x in called[checked.size..] {
-    expect @f.interval.has(x) and not @places.has(x.bits())
-    @places.add(x.bits())
+    expect @f.interval.has(x) and not places.has(x.bits())
+    places.add(x.bits())
   }
 
-  expect @f.sample_count() == @places.size
+  expect @f.sample_count() == places.size
+  @calls.extend(called)
+}
+
+// Does the same with the default budget, and returns how many calls that took.
+fn Watched.calls_to_carry_on(
+  edit self,
+  original: fn(F64) -> F64,
+  tolerance: Tolerance? = none,
+) -> Int {
+  before = @calls.size
+  @carry_on(original, tolerance: tolerance)
+  @calls.size - before
 }
 
 test "a capture that's saved and loaded only pays for what it lacks" {
   var run = watch(0.0, 10.0, arches, 800)
   expect not run.f.is_resolved() and run.f.ran_out_of_budget()
   run.f = load(run.f.save())
-  run.carry_on(arches)
   fresh = capture(0.0, 10.0, arches)
-  expect run.calls <= 295 and run.f.pieces == fresh.pieces and fresh.pieces.size == 4
+  expect run.calls_to_carry_on(arches) <= 295
+  expect run.f.pieces == fresh.pieces and fresh.pieces.size == 4
   expect run.f.integral().value().to_fixed(12) == "6.160928470924"
-  run.carry_on(arches)
-  expect run.calls <= 3 and run.f.pieces == fresh.pieces and not run.f.ran_out_of_budget()
+  expect run.calls_to_carry_on(arches) <= 3
+  expect run.f.pieces == fresh.pieces and not run.f.ran_out_of_budget()
 }
 
 fn fading(x: F64) -> F64 { x.sin() * (-x / 50.0).exp() }
@@ -110,11 +96,11 @@ test "a budget of 4 makes headway, however many breaks there are" {
 
 test "a tighter tolerance is unresolved until it's met, and is then kept" {
   var run = watch(-1.0, 1.0, runge, tolerance: 1e-2)
-  expect run.calls == 67
+  expect run.calls.size == 67
   short = run.f.carried_on(runge, 20, 1e-14)
   expect not short.is_resolved() and short.ran_out_of_budget()
-  run.carry_on(runge, tolerance: 1e-14)
-  expect run.calls <= 216 and run.f.pieces == capture(-1.0, 1.0, runge).pieces
+  expect run.calls_to_carry_on(runge, 1e-14) <= 216
+  expect run.f.pieces == capture(-1.0, 1.0, runge).pieces
   expect load(short.save()).carried_on(runge).pieces == run.f.pieces
 }
 
@@ -171,8 +157,8 @@ fn noisy(x: F64) -> F64 { x.exp() + ripple(x) }
 test "a looser tolerance resolves noise from what's remembered" {
   var run = watch(0.0, 1.0, noisy, 1000)
   expect not run.f.is_resolved()
-  run.carry_on(noisy, tolerance: 1e-6)
-  expect run.calls <= 3 and run.f.pieces == capture(0.0, 1.0, noisy, tolerance: 1e-6).pieces
+  expect run.calls_to_carry_on(noisy, 1e-6) <= 3
+  expect run.f.pieces == capture(0.0, 1.0, noisy, tolerance: 1e-6).pieces
   expect_close(run.f, noisy, 1e-6)
 }
 
@@ -205,7 +191,7 @@ fn with_bump(x: F64, c: F64, width: F64, height: F64) -> F64 {
 test "a spike at any sample is kept, and small budgets give the same as a large one" (seed: u16) {
   set_time_limit(120s)
   draws = List.filled_by(3, i => scattered(3 * u32(seed) + u32(i)))
-  places = watch(0.0, 1.0, noisy, 131).places.keys()
+  places = watch(0.0, 1.0, noisy, 131).places().keys()
   c = F64.from_bits(places[(131.0 * draws[0]).to_int_clamped(0, 130)])
   (width, height) = (0.01 * (1e-6).pow(draws[1]), (1e-7).pow(draws[2]))
   var run = watch(0.0, 1.0, x => with_bump(x, c, width, height), 131 + Int(seed) % 500)
@@ -223,11 +209,11 @@ test "a spike at any sample is kept, and small budgets give the same as a large 
 test "the function's failure is passed on, and the old capture is unchanged" {
   f = capture(0.0, 10.0, arches, 800)
   (text, allowed) = (f.save(), each(0, 2, 50))
-  var calls = 0
-  expect f.carried_on(x => {
-    calls += 1
-    if calls > allowed { fail Broken {} }
-    arches(x)
+  var calls = List<F64>()
+  expect f.carried_on(x => if calls.size < allowed {
+    arches(noted(x, edit calls))
+  } else {
+    fail Broken {}
   }) fails Broken {}
 
   expect f.save() == text

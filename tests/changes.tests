@@ -1,17 +1,17 @@
 // Carrying on first checks that the function is still the same.
 
 import smooth { Function, Tolerance, capture }
-import ./helpers { scattered, static }
+import ./helpers { noted, scattered, static }
 
 type Digits = Int where 2 <= it <= 14
 type Calls = Int where 19 <= it <= 300
 
 fn expect_changed(f: Function, other: fn(F64) -> F64, tolerance: Tolerance? = none) {
   var called = List<F64>()
-  _ = f.carried_on(x => {
-    called.push(x)
-    other(x)
-  }, tolerance: tolerance) catch :function_changed(x) {
+  _ = f.carried_on(
+    x => other(noted(x, edit called)),
+    tolerance: tolerance,
+  ) catch :function_changed(x) {
     expect called.size <= 3 and called.last() == x
     return
   }

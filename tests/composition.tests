@@ -1,7 +1,7 @@
 import math { pi }
 import smooth { capture, constant, identity }
 import ./helpers {
-  breaks_of, expect_close, expect_unresolved_between, spoiled_in_the_middle, static,
+  breaks_of, expect_close, expect_unresolved_between, noted, spoiled_in_the_middle, static,
 }
 
 type Calls = Int where 0 <= it <= 2000
@@ -33,16 +33,14 @@ test "rounding doesn't push a square out of the square root's domain" {
 }
 
 test "a formula is called no more often than its budget allows" (budget: Calls) {
-  var calls = 0
-  _ = capture(0.0, 1.0, x => x, breaks: [0.5]).map(y => {
-    calls += 1
-    (40.0 * y).sin().abs()
-  }, budget) catch e {
-    expect e == :budget_too_small(32) and budget < 32 and calls == 0
+  line = capture(0.0, 1.0, x => x, breaks: [0.5])
+  var calls = List<F64>()
+  _ = line.map(y => (40.0 * noted(y, edit calls)).sin().abs(), budget) catch e {
+    expect e == :budget_too_small(32) and budget < 32 and calls.is_empty()
     return
   }
 
-  expect calls <= budget
+  expect calls.size <= budget
 }
 
 test "a quotient is as near as it says" {

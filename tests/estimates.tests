@@ -1,15 +1,10 @@
 // Each of these holds one part of an error estimate to account, where no other part would cover it.
 
 import smooth { capture, constant }
-import ./helpers { blurred_zero }
+import ./helpers { blurred_zero, watch }
 
 test "the estimate covers a bump that only one sample saw" {
-  var seen = List<F64>()
-  _ = capture(0.0, 1.0, x => {
-    seen.push(x)
-    1.0
-  })
-
+  seen = watch(0.0, 1.0, _ => 1.0).calls
   bump = seen[each(0..seen.size)]
   f = capture(0.0, 1.0, x => if x == bump { 1.0 + 1e-6 } else { 1.0 }, tolerance: 1e-6)
   expect f.at(bump).value().is_near(1.0 + 1e-6, f.error().value())

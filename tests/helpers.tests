@@ -1,5 +1,5 @@
 import crc
-import smooth { Function, Piece, capture }
+import smooth { Function, Piece, Tolerance, capture, default_budget, default_tolerance }
 
 // Expects a resolved function that's as near to `truth` as it says, and an estimate that's at most
 // `limit`. It looks at both ends of the interval, and at places inside every piece.
@@ -67,6 +67,32 @@ pub fn blurred_zero(error: F64, low: F64 = 0.0, high: F64 = 1.0) -> Function {
   blurred = rounding.scaled(error / rounding.error().value())
   expect blurred.error().value().is_near(error, 8.0 * F64.epsilon() * error)
   blurred
+}
+
+// A function, and the place of each call that was made for it, in order.
+pub data Watched { f: Function, calls: List<F64> }
+
+// Does the same as `capture`, and notes its calls.
+pub fn watch(
+  low: F64,
+  high: F64,
+  original: fn(F64) -> F64,
+  budget: Size = default_budget,
+  tolerance: Tolerance = default_tolerance,
+  breaks: [F64] = [],
+) -> Watched {
+  var calls = List<F64>()
+  f = capture(low, high, x => original(noted(x, edit calls)), budget, tolerance, breaks)
+  Watched { f, calls }
+}
+
+// Returns the different places that were called, in order.
+pub fn Watched.places(self) -> Set<u64> { Set.of(@calls.map(x => x.bits())) }
+
+// Returns x, and adds it to `calls`. It's for what `watch` can't do, such as a call that may fail.
+pub fn noted(x: F64, edit calls: List<F64>) -> F64 {
+  calls.push(x)
+  x
 }
 
 // Returns the places where the pieces meet.

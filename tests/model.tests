@@ -1,7 +1,7 @@
 // Builds a formula from generated steps, both with the package and directly with floats.
 
 import smooth { Function, capture, identity }
-import ./helpers { expect_close_inside }
+import ./helpers { expect_close_inside, noted }
 
 type Knob = Int where -20 <= it <= 20
 type Atom = wave(Knob) | hump(Knob) | vee(Knob) | growth(Knob)
@@ -130,16 +130,12 @@ test "no root or extreme is missed or made up" (start: Atom, steps: Steps, preci
 }
 
 test "no operation calls the original" {
-  var calls = 0
-  f = capture(0.0, 2.0, x => {
-    calls += 1
-    (x - 1.0).abs() + 0.5
-  })
-
-  spent = calls
+  var calls = List<F64>()
+  f = capture(0.0, 2.0, x => (noted(x, edit calls) - 1.0).abs() + 0.5)
+  spent = calls.size
   g = f.plus(f).minus(f).times(f).divided_by(f).map(y => y.sqrt()).scaled(1.0).shifted(0.0)
   h = f.after(g).derivative().antiderivative().restricted(0.5, 1.5).plus(identity(0.5, 1.5))
   expect [h.at(1.0), h.integral(), h.error()].all(answer => answer.is_resolved())
   expect h.roots().is_resolved() and h.maximum().is_resolved() and h.minimum().is_resolved()
-  expect calls == spent
+  expect calls.size == spent
 }

@@ -1,6 +1,6 @@
 import math { pi }
 import smooth { Function, capture, identity, load }
-import ./helpers { expect_close, expect_unresolved_between, spoiled_in_the_middle }
+import ./helpers { expect_close, expect_unresolved_between, noted, spoiled_in_the_middle }
 
 fn arches(x: F64) -> F64 { x.sin().abs() }
 
@@ -33,19 +33,15 @@ test "a moved function combines with others on its new interval" {
 }
 
 test "a moved function can be saved and moved back, without a call" {
-  var calls = 0
-  f = capture(0.0, 10.0, x => {
-    calls += 1
-    arches(x)
-  }).moved_to(0.0, 1.0)
-
+  var calls = List<F64>()
+  f = capture(0.0, 10.0, x => arches(noted(x, edit calls))).moved_to(0.0, 1.0)
   expect f.roots().value().map(root => root.x.to_fixed(10))
     == ["0.0000000000", "0.3141592654", "0.6283185307", "0.9424777961"]
   expect f.integral().value().to_fixed(12) == "0.616092847092"
   expect load(f.save()).pieces == f.pieces
   expect each(f, load(f.save())).moved_to(0.0, 10.0).integral().value().to_fixed(10)
     == "6.1609284709"
-  expect calls == 1092
+  expect calls.size == 1092
 }
 
 test "a moved guess is still a guess, and is no capture" {

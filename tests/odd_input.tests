@@ -1,6 +1,6 @@
 import json
 import smooth { Function, Problem, capture, identity, load }
-import ./helpers { scattered, signed, static }
+import ./helpers { noted, scattered, signed, static }
 
 type Calls = Int where 0 <= it <= 1200
 type Shape = line | wave | step | pole | noise
@@ -14,6 +14,12 @@ fn Shape.at(self, t: F64) -> F64 {
     :pole => 1.0 / (t - 0.5)
     :noise => static(t)
   }
+}
+
+// Stretches the shape over an interval, and expects no call outside it.
+fn Shape.across(self, low: F64, high: F64, x: F64) -> F64 {
+  expect low <= x <= high
+  @at((x - low) / (high - low))
 }
 
 fn high_end(low: F64, width: Width) -> F64 {
@@ -66,17 +72,18 @@ test "any interval, size and budget gives a function or a refusal" (
 ) {
   set_time_limit(120s)
   high = high_end(low, width)
-  var calls = 0
-  f = capture(low, high, x => {
-    expect low <= x <= high
-    calls += 1
-    size * shape.at((x - low) / (high - low))
-  }, budget) catch _ {
-    expect calls <= budget
+  var calls = List<F64>()
+  f = capture(
+    low,
+    high,
+    x => size * shape.across(low, high, noted(x, edit calls)),
+    budget,
+  ) catch _ {
+    expect calls.size <= budget
     return
   }
 
-  expect calls <= budget
+  expect calls.size <= budget
   try_everything(f)
 }
 
@@ -132,17 +139,14 @@ test "any capture can be carried on, or is refused as a fresh one is" (
 ) {
   set_time_limit(120s)
   high = high_end(low, width)
-  f = capture(low, high, x => size * shape.at((x - low) / (high - low)), budgets.0) catch _ {
-    return
-  }
+  f = capture(low, high, x => size * shape.across(low, high, x), budgets.0) catch _ { return }
 
-  var calls = 0
-  further = f.carried_on(x => {
-    expect low <= x <= high
-    calls += 1
-    size * shape.at((x - low) / (high - low))
-  }, 4 + budgets.1) catch problem {
-    _ = capture(low, high, x => size * shape.at((x - low) / (high - low))) catch expected {
+  var calls = List<F64>()
+  further = f.carried_on(
+    x => size * shape.across(low, high, noted(x, edit calls)),
+    4 + budgets.1,
+  ) catch problem {
+    _ = capture(low, high, x => size * shape.across(low, high, x)) catch expected {
       expect problem == expected
       return
     }
@@ -150,7 +154,7 @@ test "any capture can be carried on, or is refused as a fresh one is" (
     fail problem
   }
 
-  expect calls <= 4 + budgets.1 and calls <= 3 + further.sample_count() - f.sample_count()
+  expect calls.size <= 4 + budgets.1 and calls.size <= 3 + further.sample_count() - f.sample_count()
   try_everything(further)
 }
 
@@ -163,7 +167,7 @@ test "any capture can be moved to any ends that a capture accepts" (
 ) {
   set_time_limit(120s)
   (start, end) = (from.0, high_end(from.0, from.1))
-  f = capture(start, end, x => size * shape.at((x - start) / (end - start)), budget) catch _ {
+  f = capture(start, end, x => size * shape.across(start, end, x), budget) catch _ {
     capture(0.0, 1.0, x => shape.at(x), 1200)
   }
 

@@ -1,7 +1,7 @@
 // A pole mustn't make a capture fail, or lower the standard that the rest is held to.
 
 import smooth { Function, capture, identity }
-import ./helpers { expect_covered, scattered, static }
+import ./helpers { expect_covered, noted, scattered, static }
 
 type Power = Int where 1 <= it <= 8
 type StrongPower = Int where 1 <= it <= 12
@@ -133,15 +133,12 @@ test "a pole may overflow on a millionth of the interval" {
 test "a strong pole is only refused if the budget ends as it's split off" {
   var refusals = 0
   for budget in 4..400 {
-    var calls = 0
-    _ = capture(0.0, 1.0, x => {
-      calls += 1
-      1e120 / x.powi(12)
-    }, budget) catch :not_finite(_) {
+    var calls = List<F64>()
+    _ = capture(0.0, 1.0, x => 1e120 / noted(x, edit calls).powi(12), budget) catch :not_finite(_) {
       refusals += 1
     }
 
-    expect calls <= budget
+    expect calls.size <= budget
   }
 
   // That takes two new pieces, two probes, and then the piece beside the pole.

@@ -1,15 +1,12 @@
 import smooth { capture, constant }
+import ./helpers { watch }
 
 type Calls = Int where 4 <= it <= 1200
 
 test "a capture remembers each place, and whether its budget fell short" (budget: Calls) {
-  var places = Set<u64>()
-  f = capture(0.0, 10.0, x => {
-    places.add(x.bits())
-    x.sin().abs()
-  }, budget)
-
-  expect f.sample_count() == places.size
+  run = watch(0.0, 10.0, x => x.sin().abs(), budget)
+  f = run.f
+  expect f.sample_count() == run.places().size
   expect f.ran_out_of_budget() == (budget < 1092)
   expect f.ran_out_of_budget() != f.is_resolved()
 }

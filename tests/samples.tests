@@ -1,7 +1,7 @@
 // What any sample has seen is kept, whichever step took it.
 
 import smooth { Function, capture, constant, identity }
-import ./helpers { dipped, piece_at, scattered }
+import ./helpers { Watched, dipped, noted, piece_at, scattered, watch }
 
 type Shape = hump | corner | jump | steep_end | front | bad_point
 type Way = captured | mapped
@@ -31,20 +31,10 @@ test "a peak that was seen on the way to a corner is kept" {
   expect (top.x.to_fixed(6), top.y.to_fixed(8)) == ("0.282000", "1.01800001")
 }
 
-fn calls_for(low: F64, high: F64, original: fn(F64) -> F64) -> Int {
-  var calls = 0
-  _ = capture(low, high, x => {
-    calls += 1
-    original(x)
-  })
-
-  calls
-}
-
 test "keeping every sample costs an ordinary capture no calls" {
-  expect calls_for(-1.0, 1.0, x => x.exp()) <= 35
-  expect calls_for(0.0, 10.0, x => x.sin().abs()) <= 1092
-  expect calls_for(0.0, 1.0, x => x.sqrt()) <= 3483
+  expect watch(-1.0, 1.0, x => x.exp()).calls.size <= 35
+  expect watch(0.0, 10.0, x => x.sin().abs()).calls.size <= 1092
+  expect watch(0.0, 1.0, x => x.sqrt()).calls.size <= 3483
 }
 
 // Each is for x from 0 to 1, and most have their feature at c.
@@ -59,30 +49,19 @@ fn Shape.at(self, x: F64, c: F64) -> F64 {
   }
 }
 
-// A function, and the places where it was sampled.
-data Watched { f: Function, places: List<F64> }
-
 fn Way.watch(self, original: fn(F64) -> F64, budget: Size, digits: Digits) -> Watched {
-  var places = List<F64>()
   tolerance = (0.1).powi(digits)
-  f = match self {
-    :captured => capture(0.0, 1.0, x => noted(x, edit places, original), budget, tolerance)
+  if self is :captured { return watch(0.0, 1.0, original, budget, tolerance) }
 
-    // A formula's other calls are within rounding of a sample.
-    :mapped => identity(0.0, 1.0).map(x => noted(x, edit places, original), 4 * budget, tolerance)
-  }
-
-  Watched { f, places: places.filter(x => f.interval.has(x)) }
-}
-
-fn noted(x: F64, edit places: List<F64>, original: fn(F64) -> F64) -> F64 {
-  places.push(x)
-  original(x)
+  // A formula's other calls are within rounding of a sample.
+  var calls = List<F64>()
+  f = identity(0.0, 1.0).map(x => original(noted(x, edit calls)), 4 * budget, tolerance)
+  Watched { calls: calls.filter(x => f.interval.has(x)), f }
 }
 
 // NOTES.md excuses a sample that isn't finite, is a few floats from a split, or is off by rounding.
 fn Watched.expect_no_miss(self, original: fn(F64) -> F64) {
-  for x in @places {
+  for x in @calls {
     (piece, y) = (piece_at(@f, x), original(x))
     is_inside = piece.interval.low + 2e-15 < x < piece.interval.high - 2e-15
     if piece.is_resolved and y.is_finite() and is_inside {
@@ -102,7 +81,7 @@ test "a resolved piece misses no sample, whichever one has a spike on it" (
   set_time_limit(120s)
   draws = List.filled_by(5, i => scattered(5 * u32(seed) + u32(i)))
   (c, width, height) = (0.1 + 0.8 * draws[0], 1e-3 * (1e-4).pow(draws[1]), 4.0 * draws[2] - 2.0)
-  places = way.watch(x => shape.at(x, c), 10_000, digits).places
+  places = way.watch(x => shape.at(x, c), 10_000, digits).calls
   spike = places[(F64(places.size) * draws[3]).to_int_clamped(0, places.size - 1)]
   budget = (200.0 * (50.0).pow(draws[4])).to_int_clamped()
   way
@@ -120,7 +99,7 @@ test "a piece that's already settled doesn't miss a sample that's taken around a
   expect ample.f.at(spike).is_resolved()
 
   // These budgets end soon after that sample.
-  calls = ample.places.find(spike) else panic("it wasn't sampled")
+  calls = ample.calls.find(spike) else panic("it wasn't sampled")
   short = Way.captured.watch(x => pole_with_a_spike(x, spike), calls + each(25, 60, 300), 14)
   expect not short.f.at(spike).is_resolved() and short.f.ran_out_of_budget()
 }

@@ -1,5 +1,5 @@
 import smooth { capture }
-import ./helpers { breaks_of, expect_close, static }
+import ./helpers { Watched, breaks_of, expect_close, static, watch }
 
 test "a long wave is split into pieces of a modest degree" {
   f = capture(0.0, 10.0, x => (100.0 * x).sin())
@@ -45,13 +45,8 @@ test "only the hopeless part is unresolved" {
 }
 
 test "a pole is unresolved, and doesn't spoil the rest or use up the budget" {
-  var calls = 0
-  f = capture(0.0, 1.0, x => {
-    calls += 1
-    1.0 / (x * x)
-  })
-
-  expect calls < 90_000
+  Watched { f, calls } = watch(0.0, 1.0, x => 1.0 / (x * x))
+  expect calls.size < 90_000
   for i, piece in f.pieces { expect piece.is_resolved == (i > 0) }
   for x in [1e-30, 0.001, 0.5] { expect (f.at(x).value() * x * x).is_near(1.0, 1e-12) }
 }
@@ -63,13 +58,8 @@ test "a narrow feature that was seen before a split isn't lost after it" {
 }
 
 test "splitting stops near a pole, where the floats are too far apart to follow it" {
-  var calls = 0
-  f = capture(0.0, 2.0, x => {
-    calls += 1
-    x.tan()
-  })
-
-  expect calls < 20_000 and not f.is_resolved()
+  Watched { f, calls } = watch(0.0, 2.0, x => x.tan())
+  expect calls.size < 20_000 and not f.is_resolved()
   for piece in f.pieces {
     expect piece.is_resolved or piece.interval.low.is_near(1.570796, 1e-5)
   }

@@ -2,7 +2,7 @@
 
 import math { pi }
 import smooth { Function, capture }
-import ./helpers { expect_covered, scattered, static }
+import ./helpers { expect_covered, noted, scattered, static }
 
 type Pole =
   | inverse_square
@@ -98,13 +98,9 @@ test "any pole at any steep zero is unresolved, at any budget, and the rest is r
   zero: Zero,
 ) {
   set_time_limit(120s)
-  var calls = 0
-  f = zero.mapped(y => {
-    calls += 1
-    pole.at(y)
-  })
-
-  for made in [f, zero.mapped(y => pole.at(y), calls)] {
+  var calls = List<F64>()
+  f = zero.mapped(y => pole.at(noted(y, edit calls)))
+  for made in [f, zero.mapped(y => pole.at(y), calls.size)] {
     expect made.pieces.all(piece => not (piece.is_resolved and piece.interval.has(zero.place())))
   }
 

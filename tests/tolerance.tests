@@ -1,7 +1,7 @@
 // What a loose tolerance may cost, and what it may not.
 
 import smooth { capture }
-import ./helpers { expect_close, scattered }
+import ./helpers { expect_close, scattered, watch }
 
 type Digits = Int where 1 <= it <= 9
 type Faintness = Int where 0 <= it <= 3
@@ -91,11 +91,5 @@ test "a smooth function's estimate stays near the tolerance" {
 
 test "the default tolerance spends no calls on corners that a smooth function doesn't have" {
   (backdrop, expected) = each((Backdrop.level, 19), (:growth, 35), (:wave, 35), (:hump, 131))
-  var calls = 0
-  _ = capture(0.0, 1.0, x => {
-    calls += 1
-    backdrop.at(x)
-  })
-
-  expect calls == expected
+  expect watch(0.0, 1.0, x => backdrop.at(x)).calls.size == expected
 }

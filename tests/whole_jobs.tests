@@ -2,7 +2,7 @@
 
 import json { Json }
 import smooth { Function, Point, capture, load }
-import ./helpers { dipped }
+import ./helpers { dipped, watch }
 
 data SavedSamples { samples: List<Point> }
 data SavedCapture is Json { capture: SavedSamples }
@@ -22,16 +22,12 @@ test "a curve is captured, moved, saved, restricted and differentiated" {
 }
 
 test "a text lists every call in order, even at a place that was called twice" {
-  var calls = List<F64>()
-  var f = capture(0.0, 1.0, x => {
-    calls.push(x)
-    dipped(x)
-  }, 400)
+  run = watch(0.0, 1.0, dipped, 400)
+  saved = json.decode<SavedCapture>(run.f.save().lines()[1])
+  expect saved.capture.samples == run.calls.map(x => Point { x, y: dipped(x) })
+  expect run.f.sample_count() == run.places().size < run.calls.size
 
-  saved = json.decode<SavedCapture>(f.save().lines()[1])
-  expect saved.capture.samples == calls.map(x => Point { x, y: dipped(x) })
-  expect f.sample_count() == Set.of(calls.map(x => x.bits())).size < calls.size
-
+  var f = run.f
   while f.ran_out_of_budget() { f = reloaded(f).carried_on(dipped, 50) }
   expect f.roots().value().map(root => root.x.to_fixed(9)) == ["0.490581079", "0.491418475"]
 }
