@@ -1,10 +1,8 @@
 import smooth { Problem, capture }
-import ./helpers { Watched, expect_close, noted, static, watch }
+import ./helpers { Watched, expect_close, noted, runge, static, watch }
 
 type Calls = Int where 0 <= it <= 1500
 type Broken { x: F64 }
-
-fn runge(x: F64) -> F64 { 1.0 / (1.0 + 25.0 * x * x) }
 
 test "an easy function takes few calls, and comes out to full precision" {
   Watched { f, calls } = watch(-1.0, 1.0, x => x.exp())

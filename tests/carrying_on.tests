@@ -1,13 +1,11 @@
 import smooth { Tolerance, capture, default_budget, load }
-import ./helpers { Watched, expect_close, expect_covered, noted, scattered, watch }
+import ./helpers {
+  Watched, arches, expect_close, expect_covered, noted, runge, several_scattered, watch,
+}
 
 type Broken {}
 type Shape = wave | corners | jump | cusp | steep_end | pole | front
 type Digits = Int where 2 <= it <= 14
-
-fn arches(x: F64) -> F64 { x.sin().abs() }
-
-fn runge(x: F64) -> F64 { 1.0 / (1.0 + 25.0 * x * x) }
 
 fn ripple(x: F64) -> F64 { 1e-8 * (1e9 * x).sin() }
 
@@ -190,7 +188,7 @@ fn with_bump(x: F64, c: F64, width: F64, height: F64) -> F64 {
 
 test "a spike at any sample is kept, and small budgets give the same as a large one" (seed: u16) {
   set_time_limit(120s)
-  draws = List.filled_by(3, i => scattered(3 * u32(seed) + u32(i)))
+  draws = several_scattered(3, seed)
   places = watch(0.0, 1.0, noisy, 131).places().keys()
   c = F64.from_bits(places[(131.0 * draws[0]).to_int_clamped(0, 130)])
   (width, height) = (0.01 * (1e-6).pow(draws[1]), (1e-7).pow(draws[2]))
@@ -227,7 +225,7 @@ test "budgets of any size add up to a fresh capture, from any tolerance to any o
   seed: u16,
 ) {
   set_time_limit(120s)
-  draws = List.filled_by(3, i => scattered(3 * u32(seed) + u32(i)))
+  draws = several_scattered(3, seed)
   (c, tolerance) = (0.1 + 0.8 * draws[0], (0.1).powi(to))
   breaks = [if has_break { draws[1] } else { 0.0 }]
   first_budget = 8 + (3000.0).pow(draws[2]).to_int_clamped()

@@ -1,7 +1,8 @@
 import math { pi }
 import smooth { capture, constant, identity }
 import ./helpers {
-  breaks_of, expect_close, expect_unresolved_between, noted, spoiled_in_the_middle, static,
+  breaks_of, expect_close, expect_unresolved_between, noted, piece_at, spoiled_in_the_middle,
+  static,
 }
 
 type Calls = Int where 0 <= it <= 2000
@@ -153,7 +154,7 @@ test "the flat side of a corner doesn't hide the error on its other side" {
   f = each(coarse.map(y => hinge.at(y)), capture(-4.0, 1.0, y => hinge.at(y)).after(coarse))
   for i in 0..400 {
     x = 0.44 + F64(i) * 5e-5
-    piece = f.pieces.first_where(piece => x < piece.interval.high) else panic("a gap")
+    piece = piece_at(f, x)
     expect f.at(x).value().is_near(hinge.at(grazing(x) + slope * (x - 0.45)), piece.error)
   }
 }

@@ -53,9 +53,23 @@ pub fn static(x: F64) -> F64 {
 // Turns a drawn number, which tends to be small or round, into one from 0 to 1 that's neither.
 pub fn scattered(seed: u32) -> F64 { static(F64(seed) + 1.0) + 0.5 }
 
+// A time in seconds. The floats here are 2.4e-7 apart.
+pub const epoch = 1.7e9
+
+// Runge's function is smooth, but needs a long series from -1 to 1.
+pub fn runge(x: F64) -> F64 { 1.0 / (1.0 + 25.0 * x * x) }
+
+// This has a corner at each multiple of pi.
+pub fn arches(x: F64) -> F64 { x.sin().abs() }
+
 // A hump, with a narrow dip that a capture on 0 to 1 only sees in its search for a corner.
 pub fn dipped(x: F64) -> F64 {
   1.0 / (1.0 + 100.0 * (x - 0.5).powi(2)) - 2.0 * (-((x - 0.491) / 0.0005).powi(2)).exp()
+}
+
+// Returns several such numbers from one seed.
+pub fn several_scattered(count: u8, seed: u16) -> List<F64> {
+  List.filled_by(count, i => scattered(u32(count) * u32(seed) + u32(i)))
 }
 
 // Returns zero from 0 to 1, with this `error` from `low` to `high` and none elsewhere. It stands

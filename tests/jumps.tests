@@ -2,7 +2,7 @@
 
 import math { pi }
 import smooth { Function, capture }
-import ./helpers { blurred_zero, expect_covered, piece_at, scattered }
+import ./helpers { blurred_zero, expect_covered, piece_at, scattered, several_scattered }
 
 type Digits = Int where 2 <= it <= 7
 type Way = mapped | composed
@@ -87,7 +87,7 @@ test "the estimate covers each jump within the inner function's error, and no ot
   seed: u16,
 ) {
   set_time_limit(120s)
-  draws = List.filled_by(3, i => scattered(3 * u32(seed) + u32(i)))
+  draws = several_scattered(3, seed)
   (error, place) = ((0.1).powi(digits), 0.2 + 0.6 * draws[0])
   (gap, level) = ((0.2 + 3.0 * draws[1]) * error, (4.0 * draws[2] - 2.0) * error)
 

@@ -1,8 +1,6 @@
 import math { pi }
 import smooth { Function, capture, identity, load }
-import ./helpers { expect_close, expect_unresolved_between, noted, spoiled_in_the_middle }
-
-fn arches(x: F64) -> F64 { x.sin().abs() }
+import ./helpers { arches, expect_close, expect_unresolved_between, noted, spoiled_in_the_middle }
 
 fn growth() -> Function { capture(0.0, 1.0, x => x.exp()) }
 

@@ -1,11 +1,9 @@
 // A peak that a move makes narrower than a float can keep its height or its area, but not both.
 
 import smooth { Function, capture }
-import ./helpers { scattered }
+import ./helpers { epoch, several_scattered }
 
 type Peak = pulse | tent | ramp_down | ramp_up | wiggle
-
-const epoch = 1.7e9
 
 fn moved_with_a_loss(f: Function, low: F64) -> Function {
   moved = f.moved_to(low, low + 1.0)
@@ -67,7 +65,7 @@ test "a move keeps the area of a peak that's a few floats wide or less, wherever
   is_on_a_float: Bool,
   seed: u16,
 ) {
-  draws = List.filled_by(4, i => scattered(4 * u32(seed) + u32(i)))
+  draws = several_scattered(4, seed)
   start = (1.0).ldexp((45.0 * draws[0]).to_int_clamped())
   gap = start * F64.epsilon()
   reach = 3.0 * gap * (1e-30).pow(draws[1].powi(4))

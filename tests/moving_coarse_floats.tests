@@ -3,12 +3,9 @@
 import math { pi }
 import smooth { Function, capture }
 import ./helpers {
-  blurred_zero, breaks_of, expect_close, expect_covered, expect_unresolved_between,
+  blurred_zero, breaks_of, epoch, expect_close, expect_covered, expect_unresolved_between,
   spoiled_in_the_middle,
 }
-
-// A time in seconds. The floats here are 2.4e-7 apart.
-const epoch = 1.7e9
 
 // Returns x, and the three floats on each side of it.
 fn floats_around(x: F64) -> List<F64> {

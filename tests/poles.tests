@@ -1,7 +1,7 @@
 // A pole mustn't make a capture fail, or lower the standard that the rest is held to.
 
 import smooth { Function, capture, identity }
-import ./helpers { expect_covered, noted, scattered, static }
+import ./helpers { expect_covered, noted, scattered, several_scattered, static }
 
 type Power = Int where 1 <= it <= 8
 type StrongPower = Int where 1 <= it <= 12
@@ -91,7 +91,7 @@ test "a pole of any power, strength and place is unresolved, and the rest is rig
   seed: u16,
 ) {
   set_time_limit(120s)
-  draws = List.filled_by(3, i => scattered(3 * u32(seed) + u32(i)))
+  draws = several_scattered(3, seed)
   (pole, strength) = (if is_at_zero { 0.0 } else { draws[0] }, (1e220).pow(draws[1] * draws[1]))
   (low, high) = match site {
     :low_end | :both_ends => (pole, pole + 1.0)

@@ -1,7 +1,7 @@
 // What any sample has seen is kept, whichever step took it.
 
 import smooth { Function, capture, constant, identity }
-import ./helpers { Watched, dipped, noted, piece_at, scattered, watch }
+import ./helpers { Watched, dipped, noted, piece_at, scattered, several_scattered, watch }
 
 type Shape = hump | corner | jump | steep_end | front | bad_point
 type Way = captured | mapped
@@ -79,7 +79,7 @@ test "a resolved piece misses no sample, whichever one has a spike on it" (
   seed: u16,
 ) {
   set_time_limit(120s)
-  draws = List.filled_by(5, i => scattered(5 * u32(seed) + u32(i)))
+  draws = several_scattered(5, seed)
   (c, width, height) = (0.1 + 0.8 * draws[0], 1e-3 * (1e-4).pow(draws[1]), 4.0 * draws[2] - 2.0)
   places = way.watch(x => shape.at(x, c), 10_000, digits).calls
   spike = places[(F64(places.size) * draws[3]).to_int_clamped(0, places.size - 1)]

@@ -1,7 +1,7 @@
 // What a loose tolerance may cost, and what it may not.
 
 import smooth { capture }
-import ./helpers { expect_close, scattered, watch }
+import ./helpers { expect_close, piece_at, scattered, watch }
 
 type Digits = Int where 1 <= it <= 9
 type Faintness = Int where 0 <= it <= 3
@@ -61,7 +61,7 @@ test "any corner is within the estimate, and a root there is found, at any toler
       x => backdrop.at(x) + strength * bend.at(x - corner),
       tolerance: tolerance,
     )
-    piece = f.pieces.first_where(piece => corner < piece.interval.high) else panic("a gap")
+    piece = piece_at(f, corner)
     expect f.at(corner).value().is_near(backdrop.at(corner), piece.error)
     expect f.shifted(-backdrop.at(corner))
       .roots()

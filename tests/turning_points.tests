@@ -2,7 +2,7 @@
 
 import math { pi }
 import smooth { Function, capture }
-import ./helpers { blurred_zero, expect_tight_ranges, piece_at, scattered }
+import ./helpers { blurred_zero, expect_tight_ranges, piece_at, several_scattered }
 
 type Wave = crossing | touching | sawtooth
 
@@ -55,7 +55,7 @@ test "an error of any size, on any stretch, hides no root and widens none elsewh
   wave: Wave,
   seed: u16,
 ) {
-  draws = List.filled_by(5, i => scattered(5 * u32(seed) + u32(i)))
+  draws = several_scattered(5, seed)
   (phase, low) = (draws[0], 0.7 * draws[1])
   blur = blurred_zero(1e-3 * (1e6).pow(draws[3]), low, low + 0.3 * (1e-12).pow(draws[2].powi(3)))
   f = capture(0.0, 1.0, x => wave.at(4.0 * x - phase)).plus(blur)
