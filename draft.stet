@@ -45,7 +45,10 @@ internal fn Draft.start<E>(
   f: fn(F64) -> Sample fails E,
 ) -> Draft? fails E {
   claim call.calls.size <= old sampler.budget.left - sampler.budget.left
-  claim if succeeds and result is some(draft) { identical(draft.interval, interval) }
+  claim if succeeds and result is some(draft) {
+    identical(draft.interval, interval) and draft.degree() == degree
+  }
+
   claim if succeeds and result is none {
     starting_cost(degree) > old sampler.budget.left and sampler.budget.has_run_out
   }
@@ -58,7 +61,7 @@ internal fn Draft.start<E>(
     <= sampler.budget.left
     <= old sampler.budget.left
 
-  Draft.of(interval, try sampler.sample(first_places(interval, degree), f))
+  Draft.of(interval, degree, try sampler.sample(first_places(interval, degree), f))
 }
 
 // Starts a draft on each side of x. That's a single step, since one side is no use alone.
@@ -82,8 +85,8 @@ internal fn Draft.split_at<E>(
 
   (below, above) = (Interval { ..@interval, high: x }, Interval { ..@interval, low: x })
   var samples = try sampler.sample(first_places(below, degree) + first_places(above, degree), f)
-  var right = Draft.of(above, samples.split_off(starting_cost(degree)))
-  var left = Draft.of(below, samples)
+  var right = Draft.of(above, degree, samples.split_off(starting_cost(degree)))
+  var left = Draft.of(below, degree, samples)
   left.inherit(self)
   right.inherit(self)
   (left, right)
@@ -94,8 +97,8 @@ fn first_places(interval: Interval, degree: Degree) -> List<F64> {
 }
 
 // The `samples` are from the interval's `first_places`.
-fn Draft.of(interval: Interval, take samples: List<Sample>) -> Draft {
-  witnesses = samples.split_off(samples.size - probes.size)
+fn Draft.of(interval: Interval, degree: Degree, take samples: List<Sample>) -> Draft {
+  witnesses = samples.split_off(degree + 1)
   Draft { interval, on_grid: samples, witnesses }
 }
 

@@ -54,7 +54,7 @@ fn Sampler.top_up<E>(edit self, xs: [F64], f: fn(F64) -> Sample fails E) -> List
   claim if succeeds and result is none { xs.size > old @budget.left and @budget.has_run_out }
 
   // It only calls where the archive has no sample.
-  claim before call(place, _) { last Archive.value_at(x: place) returned none }
+  claim before Archive.record(_, place, _) { last Archive.value_at(x: place) returned none }
 
   var samples = List<Sample>()
   for done, x in xs {
