@@ -53,7 +53,7 @@ pub fn Function.map<E>(
     sample
   })
 
-  // What's left is for a closer look at the formula, whose places are values of this function.
+  // What's left is for a closer look at the formula, whose inputs may be any number.
   var left = Budget(Interval { low: -F64.infinity(), high: F64.infinity() }, sampler.budget.left)
   marked = mark_poles(sampled, uneven, rough_size(sound), edit left, outer)
   jumps = find_jumps(uneven, marked, edit left, outer)

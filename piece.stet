@@ -239,7 +239,7 @@ internal fn index_from_the_right(pieces: [Piece], x: F64) -> Int {
 
 // Does the same, but takes the piece on the left of a break. It's for when a piece only supplies a
 // scale for a sample. Either side would do for that, but a split often falls right on a sample, so
-// changing sides would change some answers.
+// changing sides could change an answer.
 internal fn index_from_the_left(pieces: [Piece], x: F64) -> Int {
   pieces.partition_point(earlier => earlier.interval.high < x)
 }
